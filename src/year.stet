@@ -1,0 +1,130 @@
+// The year group: its classes, its children and where each one is placed. Every change goes through
+// this module, which knows nothing about the screen or the disk.
+
+// A class is known by the letter that the registrar types beside a child.
+pub type Letter = Char where 'A' <= it <= 'Z'
+
+pub type Id = Int where it >= 1
+
+// How much language support a child needs.
+pub table Support | label: Str {
+  no_support      | "none"
+  moderate        | "some"
+  high            | "high"
+}
+
+// `expected` is a place that's kept for a child who arrives later. A child who has `left` stays on
+// record, so that those who asked to be with them aren't forgotten.
+pub type Status = enrolled | expected | left
+
+pub data Details {
+  name: Text,
+  current_class: Text = "",
+  status: Status = :enrolled,
+  support: Support = :no_support,
+  note: Text = "",
+}
+
+pub data Child { details: Details, class: Letter? = none }
+
+pub type Year {
+  pub readonly title: Text,
+  // Each class's name, which may be empty.
+  pub readonly classes: Map<Letter, Text> = Map(),
+  pub readonly children: Map<Id, Child> = Map(),
+}
+  // A child has room for just one class. It's a class that exists, and they haven't left.
+  claim every _, child in @children {
+    if child.class is some(letter) { @classes.has(letter) and child.details.status != :left }
+  }
+
+pub type Refusal = no_such_class(Letter) | has_left
+
+pub fn Year.new(title: Str) -> Year { Year { title } }
+
+pub fn Year.child(self, id: Id) -> read Child {
+  @children.get(id) else panic("an id comes from this year group")
+}
+
+pub fn Year.class_of(self, id: Id) -> Letter? { try @children.get(id).map(child => child.class) }
+
+pub fn Year.letters(self) -> List<Letter> { @classes.keys().sorted() }
+
+pub fn Child.is_unplaced(self) -> Bool { @class is none and @details.status != :left }
+
+pub fn Year.set_title(edit self, title: Str) { @title = title }
+
+// Adds the class, or renames it if it's already there.
+pub fn Year.set_class(edit self, letter: Letter, name: Str) { @classes[letter] = name }
+
+// The class's children become unplaced.
+pub fn Year.remove_class(edit self, letter: Letter) {
+  claim every id: Id {
+    @children.has(id) == (old @children).has(id)
+      and @class_of(id)
+        == if (old self).class_of(id) == letter { none } else { (old self).class_of(id) }
+  }
+
+  for _, edit child in @children {
+    if child.class == letter { child.class = none }
+  }
+
+  _ = @classes.swap_remove(letter)
+}
+
+// Adds a child, who starts unplaced.
+pub fn Year.add(edit self, details: Details) -> Id {
+  claim not (old @children).has(result) and @children.get(result) == Child { details }
+  claim every other: Id {
+    if other != result { @children.get(other) == (old @children).get(other) }
+  }
+
+  id: Id = (@children.keys().max() else 0) + 1
+  @children[id] = Child { details }
+  id
+}
+
+// A child who leaves gives up their place.
+pub fn Year.set_details(edit self, id: Id, details: Details) {
+  require @children.has(id)
+  claim @class_of(id) == if details.status == :left { none } else { (old self).class_of(id) }
+  claim every other: Id {
+    if other != id { @children.get(other) == (old @children).get(other) }
+  }
+
+  edit child = @children[id]
+  child.details = details
+  if details.status == :left { child.class = none }
+}
+
+// Puts a child in a class, or with none makes them unplaced.
+pub fn Year.place(edit self, id: Id, class: Letter?) {
+  require @children.has(id)
+  claim fails
+    == (class is some(letter)
+      and (not (old @classes).has(letter) or (old @children)[id].details.status == :left))
+  claim if succeeds { @class_of(id) == class } else { identical(self, old self) }
+  claim every other: Id {
+    if other != id { @children.get(other) == (old @children).get(other) }
+  }
+
+  if class is some(letter) {
+    if not @classes.has(letter) { fail Refusal.no_such_class(letter) }
+    if @children[id].details.status == :left { fail Refusal.has_left }
+  }
+
+  @children[id].class = class
+}
+
+// Erases a record that was a mistake, or a kept place that isn't needed.
+pub fn Year.delete(edit self, id: Id) {
+  claim not @children.has(id)
+  claim every other: Id {
+    if other != id {
+      @children.has(other) == (old @children).has(other)
+        and @class_of(other) == (old self).class_of(other)
+    }
+  }
+
+  @children.retain((other, _) => other != id)
+}
