@@ -25,17 +25,32 @@ pub data Details {
   note: Text = "",
 }
 
-pub data Child { details: Details, class: Letter? = none }
+pub data Child {
+  details: Details,
+  class: Letter? = none,
+  // Those whom this child has asked to be with. They needn't have asked in return.
+  friends: List<Id> = [],
+}
 
 pub type Year {
   pub readonly title: Text,
   // Each class's name, which may be empty.
   pub readonly classes: Map<Letter, Text> = Map(),
   pub readonly children: Map<Id, Child> = Map(),
+  // Pairs of children who must be in different classes.
+  pub readonly separations: List<(Id, Id)> = [],
 }
   // A child has room for just one class. It's a class that exists, and they haven't left.
   claim every _, child in @children {
     if child.class is some(letter) { @classes.has(letter) and child.details.status != :left }
+  }
+
+  // Requests and separations are between two different children who are on record.
+  claim every id, child in @children {
+    every friend in child.friends { friend != id and @children.has(friend) }
+  }
+  claim every pair in @separations {
+    pair.0 != pair.1 and @children.has(pair.0) and @children.has(pair.1)
   }
 
 pub type Refusal = no_such_class(Letter) | has_left
@@ -49,6 +64,11 @@ pub fn Year.child(self, id: Id) -> read Child {
 pub fn Year.class_of(self, id: Id) -> Letter? { try @children.get(id).map(child => child.class) }
 
 pub fn Year.letters(self) -> List<Letter> { @classes.keys().sorted() }
+
+// Returns those whom this child must be separated from.
+pub fn Year.kept_apart_from(self, id: Id) -> List<Id> {
+  @separations.filter_map(((a, b)) => if a == id { b } else if b == id { a } else { none })
+}
 
 pub fn Child.is_unplaced(self) -> Bool { @class is none and @details.status != :left }
 
@@ -116,6 +136,22 @@ pub fn Year.place(edit self, id: Id, class: Letter?) {
   @children[id].class = class
 }
 
+pub fn Year.set_request(edit self, id: Id, friend: Id, is_wanted: Bool) {
+  require id != friend, @children.has(id), @children.has(friend)
+  claim @children[id].friends.has(friend) == is_wanted
+
+  edit friends = @children[id].friends
+  if is_wanted { friends.push_unique(friend) } else { friends.retain(other => other != friend) }
+}
+
+pub fn Year.set_separation(edit self, a: Id, b: Id, is_wanted: Bool) {
+  require a != b, @children.has(a), @children.has(b)
+  claim (@separations.has((a, b)) or @separations.has((b, a))) == is_wanted
+
+  @separations.retain(pair => pair != (a, b) and pair != (b, a))
+  if is_wanted { @separations.push((a, b)) }
+}
+
 // Erases a record that was a mistake, or a kept place that isn't needed.
 pub fn Year.delete(edit self, id: Id) {
   claim not @children.has(id)
@@ -126,5 +162,7 @@ pub fn Year.delete(edit self, id: Id) {
     }
   }
 
+  for _, edit child in @children { child.friends = child.friends.filter(friend => friend != id) }
+  @separations.retain(pair => pair.0 != id and pair.1 != id)
   @children.retain((other, _) => other != id)
 }

@@ -44,3 +44,28 @@ test "a child who is added after a deletion replaces nobody" {
   _ = year.add(Details { name: "Cy" })
   expect year.children.values().map(child => child.details.name) == ["Bo", "Cy"]
 }
+
+test "a request goes one way, and a separation both ways" {
+  var (year, ann) = with_ann_in_a()
+  bo = year.add(Details { name: "Bo" })
+  year.set_request(ann, bo, true)
+  year.set_request(ann, bo, true)
+  year.set_separation(ann, bo, true)
+  year.set_separation(bo, ann, true)
+  expect year.child(ann).friends == [bo] and year.child(bo).friends.is_empty()
+  expect year.kept_apart_from(ann) == [bo] and year.kept_apart_from(bo) == [ann]
+
+  year.set_request(ann, bo, false)
+  year.set_separation(ann, bo, false)
+  expect year.child(ann).friends.is_empty() and year.separations.is_empty()
+}
+
+test "a new child doesn't inherit the requests or separations of a deleted one" {
+  var (year, ann) = with_ann_in_a()
+  bo = year.add(Details { name: "Bo" })
+  year.set_request(ann, bo, true)
+  year.set_separation(ann, bo, true)
+  year.delete(bo)
+  _ = year.add(Details { name: "Cy" })
+  expect year.child(ann).friends.is_empty() and year.separations.is_empty()
+}

@@ -1,0 +1,84 @@
+// Who has a friend, who is with a child that they must be separated from, and what a change does to
+// them. The spec functions state the rules, and the code below them is proved to agree.
+import ./year { Id, Year }
+
+pub spec fn share_a_class(year: Year, a: Id, b: Id) -> Bool {
+  year.children.get(a) is some(first)
+    and year.children.get(b) is some(second)
+    and first.class is not none
+    and first.class == second.class
+}
+
+pub spec fn is_with_a_friend(year: Year, id: Id) -> Bool {
+  year.children.get(id) is some(child)
+    and any friend in child.friends { share_a_class(year, id, friend) }
+}
+
+// Nobody who must be separated has been joined, and nobody who had a friend is left with none.
+pub spec fn is_harmless(before: Year, after: Year) -> Bool {
+  (every pair in before.separations {
+    if share_a_class(after, pair.0, pair.1) { share_a_class(before, pair.0, pair.1) }
+  })
+    and (every id, _ in before.children {
+      if is_with_a_friend(before, id) { is_with_a_friend(after, id) }
+    })
+}
+
+pub fn are_together(year: Year, a: Id, b: Id) -> Bool {
+  claim result == share_a_class(year, a, b)
+
+  year.class_of(a) is some(letter) and year.class_of(b) == letter
+}
+
+pub fn has_friend(year: Year, id: Id) -> Bool {
+  claim result == is_with_a_friend(year, id)
+
+  child = year.children.get(id) else return false
+  child.friends.any(friend => are_together(year, id, friend))
+}
+
+pub fn does_no_harm(before: Year, after: Year) -> Bool {
+  claim result == is_harmless(before, after)
+
+  before.separations.all(((a, b)) => are_together(before, a, b) or not are_together(after, a, b))
+    and before.children.all((id, _) => has_friend(after, id) or not has_friend(before, id))
+}
+
+// Returns whether the child is in a class with none of the friends that they asked for.
+pub fn lacks_friend(year: Year, id: Id) -> Bool {
+  child = year.children.get(id) else return false
+  child.class is not none and not child.friends.is_empty() and not has_friend(year, id)
+}
+
+// While a requested friend is still unplaced, it's too early to warn about a child.
+fn is_stranded(year: Year, id: Id) -> Bool {
+  lacks_friend(year, id)
+    and not year.child(id).friends.any(friend => year.child(friend).is_unplaced())
+}
+
+// Returns the children to warn about after a change: those who have lost their last friend, and
+// those who have lost their last chance of one.
+pub fn left_without_friend(before: Year, after: Year) -> List<Id> {
+  claim every id, child in after.children {
+    if child.class is not none
+        and is_with_a_friend(before, id)
+        and not is_with_a_friend(after, id) {
+      result.has(id)
+    }
+  }
+
+  claim every id in result { not is_with_a_friend(after, id) }
+
+  after.children.keys().filter(id => {
+    has_lost =
+      after.class_of(id) is not none and has_friend(before, id) and not has_friend(after, id)
+    has_lost or (is_stranded(after, id) and not is_stranded(before, id))
+  })
+}
+
+// Returns the pairs who must be separated and are in the same class.
+pub fn broken_separations(year: Year) -> List<(Id, Id)> {
+  claim every pair in year.separations { result.has(pair) == share_a_class(year, pair.0, pair.1) }
+
+  year.separations.filter(((a, b)) => are_together(year, a, b))
+}

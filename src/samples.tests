@@ -1,0 +1,45 @@
+// Year groups for tests.
+import ./year { Details, Id, Letter, Support, Year }
+
+// Builds a year group with classes A, B and C from words such as "Ann:A", or "Bo" for a child who
+// is unplaced. "Cy:B:high" needs high support, and "Di:C:kept" arrives later. After those,
+// "Ann>Bo" is a request and "Ann!Cy" is a separation.
+pub fn year_of(words: Str) -> Year {
+  var year = Year.new("Year 4")
+  for letter in "ABC".chars { year.set_class(letter, "") }
+  for word in words.words() {
+    if word.cut('>') is (name, some(friend)) {
+      year.set_request(id_of(year, name), id_of(year, friend), true)
+    } else if word.cut('!') is (name, some(other)) {
+      year.set_separation(id_of(year, name), id_of(year, other), true)
+    } else {
+      parts = word.split(':').list()
+      id = year.add(Details {
+        name: parts[0],
+        status: if parts.has("kept") { :expected } else { :enrolled },
+        support: Support.all.first_where(support => parts.has(support.label)) else :no_support,
+      })
+
+      if parts.size > 1 {
+        year = moved(year, year.child(id).details.name, parts[1].char_list()[0])
+      }
+    }
+  }
+
+  year
+}
+
+pub fn id_of(year: Year, name: Str) -> Id {
+  year.children.keys().first_where(id => year.child(id).details.name == name)
+    else panic("there's no {name}")
+}
+
+pub fn moved(take year: Year, name: Str, class: Letter?) -> Year {
+  year.place(id_of(year, name), class) catch _ { panic("{name} can't go there") }
+  year
+}
+
+pub fn after_leaving(take year: Year, name: Str) -> Year {
+  year.set_details(id_of(year, name), Details { name, status: :left })
+  year
+}
