@@ -1,5 +1,5 @@
 // Year groups for tests.
-import ./year { Details, Id, Letter, Support, Year }
+import ./year { Details, Id, Letter, Status, Support, Year }
 
 // Builds a year group with classes A, B and C from words such as "Ann:A", or "Bo" for a child who
 // is unplaced. "Cy:B:high" needs high support, and "Di:C:kept" arrives later. After those,
@@ -41,5 +41,45 @@ pub fn moved(take year: Year, name: Str, class: Letter?) -> Year {
 
 pub fn after_leaving(take year: Year, name: Str) -> Year {
   year.set_details(id_of(year, name), Details { name, status: :left })
+  year
+}
+
+// A few children who often name each other, for tests that generate year groups.
+pub type Seat = Int where 0 <= it < 9
+
+pub data Sketch {
+  children: [(Slot, Support, Seat); 9],
+  requests: List<(Seat, Seat)>,
+  separations: [(Seat, Seat); 3],
+}
+
+pub table Slot | class: Letter? {
+  a            | 'A'
+  b            | 'B'
+  c            | 'C'
+  unplaced     | none
+}
+
+pub fn Sketch.year(self) -> Year {
+  var year = year_of(""), ids = List<Id>()
+  for seat, (slot, support, luck) in @children {
+    status: Status = match luck {
+      3 => :expected
+      4 => :left
+      else => :enrolled
+    }
+
+    ids.push(year.add(Details { name: "Child{seat}", support, status }))
+    if status != :left { year = moved(year, "Child{seat}", slot.class) }
+  }
+
+  for (a, b) in @requests {
+    if a != b { year.set_request(ids[a], ids[b], true) }
+  }
+
+  for (a, b) in @separations {
+    if a != b { year.set_separation(ids[a], ids[b], true) }
+  }
+
   year
 }

@@ -1,0 +1,170 @@
+// Suggests swaps that improve the balance. A quick search proposes them, and each one has to pass a
+// proved check of the whole year group before it's offered.
+import ./balance { Measure, counts_toward }
+import ./friendships { are_together, does_no_harm, has_friend, is_harmless }
+import ./year { Id, Letter, Year }
+
+// `child` goes from one class to another, and `partner` goes the opposite way. An exchange can't
+// change the classes' sizes, so there may be no partner.
+pub data Swap { child: Id, partner: Id?, from: Letter, to: Letter }
+
+pub data Benefit {
+  pairs_separated: Int = 0,
+  friends_found: Int = 0,
+  // How much nearer the two classes come, summed over the measures.
+  gap_closed: Int = 0,
+}
+
+pub data Suggestion { swap: Swap, benefit: Benefit }
+
+// What the search would otherwise work out again for every pair of children.
+type Index {
+  counts: Map<(Letter, Measure), Size> = Map(),
+  asked_for_by: Map<Id, List<Id>> = Map(),
+  kept_apart_from: Map<Id, List<Id>> = Map(),
+}
+
+// Returns the year group as it would be after the swap.
+pub fn swapped(year: Year, swap: Swap) -> Year {
+  var after = year
+  after.place(swap.child, swap.to) catch _ { panic("a swap is between this year's classes") }
+  if swap.partner is some(partner) {
+    after.place(partner, swap.from) catch _ { panic("a swap is between this year's classes") }
+  }
+
+  after
+}
+
+// Returns the best swaps, with no child in more than one. Each is meant to be made by itself.
+pub fn suggest(year: Year, at_most: Size) -> List<Suggestion> {
+  claim every suggestion in result { is_harmless(year, swapped(year, suggestion.swap)) }
+
+  var chosen = List<Suggestion>(), involved = Set<Id>()
+  for suggestion in candidates(year) {
+    if chosen.size >= at_most { break }
+    movers = suggestion.swap.movers()
+    if movers.any(id => involved.has(id)) { continue }
+    if not does_no_harm(year, swapped(year, suggestion.swap)) { continue }
+    involved.extend(movers)
+    chosen.push(suggestion)
+  }
+
+  chosen
+}
+
+pub fn Swap.movers(self) -> List<Id> {
+  if @partner is some(partner) { [@child, partner] } else { [@child] }
+}
+
+// Returns every swap that makes something better and nothing worse, the best first.
+fn candidates(year: Year) -> List<Suggestion> {
+  index = Index.new(year)
+  letters = year.letters()
+
+  // A place was kept in a particular class on purpose, so it stays there.
+  movable = year.children.filter_map((id, child) => {
+    if child.details.status == :enrolled { (id, try child.class) } else { none }
+  })
+
+  var found = List<Suggestion>()
+  for at, (child, from) in movable {
+    moves = letters.map(to => Swap { child, partner: none, from, to })
+    exchanges = movable[at + 1..].map(((partner, to)) => Swap { child, partner, from, to })
+    for swap in moves + exchanges {
+      if swap.to != from and index.benefit(year, swap) is some(benefit) {
+        found.push(Suggestion { swap, benefit })
+      }
+    }
+  }
+
+  found.sort_by(each => {
+    Benefit { pairs_separated, gap_closed, friends_found } = each.benefit
+    (-pairs_separated, -gap_closed, -friends_found, each.swap.partner is not none)
+  })
+
+  found
+}
+
+fn Index.new(year: Year) -> Index {
+  var index = Index {}
+  for letter in year.letters() {
+    for measure in Measure.all {
+      index.counts[(letter, measure)] = balance.count(year, letter, measure)
+    }
+  }
+
+  for id, _ in year.children {
+    index.asked_for_by[id] = []
+    index.kept_apart_from[id] = year.kept_apart_from(id)
+  }
+
+  for id, child in year.children {
+    for friend in child.friends { index.asked_for_by[friend].push(id) }
+  }
+
+  index
+}
+
+// Returns none if the swap makes anything worse, or nothing better.
+fn Index.benefit(self, year: Year, swap: Swap) -> Benefit? {
+  benefit = Benefit {
+    gap_closed: try @gap_closed(year, swap),
+    pairs_separated: try @pairs_separated(year, swap),
+    friends_found: try @friends_found(year, swap),
+  }
+
+  if benefit == Benefit {} { none } else { benefit }
+}
+
+// Returns none if the two classes end up further apart on any measure.
+fn Index.gap_closed(self, year: Year, swap: Swap) -> Int? {
+  var closed = 0
+  for measure in Measure.all {
+    gap = @counts[(swap.from, measure)] - @counts[(swap.to, measure)]
+    shifted = weight(year, swap.child, measure) - weight(year, swap.partner, measure)
+    narrowed = gap.abs() - (gap - 2 * shifted).abs()
+    if narrowed < 0 { return none }
+    closed += narrowed
+  }
+
+  closed
+}
+
+fn weight(year: Year, mover: Id?, measure: Measure) -> Int {
+  if mover is some(id) and counts_toward(measure, year.child(id).details.support) { 1 } else { 0 }
+}
+
+// Returns none if the swap joins a pair who must be separated.
+fn Index.pairs_separated(self, year: Year, swap: Swap) -> Int? {
+  var separated = 0
+  for mover in swap.movers() {
+    for other in @kept_apart_from[mover] {
+      if swap.class_after(year, other) == swap.class_after(year, mover) { return none }
+      if are_together(year, mover, other) { separated += 1 }
+    }
+  }
+
+  separated
+}
+
+// Returns how many children gain their first friend, or none if anyone loses their last.
+fn Index.friends_found(self, year: Year, swap: Swap) -> Int? {
+  var affected = swap.movers(), found = 0
+  for mover in swap.movers() {
+    for asker in @asked_for_by[mover] { affected.push_unique(asker) }
+  }
+
+  for id in affected {
+    class = swap.class_after(year, id) else continue
+    will_have = year.child(id).friends.any(friend => swap.class_after(year, friend) == class)
+    if will_have == has_friend(year, id) { continue }
+    if not will_have { return none }
+    found += 1
+  }
+
+  found
+}
+
+fn Swap.class_after(self, year: Year, id: Id) -> Letter? {
+  if id == @child { @to } else if id == @partner { @from } else { year.class_of(id) }
+}

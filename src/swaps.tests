@@ -1,0 +1,93 @@
+import ./samples { Sketch, year_of }
+
+fn offered(words: Str) -> List<Text> {
+  year = year_of(words)
+  suggest(year, 9).map(each => {
+    names = each.swap.movers().map(id => year.child(id).details.name)
+    "{names.join("/")} to {each.swap.to}"
+  })
+}
+
+test "a child is moved out of the largest class, but never a kept place" {
+  expect offered("Ann:A:kept Bo:A Cy:B") == ["Bo to C"]
+}
+
+test "an exchange evens out language support" {
+  expect offered("Ann:A:some Bo:A:some Cy:B Di:B:kept Ed:C:kept Flo:C:kept") == ["Ann/Cy to B"]
+}
+
+test "nobody's only friend is moved, and nobody is moved away from theirs" {
+  expect offered("Ann:A Bo:A Cy:B Ann>Bo").is_empty()
+}
+
+test "nobody is moved in with a child whom they must be separated from" {
+  expect offered("Ann:A Bo:A Cy:A:kept Di:B:kept Ed:C:kept Ann!Di Ann!Ed Bo!Di") == ["Bo to C"]
+}
+
+test "separating a pair comes before evening out the sizes" {
+  expect offered("Ann:A Bo:A:kept Cy:A:kept Di:B Ed:B:kept Di!Ed") == ["Di to C", "Ann to C"]
+}
+
+test "there's nothing to suggest for even classes, or for none" {
+  expect offered("Ann:A Bo:B Cy:C Di").is_empty() and suggest(Year.new(""), 9).is_empty()
+}
+
+// The rest is a slow model, which makes every swap and counts the whole year group again.
+fn model_faults(year: Year) -> List<Int> {
+  children = year.children.values()
+  placed = children.filter(child => child.class is not none)
+  squares = [["none", "some", "high"][..], ["some", "high"][..], ["high"][..]].map(levels => {
+    "ABC".char_list().sum(letter => {
+      placed
+        .count(child => child.class == letter and levels.has(child.details.support.label))
+        .pow(2)
+    })
+  })
+
+  joined = year.separations.map(((a, b)) => {
+    year.children[a].class is not none and year.children[a].class == year.children[b].class
+  })
+
+  alone = placed.map(child => child.friends.all(id => year.children[id].class != child.class))
+  squares + (joined + alone).map(is_fault => if is_fault { 1 } else { 0 })
+}
+
+fn model_improves(before: Year, after: Year) -> Bool {
+  was = model_faults(before)
+  now = model_faults(after)
+  now != was and every at in 0..was.size { now[at] <= was[at] }
+}
+
+fn model_swaps(year: Year) -> Set<Swap> {
+  var all = List<Swap>()
+  for child, first in year.children {
+    from = first.class else continue
+    for to in year.letters() { all.push(Swap { child, partner: none, from, to }) }
+    for partner, second in year.children {
+      if child < partner and second.class is some(to) {
+        all.push(Swap { child, partner, from, to })
+      }
+    }
+  }
+
+  Set.of(all.filter(swap => {
+    swap.movers().all(id => year.children[id].details.status == :enrolled)
+      and model_improves(year, swapped(year, swap))
+  }))
+}
+
+test "the search finds just the swaps that a slow model does" (sketch: Sketch) {
+  year = sketch.year()
+  expected = model_swaps(year)
+  expect Set.of(candidates(year).map(each => each.swap)) == expected
+  expect suggest(year, 9).is_empty() == expected.is_empty()
+}
+
+test "taking the first suggestion again and again comes to an end" (sketch: Sketch) {
+  var year = sketch.year(), rounds = 0
+  while suggest(year, 1).first() is some(best) {
+    year = swapped(year, best.swap)
+    rounds += 1
+    expect rounds < 100
+  }
+}
