@@ -1,0 +1,64 @@
+// What's still unresolved, and what a change has just made worse, in words for staff.
+import ./balance { Measure }
+import ./friendships { broken_separations, lacks_friend, left_without_friend }
+import ./names { label, label_with_class, whereabouts }
+import ./year { Id, Year }
+
+// The most urgent kind comes first.
+pub table Kind | heading: Str {
+  together     | "Must be separated"
+  unplaced     | "Not placed"
+  no_friend    | "No requested friend"
+  uneven       | "Uneven classes"
+}
+
+pub data Concern { kind: Kind, text: Text, about: List<Id> = [] }
+
+pub fn unresolved(year: Year) -> List<Concern> {
+  claim every id, child in year.children {
+    if child.class is none and child.details.status != :left {
+      any concern in result { concern.kind == :unplaced and concern.about.has(id) }
+    }
+  }
+
+  ids = year.children.keys()
+  broken_separations(year).map(((a, b)) => together(year, a, b))
+    + ids.filter(id => year.child(id).is_unplaced()).map(id => unplaced(year, id))
+    + ids.filter(id => lacks_friend(year, id)).map(id => no_friend(year, id))
+    + Measure.all.filter(each => balance.is_uneven(year, each)).map(each => uneven(year, each))
+}
+
+fn together(year: Year, a: Id, b: Id) -> Concern {
+  text = "{label(year, a)} and {label(year, b)} are both in {whereabouts(year, a)}."
+  Concern { kind: :together, text, about: [a, b] }
+}
+
+fn unplaced(year: Year, id: Id) -> Concern {
+  Concern { kind: :unplaced, text: "{label(year, id)} has no class.", about: [id] }
+}
+
+fn no_friend(year: Year, id: Id) -> Concern {
+  asked = year.child(id).friends.map(friend => label_with_class(year, friend)).join(", ")
+  Concern { kind: :no_friend, text: "{label_with_class(year, id)} asked for {asked}.", about: [id] }
+}
+
+fn uneven(year: Year, measure: Measure) -> Concern {
+  counts = year.letters().map(letter => "{letter} has {balance.count(year, letter, measure)}")
+  Concern { kind: :uneven, text: "By {measure.label}, {counts.join(", ")}." }
+}
+
+// Returns a sentence for each kind of harm that a change has done.
+pub fn warnings(before: Year, after: Year) -> List<Text> {
+  known = broken_separations(before)
+  joined = broken_separations(after).filter(pair => not known.has(pair))
+  var sentences = joined.map(((a, b)) => {
+    "{label(after, a)} and {label(after, b)} must be separated, but are both in {whereabouts(after, a)}."
+  })
+
+  alone = left_without_friend(before, after)
+  if not alone.is_empty() {
+    sentences.push("Now without a requested friend: {names.labels(after, alone)}.")
+  }
+
+  sentences
+}

@@ -1,0 +1,38 @@
+import ./samples { after_leaving, id_of, moved, year_of }
+import ./year { Details }
+
+fn texts(year: Year) -> List<Text> { unresolved(year).map(concern => concern.text) }
+
+test "each kind of concern is listed, the most urgent first" {
+  expect texts(year_of("Ann:A:some Bo:A:some Cy:B Di:C Ed Cy>Ann Cy>Ed Ann!Bo")) == [
+    "Ann and Bo are both in A.",
+    "Ed has no class.",
+    "Cy (B) asked for Ann (A), Ed (unplaced).",
+    "By language support, A has 2, B has 0, C has 0.",
+  ]
+}
+
+test "a settled year group has no concerns" {
+  expect texts(year_of("Ann:A Bo:A Cy:B Di:C:kept Ann>Bo Ann!Cy")).is_empty()
+}
+
+test "a child whose friend has left is still a concern" {
+  expect texts(after_leaving(year_of("Ann:A Bo:A Ann>Bo"), "Bo"))
+    == ["Ann (A) asked for Bo (left)."]
+}
+
+test "children who share a name are told apart" {
+  var year = year_of("")
+  _ = year.add(Details { name: "Ali", current_class: "3A" })
+  _ = year.add(Details { name: "Ali", current_class: "3B" })
+  _ = year.add(Details { name: "", status: :expected })
+  expect texts(year)
+    == ["Ali of 3A has no class.", "Ali of 3B has no class.", "Kept place has no class."]
+}
+
+test "a warning names only the harm that's new" {
+  year = year_of("Ann:A Bo:A Cy:B Di:C Ed:C Bo>Ann Di>Cy Ann!Cy Di!Ed")
+  expect warnings(year, moved(year, "Ann", 'B'))
+    == ["Ann and Cy must be separated, but are both in B.", "Now without a requested friend: Bo."]
+  expect warnings(year, moved(year, "Cy", 'C')).is_empty()
+}

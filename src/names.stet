@@ -1,0 +1,49 @@
+// How children and classes are named and sorted for staff.
+import unicode
+import ./year { Details, Id, Year }
+
+// A place can be kept before anyone knows who will take it.
+pub fn name_of(details: Details) -> Str {
+  if details.name.is_empty() { "Kept place" } else { details.name }
+}
+
+// Children who share a name are told apart by the class that they're in now.
+pub fn label(year: Year, id: Id) -> Text {
+  details = year.child(id).details
+  is_shared =
+    year.children.any((other, child) => other != id and child.details.name == details.name)
+  if is_shared and not details.current_class.is_empty() {
+    "{name_of(details)} of {details.current_class}"
+  } else {
+    name_of(details)
+  }
+}
+
+pub fn labels(year: Year, ids: [Id]) -> Text { ids.map(id => label(year, id)).join(", ") }
+
+pub fn whereabouts(year: Year, id: Id) -> Text {
+  child = year.child(id)
+  if child.class is some(letter) {
+    "{letter}"
+  } else if child.is_unplaced() {
+    "unplaced"
+  } else {
+    "left"
+  }
+}
+
+pub fn label_with_class(year: Year, id: Id) -> Text {
+  "{label(year, id)} ({whereabouts(year, id)})"
+}
+
+// Ignores case and accents, so that Élodie comes between Eli and Emma.
+pub fn sort_key(name: Str) -> Text {
+  var key = ""
+  for char in unicode.fold_full(unicode.nfd(name)).chars {
+    if unicode.char_width(char) > 0 { key.push_char(char) }
+  }
+
+  key
+}
+
+expect sort_key("eli") < sort_key("Élodie") < sort_key("Emma")
