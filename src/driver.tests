@@ -1,0 +1,34 @@
+// Types into the whole interface, with no terminal.
+import extra/term_ui as ui
+import extra/tui { Frame }
+import ./app { App }
+import ./view
+import ./year { Year }
+
+pub const up = "\x1b[A"
+pub const down = "\x1b[B"
+pub const right = "\x1b[C"
+pub const backspace = "\x7f"
+pub const escape = "\x1b"
+
+pub data Driver { app: App, session: ui.Session }
+
+pub fn Driver.new(year: Year) -> Driver {
+  Driver { app: App.new(year), session: ui.Session.new((80, 24)) }
+}
+
+pub fn Driver.frame(edit self) -> Frame {
+  @session.render((edit provider) => with ui.View = edit provider { view.show(edit @app) })
+}
+
+pub fn Driver.press(edit self, keys: Str) {
+  @session.send_keys(keys)
+  _ = @frame()
+}
+
+// Returns the words on the screen, with one space between each and the next.
+pub fn Driver.words(edit self) -> Text { @frame().text().words().list().join(" ") }
+
+pub fn Driver.selection(edit self) -> Text {
+  ui.highlighted_text(@frame()).words().list().join(" ")
+}
