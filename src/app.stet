@@ -24,6 +24,8 @@ pub type App {
   pub readonly concerns: List<Concern> = [],
   pub row: Size = 0,
   pub notice: Notice = Notice {},
+  // Why the last change isn't on the disk, if it isn't.
+  pub save_failure: Text? = none,
   past: List<Step> = [],
 }
 

@@ -1,44 +1,98 @@
-// class-lists
+// class-lists FOLDER
 //
-// Shows a screen on the terminal until the user quits.
+// Shows the placement table for the year group in FOLDER, and saves each change there.
 import cli
 import io
+import json
 import screen_io { ScreenIo }
 import terminal
 import extra/term_ui as ui
 import ./app { App }
+import ./folder
 import ./view
 import ./year { Year }
 
-// Divides a year group into next year's classes.
-data Options is cli.Cli {}
+// Divides a year group into next year's classes, and keeps it in FOLDER.
+data Options { folder: cli.File }
+
+Options is cli.Cli { folder as "FOLDER" }
 
 // How long the program has to finish after a signal such as SIGTERM.
 const time_to_stop = 5s
+const save_retry_interval = 2s
 
-// Takes over the terminal, runs the view until it ends, and then puts the terminal back.
-fn run_on_screen(edit app: App) -> ui.Ending {
+type Failure { message: LogLine }
+
+// `saved` is what the folder holds, or none if a failed save has left that in doubt.
+type State { app: App, saved: Frozen<Year>? }
+
+fn save_changes(path: Path, edit state: State) {
+  if state.saved == state.app.year { return }
+  state.saved = none
+  folder.save(path, state.app.year)
+  state.saved = state.app.year
+  state.app.save_failure = none
+}
+
+// A change is saved before it's drawn. After a failure, work goes on and a timer tries again.
+fn autosave(path: Path, edit state: State) {
+  if state.app.save_failure is none or ui.every("save", save_retry_interval) {
+    save_changes(path, edit state) catch e { state.app.save_failure = "{e}" }
+  }
+}
+
+fn run_table(path: Path, year: Year) -> ui.Ending {
+  app = App.new(year)
+  var state = State { saved: app.year, app }
   (ending, received) = terminal.full_screen(time_to_stop, screen => with ScreenIo = screen.io() {
-    ui.run(edit app, (edit draft, edit provider) => with ui.View = edit provider {
-      view.show(edit draft)
+    ui.run(edit state, (edit draft, edit provider) => with ui.View = edit provider {
+      view.show(edit draft.app)
+      autosave(path, edit draft)
     })
-  })
+  }) catch e {
+    fail Failure { message: "can't use the terminal: {e}" }
+  }
 
-  // If a signal stopped the program, it exits by that signal once main has returned.
+  // This takes effect when main returns.
   if received is some(signal) { Signals.exit_with_signal(signal) }
+
+  save_changes(path, edit state) catch e {
+    fail Failure { message: "the latest changes weren't saved: {e}" }
+  }
+
   ending
 }
 
-fn main() -> u8 {
-  _ = cli.read<Options>("class-lists") catch e { return cli.report(e) }
-  var app = App.new(Year.new("Next year"))
-  ending = run_on_screen(edit app) catch e {
-    return io.report(1, "class-lists: can't use the terminal: {e}")
+fn load_or_start(path: Path) -> Year {
+  saved = folder.load(path) catch e {
+    fail Failure {
+      message: match e {
+        io.Error(problem) => "can't read the year group: {problem}"
+        json.Error(problem) => "year.json doesn't hold a valid year group: {problem}"
+      },
+    }
   }
 
-  // Save the user's work however it ended, but act on what they chose only after a quit.
-  match ending {
+  saved else Year.starting()
+}
+
+fn run(options: Options) -> u8 {
+  path = options.folder.path()
+  _lock = folder.open(path) catch e {
+    if e.reason is :busy {
+      fail Failure { message: "this year group is open in another window" }
+    }
+
+    fail Failure { message: "can't open the folder: {e}" }
+  }
+
+  match run_table(path, load_or_start(path)) {
     :quit => 0
     :interrupted => 130  // as a shell reports Ctrl-C
   }
+}
+
+fn main() -> u8 {
+  options = cli.read<Options>("class-lists") catch e { return cli.report(e) }
+  run(options) catch failure { io.report(1, "class-lists: {failure.message}") }
 }

@@ -37,6 +37,7 @@ pub fn show(edit app: App) {
     app.notice.text,
     style: if app.notice.is_warning { alarm } else { Style { color: :green } },
   )
+  if app.save_failure is some(reason) { ui.text("NOT SAVED: {reason}", style: alarm) }
   commands(edit app)
 }
 
@@ -145,8 +146,13 @@ fn commands(edit app: App) {
   if ui.is_pressed(:backspace) or ui.is_pressed(:delete) { app.place_selected(none) }
   if ui.is_pressed(:char('o'), help: "order") { app.next_order() }
   if ui.is_pressed(:char('u'), help: "undo") { app.undo() }
-  if ui.is_pressed(:char('q'), help: "quit") { ui.quit() }
+  if ui.is_pressed(:char('q'), help: "quit") { quit_if_saved(edit app) }
   ui.key_help()
+}
+
+fn quit_if_saved(edit app: App) {
+  if app.save_failure is none { return ui.quit() }
+  app.warn("Your changes aren't saved yet. To quit and lose them, press Ctrl-C.")
 }
 
 // The first twelve classes don't need Shift.

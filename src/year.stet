@@ -1,5 +1,6 @@
 // The year group: its classes, its children and where each one is placed. Every change goes through
 // this module, which knows nothing about the screen or the disk.
+import json { Json }
 
 // A class is known by the letter that the registrar types beside a child.
 pub type Letter = Char where 'A' <= it <= 'Z'
@@ -53,9 +54,16 @@ pub type Year {
     pair.0 != pair.1 and @children.has(pair.0) and @children.has(pair.1)
   }
 
+pub Year is Json { is_saved = true }
+
 pub type Refusal = no_such_class(Letter) | has_left
 
 pub fn Year.new(title: Str) -> Year { Year { title } }
+
+// What a new folder starts with.
+pub fn Year.starting() -> Year {
+  Year { title: "Next year", classes: Map.of_pairs([('A', ""), ('B', "")]) }
+}
 
 pub fn Year.child(self, id: Id) -> read Child {
   @children.get(id) else panic("an id comes from this year group")

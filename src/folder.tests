@@ -1,0 +1,89 @@
+// These tests run the real main on a simulated machine, where they can kill it or fill its disk.
+import extra/tui
+import server/scenarios { HostProcess, becomes_true, read_file, run_command, start_command }
+import ./main
+import ./samples { Sketch, year_of }
+
+fn with_saved(contents: Str, scene: fn()) {
+  scenarios.run(main.main, autostart: false, files: [("y4/year.json", contents)], scene)
+}
+
+fn saved() -> Year? { json.try_decode<Year>(try read_file("y4/year.json")) }
+
+fn open_table() -> HostProcess {
+  table = start_command("y4", has_terminal: true)
+  press(table, "", "unplaced")
+  table
+}
+
+fn screen(process: HostProcess) -> Text {
+  var pane = tui.Pane.new(80, 24, 0)
+  _ = pane.push(process.terminal_output().bytes)
+  pane.frame(0).text()
+}
+
+// Types the keys, and waits for the screen to show the text.
+fn press(process: HostProcess, keys: Str, expected: Str) {
+  process.type_text(keys)
+  expect becomes_true(5s, () => screen(process).contains(expected))
+}
+
+test "a year group reads back as it was saved" (sketch: Sketch) {
+  expect json.decode_saved<Year>(json.pretty(json.encode(sketch.year()))) == sketch.year()
+}
+
+test "a move that's on the screen survives a power cut" with scenarios {
+  with_saved(json.encode(year_of("Ann Bo")), () => {
+    press(open_table(), "b", "Ann is in B.")
+    scenarios.power_loss()
+    expect saved() == year_of("Ann:B Bo")
+    press(open_table(), "", "1 unplaced")
+  })
+}
+
+test "a second window is kept out while the first is open" with scenarios {
+  with_saved(json.encode(year_of("Ann Bo")), () => {
+    first = open_table()
+    second = start_command("y4", has_terminal: true)
+    second.type_text("cq")
+    first.type_text("aq")
+    expect second.wait_for_exit(5s) == 1 and first.wait_for_exit(5s) == 0
+    expect saved() == year_of("Ann:A Bo")
+  })
+}
+
+test "a full disk is reported, holds up q, and is tried again" with scenarios {
+  with_saved(json.encode(year_of("Ann Bo")), () => {
+    table = open_table()
+    scenarios.set_disk_fault(:full)
+    press(table, "b", "NOT SAVED")
+    press(table, "q", "aren't saved yet")
+    scenarios.set_disk_fault(:ok)
+    expect becomes_true(5s, () => not screen(table).contains("NOT SAVED"))
+    expect saved() == year_of("Ann:B Bo")
+  })
+}
+
+test "leaving with unsaved changes is a failure" with scenarios {
+  with_saved(json.encode(year_of("Ann Bo")), () => {
+    table = open_table()
+    scenarios.set_disk_fault(:full)
+    press(table, "b", "NOT SAVED")
+    table.type_text("\x03")
+    expect table.wait_for_exit(5s) == 1 and saved() == year_of("Ann Bo")
+  })
+}
+
+test "a file that's damaged, or that breaks a rule, is left alone" with scenarios {
+  good = json.encode(year_of("Ann:A Bo Ann>Bo"))
+  damaged = each(
+    "shopping list",
+    good.replace(`"class":"A"`, `"class":"Z"`),
+    good.replace(`"friends":[2]`, `"friends":[3]`),
+  )
+  with_saved(damaged, () => {
+    result = run_command("y4")
+    expect result.exit_code == 1 and result.stderr.contains("doesn't hold a valid year group")
+    expect read_file("y4/year.json") == damaged
+  })
+}
