@@ -87,3 +87,23 @@ test "a file that's damaged, or that breaks a rule, is left alone" with scenario
     expect read_file("y4/year.json") == damaged
   })
 }
+
+test "an import adds everybody or nobody" with scenarios {
+  with_saved(json.encode(year_of("Ann")), () => {
+    scenarios.write_file("new.csv", "Name,Friends\nBo,Ann\nCy,Di\n")
+    expect run_command("y4 --import new.csv").stderr
+      == "class-lists: nobody was added: line 3: nobody is called Di\n"
+    expect saved() == year_of("Ann")
+
+    scenarios.write_file("new.csv", "Name,Friends\nBo,Ann\nCy,\n")
+    expect run_command("y4 --import new.csv").stdout == "Added 2 children.\n"
+    expect saved() == year_of("Ann Bo Cy Bo>Ann")
+  })
+}
+
+test "whatever fails during a save, the year group is the old one or the new one" with scenarios {
+  with_saved(json.encode(year_of("Ann")), () => {
+    scenarios.write_file("new.csv", "Name\nBo\n")
+    scenarios.check_all_or_nothing("y4 --import new.csv")
+  })
+}

@@ -1,21 +1,27 @@
-// class-lists FOLDER
+// class-lists FOLDER [--import FILE]
 //
 // Shows the placement table for the year group in FOLDER, and saves each change there.
 import cli
+import csv
 import io
 import json
 import screen_io { ScreenIo }
+import system
 import terminal
 import extra/term_ui as ui
 import ./app { App }
 import ./folder
+import ./spreadsheet
 import ./view
 import ./year { Year }
 
 // Divides a year group into next year's classes, and keeps it in FOLDER.
-data Options { folder: cli.File }
+data Options {
+  folder: cli.File,
+  spreadsheet: cli.File?,  // add the children in this CSV file, without opening the table
+}
 
-Options is cli.Cli { folder as "FOLDER" }
+Options is cli.Cli { folder as "FOLDER", spreadsheet as "--import FILE" }
 
 // How long the program has to finish after a signal such as SIGTERM.
 const time_to_stop = 5s
@@ -76,6 +82,31 @@ fn load_or_start(path: Path) -> Year {
   saved else Year.starting()
 }
 
+fn import_children(path: Path, year: Year, file: Path) {
+  text = io.read_text(file) catch e {
+    if e.reason is :not_utf8 {
+      fail Failure { message: "save the spreadsheet as CSV UTF-8 first" }
+    }
+
+    fail Failure { message: "can't read the spreadsheet: {e}" }
+  }
+
+  after = spreadsheet.with_children(year, text) catch e {
+    fail Failure {
+      message: match e {
+        csv.ParseError(problem) => "nobody was added: {problem}"
+        spreadsheet.Mistake(mistake) =>
+          "nobody was added: line {mistake.line}: {system.unquoted_line(mistake.message)}"
+      },
+    }
+  }
+
+  folder.save(path, after) catch e { fail Failure { message: "can't save the year group: {e}" } }
+  Console.print(
+    "Added {(after.children.size - year.children.size).with_noun("child", "children")}."
+  )
+}
+
 fn run(options: Options) -> u8 {
   path = options.folder.path()
   _lock = folder.open(path) catch e {
@@ -86,7 +117,13 @@ fn run(options: Options) -> u8 {
     fail Failure { message: "can't open the folder: {e}" }
   }
 
-  match run_table(path, load_or_start(path)) {
+  year = load_or_start(path)
+  if options.spreadsheet is some(file) {
+    import_children(path, year, file.path())
+    return 0
+  }
+
+  match run_table(path, year) {
     :quit => 0
     :interrupted => 130  // as a shell reports Ctrl-C
   }

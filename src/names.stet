@@ -36,6 +36,26 @@ pub fn label_with_class(year: Year, id: Id) -> Text {
   "{label(year, id)} ({whereabouts(year, id)})"
 }
 
+// Says why these details can't be entered, if they can't. `editing` is the child whose they are.
+pub fn objection(year: Year, details: Details, editing: Id? = none) -> Text? {
+  if details.name.is_empty() {
+    return if details.status == :expected { none } else { "Only a kept place can have no name." }
+  }
+
+  name = unicode.name_key(details.name)
+  is_repeated = year.children.any((id, child) => {
+    id != editing
+      and unicode.equals_no_case(child.details.current_class, details.current_class)
+      and unicode.name_key(child.details.name) == name
+  })
+
+  if not is_repeated { return none }
+  "{details.name} is already here. A namesake needs another current class or a fuller name."
+}
+
+// Puts one space between words, and drops line breaks.
+pub fn tidy(text: Str) -> Text { unicode.words(text).join(" ") }
+
 // Ignores case and accents, so that Élodie comes between Eli and Emma.
 pub fn sort_key(name: Str) -> Text {
   var key = ""

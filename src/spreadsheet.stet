@@ -1,0 +1,130 @@
+// Adds children from a CSV file. Anything that it can't read exactly is refused, since a separation
+// that was quietly dropped would be worse than no import at all.
+import csv
+import unicode
+import ./names { tidy }
+import ./year { Details, Id, Letter, Status, Support, Year }
+
+const columns = ["name", "current class", "class", "status", "support", "friends", "apart", "note"]
+
+pub data Mistake { line: Size, message: Text }
+
+// The children whom a row names. They may be in later rows, so they're looked up at the end.
+type Links { line: Size, id: Id, friends: Text, apart: Text }
+
+pub fn with_children(take year: Year, text: Str) -> Year {
+  var reader = csv.named_reader(text, csv.guess_separator(text)), links = List<Links>()
+  reader.rename_columns(name => tidy(name).lower_ascii())
+  check_columns(reader.names)
+  while reader.next() {
+    if reader.row.all(each => each.is_blank()) { continue }
+    id = add_row(edit year, reader)
+    links.push(Links {
+      line: reader.line,
+      id,
+      friends: cell(reader, "friends"),
+      apart: cell(reader, "apart"),
+    })
+  }
+
+  directory = directory_of(year)
+  for row in links {
+    for friend in look_up(directory, row, row.friends) { year.set_request(row.id, friend, true) }
+    for other in look_up(directory, row, row.apart) { year.set_separation(row.id, other, true) }
+  }
+
+  year
+}
+
+fn check_columns(found: [Text]) {
+  if found.first_where(name => not columns.has(name)) is some(unknown) {
+    fail Mistake {
+      line: 1,
+      message: "\"{unknown}\" isn't one of these columns: {columns.join(", ")}",
+    }
+  }
+
+  if not found.has("name") { fail Mistake { line: 1, message: "there's no Name column" } }
+}
+
+// Every column but Name may be left out.
+fn cell(reader: csv.Reader, column: Str) -> Text { tidy(reader.get(column) else "") }
+
+fn add_row(edit year: Year, reader: csv.Reader) -> Id {
+  line = reader.line
+  details = Details {
+    name: cell(reader, "name"),
+    current_class: cell(reader, "current class"),
+    status: read_status(cell(reader, "status"))
+      else fail Mistake { line, message: "the status must be enrolled, expected or left" },
+    support: read_support(cell(reader, "support"))
+      else fail Mistake { line, message: "the support must be none, some or high" },
+    note: cell(reader, "note"),
+  }
+
+  if names.objection(year, details) is some(message) { fail Mistake { line, message } }
+
+  id = year.add(details)
+  class = cell(reader, "class")
+  if class.is_empty() { return id }
+  letter = read_letter(class) else fail Mistake { line, message: "the class must be one letter" }
+  if not year.classes.has(letter) { year.set_class(letter, "") }
+  year.place(id, letter) catch refusal {
+    match refusal {
+      :has_left => fail Mistake { line, message: "a child who has left can't have a class" }
+      :no_such_class(_) => panic("the class was just added")
+    }
+  }
+
+  id
+}
+
+fn read_status(text: Str) -> Status? {
+  if text.is_empty() { :enrolled } else { Status.from_name(text.lower_ascii()) }
+}
+
+fn read_support(text: Str) -> Support? {
+  if text.is_empty() { return :no_support }
+  Support.all.first_where(support => support.label == text.lower_ascii())
+}
+
+fn read_letter(text: Str) -> Letter? {
+  [char] = text.upper_ascii().char_list() else return none
+  Letter.of(char)
+}
+
+// A child can be called "Ali Khan", or "Ali Khan of 3B" if there are two.
+fn directory_of(year: Year) -> Map<Text, List<Id>> {
+  var directory = Map<Text, List<Id>>()
+  for id, child in year.children {
+    for name in [child.details.name, "{child.details.name} of {child.details.current_class}"] {
+      directory.get_or_insert(unicode.name_key(name), []).push(id)
+    }
+  }
+
+  directory
+}
+
+fn look_up(directory: Map<Text, List<Id>>, row: Links, listed: Str) -> List<Id> {
+  var ids = List<Id>()
+  for part in listed.split(';') {
+    name = part.trim()
+    if name.is_empty() { continue }
+    line = row.line
+    matches = directory.get(unicode.name_key(name))
+      else fail Mistake { line, message: "nobody is called {name}" }
+    others = matches.filter(id => id != row.id)
+    if others.is_empty() {
+      fail Mistake { line, message: "{name} is the child in this row" }
+    }
+
+    [id] = others else fail Mistake {
+      line,
+      message: "several children are called {name}, so add \"of\" and a current class",
+    }
+
+    ids.push(id)
+  }
+
+  ids
+}

@@ -1,0 +1,55 @@
+import ./samples { year_of }
+
+// Returns the line and the message with which a file is refused.
+fn refusal(text: Str) -> Text {
+  _ = with_children(year_of("Ann"), text) catch e {
+    return match e {
+      Mistake(mistake) => "{mistake.line}: {mistake.message}"
+      csv.ParseError(problem) => "{problem.line}: not CSV"
+    }
+  }
+
+  "accepted"
+}
+
+test "rows can name later rows, and children who were here already" {
+  text = "\u{feff}Name, Class,Status,Support,Friends,Apart\r\nBo,a,,High,cy; ANN;,\r\n,,,,,\r\nCy,B,expected,,,Ann\r\n"
+  expect with_children(year_of("Ann"), text)
+    == year_of("Ann Bo:A:high Cy:B:kept Bo>Cy Bo>Ann Cy!Ann")
+}
+
+test "a new class is added, and a note's line breaks become spaces" {
+  year =
+    with_children(year_of(""), "Name,Current class,Class,Note\nنور علي,3B,D,\"Twin,\nsee file\"")
+  expect year.letters() == ['A', 'B', 'C', 'D']
+  expect year.child(1).details
+    == Details { name: "نور علي", current_class: "3B", note: "Twin, see file" }
+}
+
+test "namesakes are told apart by their current class" {
+  start = "Name,Current class,Friends\nAli,3A,\nAli,3B,\n"
+  expect with_children(year_of(""), start + "Bo,3A,Ali of 3b").child(3).friends == [2]
+  expect refusal(start + "Bo,3A,Ali").starts_with("4: several children are called Ali")
+}
+
+test "a mistake is refused, with its line" {
+  expect refusal("Name,Seperate\nBo,Ann").starts_with("1: \"seperate\" isn't one of these columns")
+  expect refusal("Class\nA") == "1: there's no Name column"
+  expect refusal("Name,Apart\nBo,\nCy,Anne") == "3: nobody is called Anne"
+  expect refusal("Name,Friends\nBo,Bo") == "2: Bo is the child in this row"
+  expect refusal("Name\nann").starts_with("2: ann is already here")
+  expect refusal("Name,Class\n,A") == "2: Only a kept place can have no name."
+  expect refusal("Name,Class\nBo,4A") == "2: the class must be one letter"
+  expect refusal("Name,Support\nBo,yes") == "2: the support must be none, some or high"
+  expect refusal("Name,Status\nBo,gone") == "2: the status must be enrolled, expected or left"
+  expect refusal("Name,Class,Status\nBo,A,left") == "2: a child who has left can't have a class"
+  expect refusal("Name,Class\nBo") == "2: not CSV"
+  expect refusal("Name,Apart,apart\nBo,,Ann") != "accepted"
+  expect refusal("") != "accepted"
+}
+
+test "a damaged file never causes a panic" (position: u8, replacement: Text) {
+  text = "Name,Class,Status,Support,Friends,Apart\nBo,A,,high,Cy;Ann,\nCy,B,expected,,,Ann\n"
+  at = position % text.size
+  _ = refusal("{text[..at]}{replacement}{text[at + 1..]}")
+}
