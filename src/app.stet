@@ -2,7 +2,7 @@
 // about the screen or the disk.
 import ./concerns { Concern }
 import ./names { label, name_of, sort_key }
-import ./year { Id, Letter, Year }
+import ./year { Details, Id, Letter, Year }
 
 const max_undo_steps = 500
 
@@ -85,6 +85,25 @@ pub fn App.place_selected(edit self, class: Letter?) {
     if class is some(letter) { "{name} is in {letter}." } else { "{name} is unplaced." },
   )
   @select(if class is none { id } else { next })
+}
+
+pub fn App.add(edit self, details: Details) {
+  var after = copy @year.value
+  id = after.add(details)
+  @change(after, "{label(after, id)} is added.")
+  @select(id)
+}
+
+pub fn App.set_details(edit self, id: Id, details: Details) {
+  var after = copy @year.value
+  after.set_details(id, details)
+  @change(after, "{label(after, id)} is updated.")
+}
+
+pub fn App.delete(edit self, id: Id) {
+  var after = copy @year.value
+  after.delete(id)
+  @change(after, "{label(@year, id)} is deleted.")
 }
 
 pub fn App.next_order(edit self) {

@@ -11,14 +11,16 @@ pub const right = "\x1b[C"
 pub const backspace = "\x7f"
 pub const escape = "\x1b"
 
-pub data Driver { app: App, session: ui.Session }
+pub data Driver { screen: view.Screen, session: ui.Session }
 
 pub fn Driver.new(year: Year) -> Driver {
-  Driver { app: App.new(year), session: ui.Session.new((80, 24)) }
+  Driver { screen: view.Screen { app: App.new(year) }, session: ui.Session.new((80, 24)) }
 }
 
+pub fn Driver.year(self) -> Year { @screen.app.year.value }
+
 pub fn Driver.frame(edit self) -> Frame {
-  @session.render((edit provider) => with ui.View = edit provider { view.show(edit @app) })
+  @session.render((edit provider) => with ui.View = edit provider { view.show(edit @screen) })
 }
 
 pub fn Driver.press(edit self, keys: Str) {

@@ -30,29 +30,29 @@ const save_retry_interval = 2s
 type Failure { message: LogLine }
 
 // `saved` is what the folder holds, or none if a failed save has left that in doubt.
-type State { app: App, saved: Frozen<Year>? }
+type State { screen: view.Screen, saved: Frozen<Year>? }
 
 fn save_changes(path: Path, edit state: State) {
-  if state.saved == state.app.year { return }
+  if state.saved == state.screen.app.year { return }
   state.saved = none
-  folder.save(path, state.app.year)
-  state.saved = state.app.year
-  state.app.save_failure = none
+  folder.save(path, state.screen.app.year)
+  state.saved = state.screen.app.year
+  state.screen.app.save_failure = none
 }
 
 // A change is saved before it's drawn. After a failure, work goes on and a timer tries again.
 fn autosave(path: Path, edit state: State) {
-  if state.app.save_failure is none or ui.every("save", save_retry_interval) {
-    save_changes(path, edit state) catch e { state.app.save_failure = "{e}" }
+  if state.screen.app.save_failure is none or ui.every("save", save_retry_interval) {
+    save_changes(path, edit state) catch e { state.screen.app.save_failure = "{e}" }
   }
 }
 
 fn run_table(path: Path, year: Year) -> ui.Ending {
   app = App.new(year)
-  var state = State { saved: app.year, app }
+  var state = State { saved: app.year, screen: view.Screen { app } }
   (ending, received) = terminal.full_screen(time_to_stop, screen => with ScreenIo = screen.io() {
     ui.run(edit state, (edit draft, edit provider) => with ui.View = edit provider {
-      view.show(edit draft.app)
+      view.show(edit draft.screen)
       autosave(path, edit draft)
     })
   }) catch e {

@@ -3,15 +3,11 @@ import extra/term_ui as ui
 import extra/tui { Run, Style }
 import ./app { App }
 import ./balance
+import ./child_form { Form }
 import ./friendships { are_together, lacks_friend }
 import ./names { label_with_class, name_of, whereabouts }
-import ./year { Id, Letter, Year }
-
-const plain = Style {}
-const muted = Style { dim: true }
-const strong = Style { bold: true }
-const attention = Style { color: :yellow, bold: true }
-const alarm = Style { color: :red, bold: true }
+import ./styles { alarm, attention, done, muted, plain, strong }
+import ./year { Details, Id, Letter, Year }
 
 table Column | title: Str | width: ui.Length {
   name       | "Child"    | :fill
@@ -21,8 +17,27 @@ table Column | title: Str | width: ui.Length {
   friends    | "Friends"  | :fixed(7)
 }
 
+pub type Dialog = child(Form)
+
+pub data Screen { app: App, dialog: Dialog? = none }
+
 // This runs again after every key, so the state changes only inside a handler.
-pub fn show(edit app: App) {
+pub fn show(edit screen: Screen) {
+  overview(edit screen.app)
+  commands(edit screen.app, edit screen.dialog)
+  if edit screen.dialog is some(dialog) and show_dialog(edit screen.app, edit dialog) {
+    screen.dialog = none
+  }
+}
+
+// Returns true when the dialog should close.
+fn show_dialog(edit app: App, edit dialog: Dialog) -> Bool {
+  match edit dialog {
+    :child(form) => child_form.show(edit app, edit form)
+  }
+}
+
+fn overview(edit app: App) {
   heading(app)
   ui.separator()
   ui.row(height: :fill, gap: 1, () => {
@@ -33,12 +48,8 @@ pub fn show(edit app: App) {
 
   ui.separator()
   ui.column(height: :fixed(4), () => if app.selected() is some(id) { child_details(app.year, id) })
-  ui.text(
-    app.notice.text,
-    style: if app.notice.is_warning { alarm } else { Style { color: :green } },
-  )
+  ui.text(app.notice.text, style: if app.notice.is_warning { alarm } else { done })
   if app.save_failure is some(reason) { ui.text("NOT SAVED: {reason}", style: alarm) }
-  commands(edit app)
 }
 
 fn heading(app: App) {
@@ -61,7 +72,10 @@ fn attention_if(is_needed: Bool) -> Style {
 }
 
 fn placement_table(edit app: App) {
-  if app.rows.is_empty() { return ui.text("There are no children yet.", width: :fill) }
+  if app.rows.is_empty() {
+    return ui.text("There are no children yet. Press n to add one.", width: :fill)
+  }
+
   columns = Column.all.map(column => ui.TableColumn { title: column.title, width: column.width })
   app.row = ui.table_list("children", columns, app.rows.size, app.row, (row, column) => {
     (text, style) = cell(app.year, app.rows[row], Column.all[column])
@@ -136,7 +150,7 @@ fn detail(title: Str, text: Str) {
 }
 
 // Commands keep clear of a to l, which are classes.
-fn commands(edit app: App) {
+fn commands(edit app: App, edit dialog: Dialog?) {
   ui.on_event(event => {
     :key(:char(typed), :plain) = event else return false
     app.place_selected(class_for_key(typed) else return false)
@@ -144,6 +158,17 @@ fn commands(edit app: App) {
   })
 
   if ui.is_pressed(:backspace) or ui.is_pressed(:delete) { app.place_selected(none) }
+  if app.selected() is some(id) {
+    if ui.is_pressed(:enter, help: "edit") {
+      dialog = :child(Form { id, details: app.year.child(id).details })
+    }
+  }
+
+  if ui.is_pressed(:char('n'), help: "new") { dialog = :child(Form {}) }
+  if ui.is_pressed(:char('+'), help: "keep a place") {
+    app.add(Details { name: "", status: :expected })
+  }
+
   if ui.is_pressed(:char('o'), help: "order") { app.next_order() }
   if ui.is_pressed(:char('u'), help: "undo") { app.undo() }
   if ui.is_pressed(:char('q'), help: "quit") { quit_if_saved(edit app) }

@@ -5,7 +5,7 @@ test "classes are typed straight down the column, and the totals follow" {
   var screen = Driver.new(year_of("Ann Bo Cy Di Ann>Bo"))
   expect screen.words().contains("4 unplaced") and screen.selection() == "Ann unplaced 0 of 1"
   screen.press("aAb")
-  expect screen.app.year.value == year_of("Ann:A Bo:A Cy:B Di Ann>Bo")
+  expect screen.year() == year_of("Ann:A Bo:A Cy:B Di Ann>Bo")
   expect screen.words().contains("1 unplaced") and screen.selection() == "Di unplaced"
   expect screen.words().contains("Ann A 1 of 1 │ A 2 0 0 0 0")
 }
@@ -22,7 +22,7 @@ test "a move that leaves someone else alone warns, and can be undone" {
   screen.press("b")
   expect screen.words().contains("Ann is in B. Now without a requested friend: Bo.")
   screen.press("u")
-  expect screen.app.year.value == year and screen.selection() == "Ann A"
+  expect screen.year() == year and screen.selection() == "Ann A"
   screen.press("u")
   expect screen.words().contains("There's nothing to undo.")
 }
@@ -39,13 +39,13 @@ test "a missing class, or a child who has left, is refused" {
   screen.press("d")
   expect screen.words().contains("There's no class D.") and screen.selection() == "Bo A"
   screen.press(down + "a")
-  expect screen.words().contains("Ann has left") and screen.app.year.value == year
+  expect screen.words().contains("Ann has left") and screen.year() == year
 }
 
 test "in order of class, typing goes on to the child who was next" {
   var screen = Driver.new(year_of("Ann:B Bo Cy Di"))
   screen.press("o" + up + up + up + "ca")
-  expect screen.app.year.value == year_of("Ann:B Bo:C Cy:A Di")
+  expect screen.year() == year_of("Ann:B Bo:C Cy:A Di")
 }
 
 test "a screen of any size can be drawn" (columns: u8, rows: u8) {

@@ -1,0 +1,46 @@
+import ./driver { Driver, escape, right }
+import ./samples { after_leaving, year_of }
+
+test "a new arrival is added and selected, ready for a class" {
+  var screen = Driver.new(year_of("Ann:A Zed:B"))
+  screen.press("n Lea  Haddad \t3B\t{right}{right}\t\tquiet\r")
+  expect screen.selection() == "Lea Haddad 3B unplaced high"
+  screen.press("c")
+  expect screen.year().class_of(3) == 'C' and screen.year().child(3).details.note == "quiet"
+}
+
+test "a blank or repeated name is refused, and Esc changes nothing" {
+  var screen = Driver.new(year_of("Ann:A"))
+  screen.press("n\r")
+  expect screen.words().contains("Only a kept place can have no name.")
+  screen.press("ANN\r")
+  expect screen.words().contains("ANN is already here.")
+  screen.press(escape)
+  expect screen.year() == year_of("Ann:A") and screen.screen.dialog is none
+}
+
+test "a kept place goes to the child who arrives" {
+  var screen = Driver.new(year_of(""))
+  screen.press("+b")
+  expect screen.selection() == "Kept place B kept"
+  screen.press("\rNoor\t\t\t\x1b[D\r")
+  expect screen.year() == year_of("Noor:B")
+}
+
+test "a child who leaves is kept on record, and their friend is warned about" {
+  year = year_of("Ann:A Bo:A Bo>Ann")
+  var screen = Driver.new(year)
+  screen.press("\r\t\t\t{right}{right}\r")
+  expect screen.year() == after_leaving(year, "Ann")
+  expect screen.words().contains("Now without a requested friend: Bo.")
+}
+
+test "deleting a record warns too, and can be undone" {
+  year = year_of("Ann:A Bo:A Bo>Ann")
+  var screen = Driver.new(year)
+  screen.press("\r\t\t\t\t\t\r")
+  expect screen.words().contains("Ann is deleted. Now without a requested friend: Bo.")
+  expect screen.year().children.size == 1
+  screen.press("u")
+  expect screen.year() == year
+}
