@@ -100,6 +100,20 @@ pub fn App.set_details(edit self, id: Id, details: Details) {
   @change(after, "{label(after, id)} is updated.")
 }
 
+pub fn App.set_request(edit self, id: Id, friend: Id, is_wanted: Bool) {
+  var after = copy @year.value
+  after.set_request(id, friend, is_wanted)
+  verb = if is_wanted { "asks" } else { "no longer asks" }
+  @change(after, "{label(after, id)} {verb} to be with {label(after, friend)}.")
+}
+
+pub fn App.set_separation(edit self, a: Id, b: Id, is_wanted: Bool) {
+  var after = copy @year.value
+  after.set_separation(a, b, is_wanted)
+  verb = if is_wanted { "are" } else { "are no longer" }
+  @change(after, "{label(after, a)} and {label(after, b)} {verb} to be kept apart.")
+}
+
 pub fn App.delete(edit self, id: Id) {
   var after = copy @year.value
   after.delete(id)

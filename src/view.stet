@@ -6,6 +6,7 @@ import ./balance
 import ./child_form { Form }
 import ./friendships { are_together, lacks_friend }
 import ./names { label_with_class, name_of, whereabouts }
+import ./picker { Picker }
 import ./styles { alarm, attention, done, muted, plain, strong }
 import ./year { Details, Id, Letter, Year }
 
@@ -17,7 +18,7 @@ table Column | title: Str | width: ui.Length {
   friends    | "Friends"  | :fixed(7)
 }
 
-pub type Dialog = child(Form)
+pub type Dialog = child(Form) | picker(Picker)
 
 pub data Screen { app: App, dialog: Dialog? = none }
 
@@ -34,6 +35,7 @@ pub fn show(edit screen: Screen) {
 fn show_dialog(edit app: App, edit dialog: Dialog) -> Bool {
   match edit dialog {
     :child(form) => child_form.show(edit app, edit form)
+    :picker(search) => picker.show(edit app, edit search)
   }
 }
 
@@ -162,6 +164,16 @@ fn commands(edit app: App, edit dialog: Dialog?) {
     if ui.is_pressed(:enter, help: "edit") {
       dialog = :child(Form { id, details: app.year.child(id).details })
     }
+
+    if ui.is_pressed(:char('r'), help: "requests") {
+      dialog = :picker(Picker { purpose: :friend_of(id) })
+    }
+
+    if ui.is_pressed(:char('x'), help: "apart") {
+      dialog = :picker(Picker { purpose: :apart_from(id) })
+    }
+
+    if ui.is_pressed(:char('/'), help: "find") { dialog = :picker(Picker { purpose: :find }) }
   }
 
   if ui.is_pressed(:char('n'), help: "new") { dialog = :child(Form {}) }
