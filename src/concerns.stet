@@ -60,5 +60,14 @@ pub fn warnings(before: Year, after: Year) -> List<Text> {
     sentences.push("Now without a requested friend: {names.labels(after, alone)}.")
   }
 
+  // Removing a class unplaces all of its children, which may not have been meant.
+  displaced = after.children.count((id, child) => {
+    child.is_unplaced() and before.class_of(id) is some(letter) and not after.classes.has(letter)
+  })
+
+  if displaced > 0 {
+    sentences.push("{displaced.with_noun("child is", "children are")} now unplaced.")
+  }
+
   sentences
 }

@@ -4,6 +4,7 @@ import extra/tui { Run, Style }
 import ./app { App }
 import ./balance
 import ./child_form { Form }
+import ./class_form
 import ./friendships { are_together, lacks_friend }
 import ./names { label_with_class, name_of, whereabouts }
 import ./picker { Picker }
@@ -18,7 +19,7 @@ table Column | title: Str | width: ui.Length {
   friends    | "Friends"  | :fixed(7)
 }
 
-pub type Dialog = child(Form) | picker(Picker)
+pub type Dialog = child(Form) | picker(Picker) | classes(class_form.Form)
 
 pub data Screen { app: App, dialog: Dialog? = none }
 
@@ -36,6 +37,7 @@ fn show_dialog(edit app: App, edit dialog: Dialog) -> Bool {
   match edit dialog {
     :child(form) => child_form.show(edit app, edit form)
     :picker(search) => picker.show(edit app, edit search)
+    :classes(form) => class_form.show(edit app, edit form)
   }
 }
 
@@ -181,6 +183,7 @@ fn commands(edit app: App, edit dialog: Dialog?) {
     app.add(Details { name: "", status: :expected })
   }
 
+  if ui.is_pressed(:char('m'), help: "classes") { dialog = :classes(class_form.Form(app.year)) }
   if ui.is_pressed(:char('o'), help: "order") { app.next_order() }
   if ui.is_pressed(:char('u'), help: "undo") { app.undo() }
   if ui.is_pressed(:char('q'), help: "quit") { quit_if_saved(edit app) }
