@@ -9,6 +9,7 @@ import ./friendships { are_together, lacks_friend }
 import ./names { label_with_class, name_of, whereabouts }
 import ./picker { Picker }
 import ./styles { alarm, attention, done, muted, plain, strong }
+import ./swap_list { SwapList }
 import ./year { Details, Id, Letter, Year }
 
 table Column | title: Str | width: ui.Length {
@@ -19,7 +20,12 @@ table Column | title: Str | width: ui.Length {
   friends    | "Friends"  | :fixed(7)
 }
 
-pub type Dialog = child(Form) | picker(Picker) | classes(class_form.Form)
+pub type Dialog =
+  | child(Form)
+  | picker(Picker)
+  | classes(class_form.Form)
+  | swaps(SwapList)
+  | concerns(Size)
 
 pub data Screen { app: App, dialog: Dialog? = none }
 
@@ -36,9 +42,36 @@ pub fn show(edit screen: Screen) {
 fn show_dialog(edit app: App, edit dialog: Dialog) -> Bool {
   match edit dialog {
     :child(form) => child_form.show(edit app, edit form)
+    :swaps(list) => swap_list.show(edit app, edit list)
+    :concerns(row) => concern_list(edit app, edit row)
     :picker(search) => picker.show(edit app, edit search)
     :classes(form) => class_form.show(edit app, edit form)
   }
+}
+
+fn concern_list(edit app: App, edit selected: Size) -> Bool {
+  var is_done = false
+  ui.dialog("concerns", "Unresolved concerns", width: :fixed(78), () => {
+    if app.concerns.is_empty() { ui.text("There are none.") }
+    selected = ui.list("concerns", app.concerns.size, selected, height: :at_most(16), row => {
+      concern = app.concerns[row]
+      ui.row(() => {
+        ui.label(concern.kind.heading, style: strong, width: :fixed(21))
+        ui.text(concern.text, width: :fill)
+      })
+    })
+
+    ui.label("↑↓ choose   Enter go to the child   Esc close", style: muted)
+
+    if ui.is_pressed(:enter) {
+      app.select(app.concerns.get(selected)?.about.first())
+      is_done = true
+    }
+
+    if ui.is_pressed(:escape) { is_done = true }
+  })
+
+  is_done
 }
 
 fn overview(edit app: App) {
@@ -183,6 +216,8 @@ fn commands(edit app: App, edit dialog: Dialog?) {
     app.add(Details { name: "", status: :expected })
   }
 
+  if ui.is_pressed(:char('s'), help: "swaps") { dialog = :swaps(SwapList(app.year)) }
+  if ui.is_pressed(:char('v'), help: "concerns") { dialog = :concerns(0) }
   if ui.is_pressed(:char('m'), help: "classes") { dialog = :classes(class_form.Form(app.year)) }
   if ui.is_pressed(:char('o'), help: "order") { app.next_order() }
   if ui.is_pressed(:char('u'), help: "undo") { app.undo() }

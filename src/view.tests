@@ -53,3 +53,11 @@ test "a screen of any size can be drawn" (columns: u8, rows: u8) {
   screen.session.resize((Int(columns), Int(rows)))
   screen.press("b")
 }
+
+test "the concerns are listed, and Enter goes to the child" {
+  var screen = Driver.new(year_of("Ann:A Bo:B Cy:C Di Cy>Ann"))
+  screen.press("v")
+  expect screen.selection() == "Not placed Di has no class."
+  screen.press(down + "\r")
+  expect screen.selection() == "Cy C 0 of 1"
+}

@@ -1,0 +1,91 @@
+// The dialog that offers swaps.
+import extra/term_ui as ui
+import ./app { App }
+import ./balance { Measure }
+import ./names { label, label_with_class }
+import ./styles { muted, strong }
+import ./swaps { Suggestion, Swap, swapped }
+import ./year { Year }
+
+// As many as fit on a screen of 24 rows.
+const offer_count = 6
+
+type Offer { swap: Swap, action: Text, reasons: Text }
+
+// The offers are for the year group as it stands, so they're made again after each swap.
+pub type SwapList { offers: List<Offer>, row: Size = 0 }
+
+pub fn SwapList.new(year: Year) -> SwapList {
+  SwapList {
+    offers: swaps.suggest(year, offer_count).map(each => {
+      Offer { swap: each.swap, action: action(year, each.swap), reasons: reasons(year, each) }
+    }),
+  }
+}
+
+// Returns true when the dialog should close.
+pub fn show(edit app: App, edit list: SwapList) -> Bool {
+  var is_done = false
+  ui.dialog("swaps", "Suggested swaps", width: :fixed(78), () => {
+    if list.offers.is_empty() {
+      ui.text("No single swap makes anything better without harm.")
+    }
+
+    list.row = ui.list("offers", list.offers.size, list.row, height: :fit, row => {
+      offer = list.offers[row]
+      ui.text(offer.action, style: strong)
+      ui.row(padding: (2, 0), () => ui.text(offer.reasons))
+    })
+
+    ui.label("↑↓ choose   Enter make this swap   u undo   Esc close", style: muted)
+
+    if list.offers.get(list.row)?.swap is some(swap) and ui.is_pressed(:enter) {
+      app.change(swapped(app.year, swap), outcome(app.year, swap))
+      list = SwapList.new(app.year)
+    }
+
+    if ui.is_pressed(:char('u')) {
+      app.undo()
+      list = SwapList.new(app.year)
+    }
+
+    if ui.is_pressed(:escape) { is_done = true }
+  })
+
+  is_done
+}
+
+fn action(year: Year, swap: Swap) -> Text {
+  child = label_with_class(year, swap.child)
+  partner = swap.partner else return "Move {child} to {swap.to}"
+  "Swap {child} with {label_with_class(year, partner)}"
+}
+
+fn outcome(year: Year, swap: Swap) -> Text {
+  moved = "{label(year, swap.child)} is in {swap.to}"
+  partner = swap.partner else return "{moved}."
+  "{moved}, and {label(year, partner)} is in {swap.from}."
+}
+
+// Gives each count that changes, for both classes, before and after.
+fn reasons(year: Year, suggestion: Suggestion) -> Text {
+  Suggestion { swap, benefit } = suggestion
+  after = swapped(year, swap)
+  var parts = List<Text>()
+  if benefit.pairs_separated > 0 {
+    parts.push("separates {benefit.pairs_separated.with_noun("pair", "pairs")}")
+  }
+
+  if benefit.friends_found > 0 { parts.push("{benefit.friends_found} more with a friend") }
+  for measure in Measure.all {
+    was = counts(year, swap, measure)
+    now = counts(after, swap, measure)
+    if was != now { parts.push("{measure.label} {was} → {now}") }
+  }
+
+  parts.join(", ")
+}
+
+fn counts(year: Year, swap: Swap, measure: Measure) -> Text {
+  "{balance.count(year, swap.from, measure)}:{balance.count(year, swap.to, measure)}"
+}

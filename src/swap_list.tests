@@ -1,0 +1,35 @@
+import ./driver { Driver, down }
+import ./friendships { does_no_harm }
+import ./samples { Sketch, year_of }
+
+test "an offer says what it improves, and Enter makes it" {
+  var screen =
+    Driver.new(year_of("Ann:A:high Bo:A:high Cy:B Di:B:kept Ed:C:kept Flo:C:kept Ann>Di"))
+  screen.press("s")
+  expect screen.selection()
+    == "Swap Ann (A) with Cy (B) 1 more with a friend, language support 2:0 → 1:1, high support 2:0 → 1:1"
+  screen.press("\r")
+  expect screen.year() == year_of("Ann:B:high Bo:A:high Cy:A Di:B:kept Ed:C:kept Flo:C:kept Ann>Di")
+  expect screen.words().contains("Ann is in B, and Cy is in A.")
+  expect screen.words().contains("No single swap")
+}
+
+test "the offers are made again after a swap, and after an undo" {
+  // Each of these moves is safe alone, but together they would join Ann and Cy.
+  year = year_of("Ann:A Bo:A:kept Cy:B Di:B:kept Ann!Cy")
+  var screen = Driver.new(year)
+  screen.press("s{down}\r\r")
+  expect screen.year() == year_of("Ann:A Bo:A:kept Cy:C Di:B:kept Ann!Cy")
+  screen.press("u")
+  expect screen.year() == year and screen.selection() == "Move Ann (A) to C size 2:0 → 1:1"
+}
+
+test "whichever offers are taken, nobody is harmed" (sketch: Sketch, choices: [Bool; 8]) {
+  var screen = Driver.new(sketch.year())
+  screen.press("s")
+  for is_taken in choices {
+    before = screen.year()
+    screen.press(if is_taken { "\r" } else { down })
+    expect does_no_harm(before, screen.year()) and not screen.screen.app.notice.is_warning
+  }
+}
