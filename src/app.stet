@@ -120,6 +120,18 @@ pub fn App.delete(edit self, id: Id) {
   @change(after, "{label(@year, id)} is deleted.")
 }
 
+// A child who is unplaced is on no class list, which mustn't go unnoticed.
+pub fn App.report_printed(edit self) {
+  text = "Ready to print: for-parents/class-lists.html and staff-only/concerns.html."
+  missing =
+    @year.children.count((_, child) => child.is_unplaced() and child.details.status == :enrolled)
+  if missing == 0 {
+    @notice = Notice { text }
+  } else {
+    @warn("{text}\n{missing.with_noun("unplaced child is", "unplaced children are")} on no list.")
+  }
+}
+
 pub fn App.next_order(edit self) {
   @order = @order.next
   @refresh(@selected())

@@ -107,3 +107,21 @@ test "whatever fails during a save, the year group is the old one or the new one
     scenarios.check_all_or_nothing("y4 --import new.csv")
   })
 }
+
+test "p writes the two sheets apart, and says who is on no list" with scenarios {
+  with_saved(json.encode(year_of("Ann:A Bo:B Cy Ann>Bo")), () => {
+    press(open_table(), "p", "1 unplaced child is on no list.")
+    for_parents = read_file("y4/for-parents/class-lists.html") else panic("there are no lists")
+    for_staff = read_file("y4/staff-only/concerns.html") else panic("there's no staff sheet")
+    expect for_parents.contains("Ann") and not for_parents.contains("asked for")
+    expect for_staff.contains("Ann (A) asked for Bo (B).")
+  })
+}
+
+test "a failure to print is reported" with scenarios {
+  with_saved(json.encode(year_of("Ann:A")), () => {
+    table = open_table()
+    scenarios.set_disk_fault(:full)
+    press(table, "p", "Printing failed")
+  })
+}

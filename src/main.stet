@@ -8,6 +8,7 @@ import json
 import screen_io { ScreenIo }
 import system
 import terminal
+import zone
 import extra/term_ui as ui
 import ./app { App }
 import ./folder
@@ -47,6 +48,18 @@ fn autosave(path: Path, edit state: State) {
   }
 }
 
+fn print_sheets(path: Path, edit app: App) {
+  {
+    today = zone.local(system.time_zone()).to_local(Clock.now()).date
+    folder.print_parent_lists(path, app.year, today)
+    folder.print_staff_sheet(path, app.year, today)
+  } catch e {
+    return app.warn("Printing failed, so the sheets may be out of date: {e}")
+  }
+
+  app.report_printed()
+}
+
 fn run_table(path: Path, year: Year) -> ui.Ending {
   app = App.new(year)
   var state = State { saved: app.year, screen: view.Screen { app } }
@@ -54,6 +67,9 @@ fn run_table(path: Path, year: Year) -> ui.Ending {
     ui.run(edit state, (edit draft, edit provider) => with ui.View = edit provider {
       view.show(edit draft.screen)
       autosave(path, edit draft)
+      if replace(edit draft.screen.wants_printing, false) {
+        print_sheets(path, edit draft.screen.app)
+      }
     })
   }) catch e {
     fail Failure { message: "can't use the terminal: {e}" }

@@ -27,12 +27,13 @@ pub type Dialog =
   | swaps(SwapList)
   | concerns(Size)
 
-pub data Screen { app: App, dialog: Dialog? = none }
+// The view uses no files, so it leaves printing to main.
+pub data Screen { app: App, dialog: Dialog? = none, wants_printing: Bool = false }
 
 // This runs again after every key, so the state changes only inside a handler.
 pub fn show(edit screen: Screen) {
   overview(edit screen.app)
-  commands(edit screen.app, edit screen.dialog)
+  commands(edit screen.app, edit screen.dialog, edit screen.wants_printing)
   if edit screen.dialog is some(dialog) and show_dialog(edit screen.app, edit dialog) {
     screen.dialog = none
   }
@@ -187,7 +188,7 @@ fn detail(title: Str, text: Str) {
 }
 
 // Commands keep clear of a to l, which are classes.
-fn commands(edit app: App, edit dialog: Dialog?) {
+fn commands(edit app: App, edit dialog: Dialog?, edit wants_printing: Bool) {
   ui.on_event(event => {
     :key(:char(typed), :plain) = event else return false
     app.place_selected(class_for_key(typed) else return false)
@@ -218,6 +219,7 @@ fn commands(edit app: App, edit dialog: Dialog?) {
 
   if ui.is_pressed(:char('s'), help: "swaps") { dialog = :swaps(SwapList(app.year)) }
   if ui.is_pressed(:char('v'), help: "concerns") { dialog = :concerns(0) }
+  if ui.is_pressed(:char('p'), help: "print") { wants_printing = true }
   if ui.is_pressed(:char('m'), help: "classes") { dialog = :classes(class_form.Form(app.year)) }
   if ui.is_pressed(:char('o'), help: "order") { app.next_order() }
   if ui.is_pressed(:char('u'), help: "undo") { app.undo() }

@@ -1,0 +1,19 @@
+import ./samples { year_of }
+import ./year { Details }
+
+fn printed(year: Year) -> Text { document(year, time.date(Moment.epoch())).text() }
+
+test "the sheet has each concern with its notes, the totals and the kept places" {
+  var year = year_of("Ann:A:high Bo:A Cy:B Di:C:kept Ed Cy>Ann Ann!Bo")
+  year.set_details(2, Details { name: "Bo", note: "Ask Ms Khan" })
+  sheet = printed(year)
+  expect sheet.contains("3 unresolved concerns")
+  expect sheet.contains("Ann and Bo are both in A.<p><bdi>Bo</bdi>: <bdi>Ask Ms Khan</bdi>")
+  expect sheet.contains("Ed has no class.") and sheet.contains("Cy (B) asked for Ann (A).")
+  expect sheet.contains("<td>A <td>2<td>0<td>1<td>1") and sheet.contains("<li>Di (C)")
+}
+
+test "a settled year group's sheet says so" {
+  sheet = printed(year_of("Ann:A Bo:A Cy:B Di:C Ann>Bo"))
+  expect sheet.contains("0 unresolved concerns") and not sheet.contains("<h2>")
+}
