@@ -134,6 +134,7 @@ pub fn App.report_printed(edit self) {
 
 pub fn App.next_order(edit self) {
   @order = @order.next
+  @notice = Notice { text: "The table is in order of {@order.label}." }
   @refresh(@selected())
 }
 

@@ -26,7 +26,7 @@ pub fn SwapList.new(year: Year) -> SwapList {
 // Returns true when the dialog should close.
 pub fn show(edit app: App, edit list: SwapList) -> Bool {
   var is_done = false
-  ui.dialog("swaps", "Suggested swaps", width: :fixed(78), () => {
+  ui.dialog("swaps", "Suggested swaps", width: :fixed(80), () => {
     if list.offers.is_empty() {
       ui.text("No single swap makes anything better without harm.")
     }

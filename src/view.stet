@@ -6,6 +6,7 @@ import ./balance
 import ./child_form { Form }
 import ./class_form
 import ./friendships { are_together, lacks_friend }
+import ./help
 import ./names { label_with_class, name_of, whereabouts }
 import ./picker { Picker }
 import ./styles { alarm, attention, done, muted, plain, strong }
@@ -26,6 +27,7 @@ pub type Dialog =
   | classes(class_form.Form)
   | swaps(SwapList)
   | concerns(Size)
+  | help
 
 // The view uses no files, so it leaves printing to main.
 pub data Screen { app: App, dialog: Dialog? = none, wants_printing: Bool = false }
@@ -45,6 +47,7 @@ fn show_dialog(edit app: App, edit dialog: Dialog) -> Bool {
     :child(form) => child_form.show(edit app, edit form)
     :swaps(list) => swap_list.show(edit app, edit list)
     :concerns(row) => concern_list(edit app, edit row)
+    :help => help.show()
     :picker(search) => picker.show(edit app, edit search)
     :classes(form) => class_form.show(edit app, edit form)
   }
@@ -52,7 +55,7 @@ fn show_dialog(edit app: App, edit dialog: Dialog) -> Bool {
 
 fn concern_list(edit app: App, edit selected: Size) -> Bool {
   var is_done = false
-  ui.dialog("concerns", "Unresolved concerns", width: :fixed(78), () => {
+  ui.dialog("concerns", "Unresolved concerns", width: :fixed(80), () => {
     if app.concerns.is_empty() { ui.text("There are none.") }
     selected = ui.list("concerns", app.concerns.size, selected, height: :at_most(16), row => {
       concern = app.concerns[row]
@@ -88,6 +91,7 @@ fn overview(edit app: App) {
   ui.column(height: :fixed(4), () => if app.selected() is some(id) { child_details(app.year, id) })
   ui.text(app.notice.text, style: if app.notice.is_warning { alarm } else { done })
   if app.save_failure is some(reason) { ui.text("NOT SAVED: {reason}", style: alarm) }
+  help.reminder()
 }
 
 fn heading(app: App) {
@@ -197,34 +201,28 @@ fn commands(edit app: App, edit dialog: Dialog?, edit wants_printing: Bool) {
 
   if ui.is_pressed(:backspace) or ui.is_pressed(:delete) { app.place_selected(none) }
   if app.selected() is some(id) {
-    if ui.is_pressed(:enter, help: "edit") {
+    if ui.is_pressed(:enter) {
       dialog = :child(Form { id, details: app.year.child(id).details })
     }
 
-    if ui.is_pressed(:char('r'), help: "requests") {
-      dialog = :picker(Picker { purpose: :friend_of(id) })
-    }
+    if ui.is_pressed(:char('r')) { dialog = :picker(Picker { purpose: :friend_of(id) }) }
 
-    if ui.is_pressed(:char('x'), help: "apart") {
-      dialog = :picker(Picker { purpose: :apart_from(id) })
-    }
+    if ui.is_pressed(:char('x')) { dialog = :picker(Picker { purpose: :apart_from(id) }) }
 
-    if ui.is_pressed(:char('/'), help: "find") { dialog = :picker(Picker { purpose: :find }) }
+    if ui.is_pressed(:char('/')) { dialog = :picker(Picker { purpose: :find }) }
   }
 
-  if ui.is_pressed(:char('n'), help: "new") { dialog = :child(Form {}) }
-  if ui.is_pressed(:char('+'), help: "keep a place") {
-    app.add(Details { name: "", status: :expected })
-  }
+  if ui.is_pressed(:char('n')) { dialog = :child(Form {}) }
+  if ui.is_pressed(:char('+')) { app.add(Details { name: "", status: :expected }) }
 
-  if ui.is_pressed(:char('s'), help: "swaps") { dialog = :swaps(SwapList(app.year)) }
-  if ui.is_pressed(:char('v'), help: "concerns") { dialog = :concerns(0) }
-  if ui.is_pressed(:char('p'), help: "print") { wants_printing = true }
-  if ui.is_pressed(:char('m'), help: "classes") { dialog = :classes(class_form.Form(app.year)) }
-  if ui.is_pressed(:char('o'), help: "order") { app.next_order() }
-  if ui.is_pressed(:char('u'), help: "undo") { app.undo() }
-  if ui.is_pressed(:char('q'), help: "quit") { quit_if_saved(edit app) }
-  ui.key_help()
+  if ui.is_pressed(:char('s')) { dialog = :swaps(SwapList(app.year)) }
+  if ui.is_pressed(:char('v')) { dialog = :concerns(0) }
+  if ui.is_pressed(:char('p')) { wants_printing = true }
+  if ui.is_pressed(:char('m')) { dialog = :classes(class_form.Form(app.year)) }
+  if ui.is_pressed(:char('o')) { app.next_order() }
+  if ui.is_pressed(:char('u')) { app.undo() }
+  if ui.is_pressed(:char('?')) { dialog = :help }
+  if ui.is_pressed(:char('q')) { quit_if_saved(edit app) }
 }
 
 fn quit_if_saved(edit app: App) {

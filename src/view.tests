@@ -61,3 +61,12 @@ test "the concerns are listed, and Enter goes to the child" {
   screen.press(down + "\r")
   expect screen.selection() == "Cy C 0 of 1"
 }
+
+test "? explains the keys, and keys do nothing else until it's closed" {
+  var screen = Driver.new(year_of("Ann"))
+  screen.press("?a")
+  expect screen.words().contains("Classes M to Z take a capital.")
+    and screen.year() == year_of("Ann")
+  screen.press("\ra")
+  expect screen.year() == year_of("Ann:A")
+}

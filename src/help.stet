@@ -1,0 +1,80 @@
+// The reminder of the keys at the foot of the screen, and the dialog that explains them.
+import extra/term_ui as ui
+import extra/tui { Run }
+import ./styles { muted, strong }
+
+const placing_keys = [
+  ("a-l", "class"),
+  ("Bksp", "unplace"),
+  ("Enter", "edit"),
+  ("r", "requests"),
+  ("x", "apart"),
+  ("n", "new"),
+  ("+", "keep place"),
+]
+
+const other_keys = [
+  ("s", "swaps"),
+  ("v", "concerns"),
+  ("p", "print"),
+  ("m", "classes"),
+  ("/", "find"),
+  ("o", "order"),
+  ("u", "undo"),
+  ("?", "help"),
+  ("q", "quit"),
+]
+
+const explanations = [
+  ("a to l", "Put the child in that class. Classes M to Z take a capital."),
+  ("Backspace", "Make the child unplaced."),
+  ("Enter", "Edit details, or record that a child has arrived or left."),
+  ("r  x", "Add or remove a friend request, or a separation."),
+  ("n  +", "Add a child, or keep a place for one who arrives later."),
+  ("s  v", "See suggested swaps, or the unresolved concerns."),
+  ("p", "Write the lists for parents and the sheet for staff."),
+  ("m", "Set the title, and add, name or remove classes."),
+  ("/  o", "Find a child, or change the table's order."),
+  ("u  q", "Undo, or quit. Each change is saved as you make it."),
+  ("", ""),
+  ("Now", "The class that the child is in this year."),
+  ("clash", "They're with a child whom they must be separated from."),
+  ("Friends", "How many of those they asked for are in their class."),
+  ("Size, Kept", "The class's places, and how many of them are kept."),
+  ("Lang, High", "How many need language support, and how many need a lot."),
+  ("Alone", "How many have none of the friends that they asked for."),
+]
+
+pub fn reminder() {
+  key_line(placing_keys)
+  key_line(other_keys)
+}
+
+fn key_line(keys: [(Str, Str)]) {
+  var runs = List<Run>()
+  for (key, action) in keys {
+    if not runs.is_empty() { runs.push(Run { text: "  " }) }
+    runs.push(Run { text: key, style: strong })
+    runs.push(Run { text: " {action}", style: muted })
+  }
+
+  ui.styled_text(runs)
+}
+
+// Returns true when the dialog should close.
+pub fn show() -> Bool {
+  var is_done = false
+  ui.dialog("help", "Help", width: :fixed(80), () => {
+    for (term, meaning) in explanations {
+      ui.row(() => {
+        ui.label(term, style: strong, width: :fixed(12))
+        ui.text(meaning, width: :fill)
+      })
+    }
+
+    ui.label("Esc close", style: muted)
+    is_done = ui.is_pressed(:escape) or ui.is_pressed(:enter)
+  })
+
+  is_done
+}
