@@ -13,12 +13,16 @@ import ./styles { alarm, attention, done, muted, plain, strong }
 import ./swap_list { SwapList }
 import ./year { Details, Id, Letter, Year }
 
-table Column | title: Str | width: ui.Length {
-  name       | "Child"    | :fill
-  now        | "Now"      | :at_most(6)
-  class      | "Class"    | :fixed(8)
-  support    | "Lang"     | :fixed(4)
-  friends    | "Friends"  | :fixed(7)
+// A wide screen has room to name everyone's requested friends.
+const wide_table = 80
+
+table Column | title: Str  | width: ui.Length {
+  name       | "Child"     | :fixed(28)
+  now        | "Now"       | :at_most(6)
+  class      | "Class"     | :fixed(8)
+  support    | "Lang"      | :fixed(4)
+  friends    | "Friends"   | :fixed(7)
+  asked_for  | "Asked for" | :fill
 }
 
 pub type Dialog =
@@ -82,7 +86,7 @@ fn overview(edit app: App) {
   heading(app)
   ui.separator()
   ui.row(height: :fill, gap: 1, () => {
-    placement_table(edit app)
+    ui.with_size((width, _) => placement_table(edit app, width >= wide_table))
     ui.separator()
     class_totals(app.year)
   })
@@ -113,14 +117,19 @@ fn attention_if(is_needed: Bool) -> Style {
   if is_needed { attention } else { plain }
 }
 
-fn placement_table(edit app: App) {
+fn placement_table(edit app: App, is_wide: Bool) {
   if app.rows.is_empty() {
     return ui.text("There are no children yet. Press n to add one.", width: :fill)
   }
 
-  columns = Column.all.map(column => ui.TableColumn { title: column.title, width: column.width })
+  shown = Column.all.filter(column => is_wide or column != :asked_for)
+  columns = shown.map(column => ui.TableColumn {
+    title: column.title,
+    width: if column == :name and not is_wide { :fill } else { column.width },
+  })
+
   app.row = ui.table_list("children", columns, app.rows.size, app.row, (row, column) => {
-    (text, style) = cell(app.year, app.rows[row], Column.all[column])
+    (text, style) = cell(app.year, app.rows[row], shown[column])
     ui.label(text, style: style)
   })
 }
@@ -139,6 +148,7 @@ fn cell(year: Year, id: Id, column: Column) -> (Text, Style) {
     :class => (whereabouts(year, id), usual)
     :support if child.details.support == :no_support => ("", usual)
     :support => (child.details.support.label, usual)
+    :asked_for => (with_classes(year, child.friends), muted)
     :friends if child.friends.is_empty() => ("", usual)
     :friends => {
       together = child.friends.count(friend => are_together(year, id, friend))

@@ -70,3 +70,9 @@ test "? explains the keys, and keys do nothing else until it's closed" {
   screen.press("\ra")
   expect screen.year() == year_of("Ann:A")
 }
+
+test "a wide screen names each child's requested friends" {
+  var screen = Driver.new(year_of("Ann:A Bo:B Ann>Bo"))
+  screen.session.resize((120, 24))
+  expect screen.selection() == "Ann A 0 of 1 Bo (B)"
+}
