@@ -1,39 +1,81 @@
-// Types into the built program, PROGRAM, on a terminal of its own, and checks what it draws.
-//
-// Keep this to starting, a key or two and quitting. Test whole screens with a ui.Session.
+// Takes the built program, PROGRAM, through a summer's work on a terminal of its own. The year
+// group is far larger than a real one, with 1,040 children in all 26 classes.
 import exec
+import io
 import net
 import settings
 import tasks
 import extra/tui
+import /src/folder
+import /src/spreadsheet
+import /src/year { Year }
 
-// Plays the program's output on `screen`, which is a terminal emulator, until that shows `text`.
-fn wait_for(terminal: net.Conn, edit screen: tui.Pane, text: Str) {
+const child_count = 1040
+const letters = "ABCDEFGHIJKLMNOPQRSTUVWXYZ"
+
+fn name(number: Int) -> Text { "Child {(number % child_count).zero_pad(4)}" }
+
+// The classes are uneven and most children lack a friend, so there's a great deal to suggest. The
+// first child is unplaced.
+fn children_csv() -> Text {
+  var text = "Name,Class,Support,Friends,Apart,Note\n"
+  for n in 0..child_count {
+    class = if n == 0 { "" } else { "{Char(letters[n % 31 % 26])}" }
+    support = ["high", "some", "", "", "", "", ""][n % 7]
+    friends = "{name(n + 1)};{name(n + 7)};{name(n + 100)}"
+    apart = if n % 50 == 1 { name(n + 31) } else { "" }
+    text.add("{name(n)},{class},{support},{friends},{apart},Private {n}\n")
+  }
+
+  text
+}
+
+// Types the keys, and plays the program's output on `screen` until that shows `text`.
+fn press(terminal: net.Conn, edit screen: tui.Pane, keys: Str, text: Str) {
+  terminal.add(keys.bytes)
+  started = Clock.monotonic()
   while not screen.frame(0).text().contains(text) {
-    output = tasks.limit_waits(10s, () => terminal.next()) catch _ { none }
+    output = tasks.limit_waits(30s, () => terminal.next()) catch _ { none }
     _ = screen.push(output else panic("it didn't show {text}, but {screen.frame(0).text()}"))
   }
+
+  Console.print("{Clock.monotonic() - started} to show {text}")
 }
 
 fn main() {
   program = settings.program("PROGRAM") else panic("PROGRAM isn't set")
+  io.make_folders("year4")
+  folder.save("year4", spreadsheet.with_children(Year.starting(), children_csv()))
+
   options = exec.Start {
     input: :terminal,
     output: :terminal,
-    rows: 24,
-    columns: 80,
+    rows: 40,
+    columns: 120,
     input_permit: exec.any_input(),
   }
 
   :started(child) = exec.start("{program} year4", options) else panic("it didn't start")
   terminal = Exec.stream(child, :input) else panic("it has no terminal")
-  var screen = tui.Pane.new(80, 24, 0)
-  wait_for(terminal, edit screen, "0 unplaced")
-  terminal.add("u".bytes)
-  wait_for(terminal, edit screen, "nothing to undo")
-  terminal.add("q".bytes)
+  var screen = tui.Pane.new(120, 40, 0)
+  press(terminal, edit screen, "", "1 unplaced")
+  press(terminal, edit screen, "Z", "Child 0000 is in Z.")
+  press(terminal, edit screen, "p", "Ready to print")
+  press(terminal, edit screen, "/1039\ra", "Child 1039 is in A.")
+  press(terminal, edit screen, "s", "separates 2 pairs")
+  press(terminal, edit screen, "u", "Undone")
+
+  // Esc is sent in kitty's form, since a plain one would join with the q to make Alt-Q.
+  terminal.add("\x1b[27uq".bytes)
 
   // Read to the end, since it can't end while the terminal's buffer is full.
   while tasks.limit_waits(10s, () => terminal.next()) is not none {}
   if not exec.wait_for_end(child) is :exited(0) { panic("it didn't end cleanly") }
+
+  lists = io.read_text("year4/for-parents/class-lists.html")
+  if lists.count("Child ") != child_count { panic("a child isn't on exactly one list") }
+  if lists.contains("Private") { panic("a note is on a list for parents") }
+  if not io.read_text("year4/staff-only/concerns.html").contains("Private") {
+    panic("the staff sheet has no notes")
+  }
 }
