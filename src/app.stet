@@ -46,13 +46,13 @@ pub fn App.warn(edit self, text: Str) { @notice = Notice { text, is_warning: tru
 
 // Every edit comes through here, so each can be undone and none escapes its warnings.
 pub fn App.change(edit self, after: Year, description: Str) {
-  if after == @year.value { return }
   warnings = concerns.warnings(@year, after)
   @notice = Notice {
     text: ([description] + warnings).join(" "),
     is_warning: not warnings.is_empty(),
   }
 
+  if after == @year.value { return }
   if @past.size == max_undo_steps { _ = @past.remove(0) }
   @past.push(Step { before: @year, selected: @selected(), description })
   @year = Frozen.of(after)

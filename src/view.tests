@@ -76,3 +76,11 @@ test "a wide screen names each child's requested friends" {
   screen.session.resize((120, 24))
   expect screen.selection() == "Ann A 0 of 1 Bo (B)"
 }
+
+test "typing a child's own class clears an old message, and isn't a step to undo" {
+  var screen = Driver.new(year_of("Ann:A"))
+  screen.press("da")
+  expect screen.words().contains("Ann is in A.")
+  screen.press("u")
+  expect screen.words().contains("There's nothing to undo.")
+}
