@@ -131,7 +131,13 @@ pub fn Year.place(edit self, id: Id, class: Letter?) {
   claim fails
     == (class is some(letter)
       and (not (old @classes).has(letter) or (old @children)[id].details.status == :left))
-  claim if succeeds { @class_of(id) == class } else { identical(self, old self) }
+  claim if succeeds {
+    @children.get(id) == Child { ..(old @children)[id], class }
+  } else {
+    identical(self, old self)
+  }
+
+  claim identical(self, Year { ..old self, children: @children })
   claim every other: Id {
     if other != id { @children.get(other) == (old @children).get(other) }
   }
