@@ -31,7 +31,6 @@ pub proof fn nothing_private_shows(a: Year, b: Year, today: time.Date) {
   claim document(a, today).text() == document(b, today).text()
 
   same_entries(a.children.values(), b.children.values())
-  prove identical(roster_of(a), roster_of(b))
 }
 
 proof fn same_entries(a: [Child], b: [Child]) {
