@@ -16,3 +16,30 @@
 4. When my move leaves someone without a friend, I'm told who.
 5. Lists for parents never include friendship choices, support needs or staff notes.
 6. What I've typed is still there tomorrow, or I'm told that it wasn't saved.
+
+## Other rules
+- A new folder starts with classes A and B. There can be 26, one for each letter.
+- The registrar may make any move herself, even one that breaks a separation. She's warned, and it
+  stays among the concerns.
+- A request goes one way, and a separation both ways. A child who asked for nobody is never a concern
+  for lacking a friend.
+- A child who has never had a friend in their class is warned about only once all those they asked
+  for are placed or have left. They're among the concerns as soon as they're placed.
+- A suggestion exchanges two children, or moves one, since an exchange can't even out sizes. It never
+  moves a kept place, and never places an unplaced child.
+- A suggestion never widens the gap between its two classes in size, language support or high
+  support. It has to narrow one, separate a pair or give someone a friend.
+- Up to six are offered, with no child in two. Separating a pair ranks first, then narrowing the
+  gaps, and then finding friends.
+- Classes are uneven when two differ by more than one in any of those three counts.
+- A child who leaves gives up their place, and stays on record with the requests that name them.
+  Deleting a record erases those requests and its separations too.
+- Removing a class makes its children unplaced.
+- Two children can share a name only if their current classes differ.
+- Sheets can be printed while children are unplaced, with a warning that they're on no list.
+- Undo goes back 500 changes, and not past the start of the session.
+- After a failed save, `q` is refused and the save is tried again every two seconds. Ctrl-C still
+  quits, with exit code 1 if the changes are lost.
+- A year group can be open in only one window. Its data and the staff sheet can be read only by the
+  user who saved them.
+- An import only adds children, along with any classes that it names. It refuses an unknown column.
