@@ -54,9 +54,43 @@ pub type Year {
     pair.0 != pair.1 and @children.has(pair.0) and @children.has(pair.1)
   }
 
+  // Only `set_details` changes a child's name, status, support or note.
+  claim every method except [set_details] {
+    every id, child in @children {
+      if (old @children).get(id) is some(was) { child.details == was.details }
+    }
+  }
+
+  // A swap is checked against the record, so no other change may add to it or drop part of it. Each
+  // method that's let off says just what it changes.
+  claim every method except [set_request, delete] { same_requests(old self, self) }
+  claim every method except [set_separation, delete] { @separations == old @separations }
+
+  // Nor does a child vanish, or change class, as a side effect.
+  claim every method except [add, delete] {
+    every id: Id { @children.has(id) == (old @children).has(id) }
+  }
+  claim every method except [place, remove_class, set_details, delete] {
+    every id: Id { @class_of(id) == (old self).class_of(id) }
+  }
+
 pub Year is Json { is_saved = true }
 
 pub type Refusal = no_such_class(Letter) | has_left
+
+pub spec fn asks_for(year: Year, id: Id, friend: Id) -> Bool {
+  year.children.get(id) is some(child) and child.friends.has(friend)
+}
+
+pub spec fn must_be_apart(year: Year, a: Id, b: Id) -> Bool {
+  year.separations.has((a, b)) or year.separations.has((b, a))
+}
+
+pub spec fn same_requests(before: Year, after: Year) -> Bool {
+  every id: Id {
+    every friend: Id { asks_for(after, id, friend) == asks_for(before, id, friend) }
+  }
+}
 
 pub fn Year.new(title: Str) -> Year { Year { title } }
 
@@ -75,6 +109,8 @@ pub fn Year.letters(self) -> List<Letter> { @classes.keys().sorted() }
 
 // Returns those whom this child must be separated from.
 pub fn Year.kept_apart_from(self, id: Id) -> List<Id> {
+  claim every other: Id { result.has(other) == must_be_apart(self, id, other) }
+
   @separations.filter_map(((a, b)) => if a == id { b } else if b == id { a } else { none })
 }
 
@@ -115,6 +151,7 @@ pub fn Year.add(edit self, details: Details) -> Id {
 // A child who leaves gives up their place.
 pub fn Year.set_details(edit self, id: Id, details: Details) {
   require @children.has(id)
+  claim @children[id].details == details
   claim @class_of(id) == if details.status == :left { none } else { (old self).class_of(id) }
   claim every other: Id {
     if other != id { @children.get(other) == (old @children).get(other) }
@@ -152,7 +189,14 @@ pub fn Year.place(edit self, id: Id, class: Letter?) {
 
 pub fn Year.set_request(edit self, id: Id, friend: Id, is_wanted: Bool) {
   require id != friend, @children.has(id), @children.has(friend)
-  claim @children[id].friends.has(friend) == is_wanted
+  claim asks_for(self, id, friend) == is_wanted
+  claim every asker: Id {
+    every asked: Id {
+      if (asker, asked) != (id, friend) {
+        asks_for(self, asker, asked) == asks_for(old self, asker, asked)
+      }
+    }
+  }
 
   edit friends = @children[id].friends
   if is_wanted { friends.push_unique(friend) } else { friends.retain(other => other != friend) }
@@ -160,7 +204,10 @@ pub fn Year.set_request(edit self, id: Id, friend: Id, is_wanted: Bool) {
 
 pub fn Year.set_separation(edit self, a: Id, b: Id, is_wanted: Bool) {
   require a != b, @children.has(a), @children.has(b)
-  claim (@separations.has((a, b)) or @separations.has((b, a))) == is_wanted
+  claim must_be_apart(self, a, b) == is_wanted
+  claim every pair: (Id, Id) {
+    if pair != (a, b) and pair != (b, a) { @separations.has(pair) == (old @separations).has(pair) }
+  }
 
   @separations.retain(pair => pair != (a, b) and pair != (b, a))
   if is_wanted { @separations.push((a, b)) }
@@ -173,6 +220,16 @@ pub fn Year.delete(edit self, id: Id) {
     if other != id {
       @children.has(other) == (old @children).has(other)
         and @class_of(other) == (old self).class_of(other)
+    }
+  }
+
+  // Only the requests and separations that involve this child go with them.
+  claim every a: Id {
+    every b: Id {
+      if a != id and b != id {
+        asks_for(self, a, b) == asks_for(old self, a, b)
+          and must_be_apart(self, a, b) == must_be_apart(old self, a, b)
+      }
     }
   }
 

@@ -1,3 +1,5 @@
+import ./samples { id_of, year_of }
+
 fn with_ann_in_a() -> (Year, Id) {
   var year = Year.new("Year 4")
   year.set_class('B', "")
@@ -68,4 +70,10 @@ test "a new child doesn't inherit the requests or separations of a deleted one" 
   year.delete(bo)
   _ = year.add(Details { name: "Cy" })
   expect year.child(ann).friends.is_empty() and year.separations.is_empty()
+}
+
+test "deleting a child keeps everyone else's requests and separations" {
+  var year = year_of("Ann:A Bo:A Cy:B Ann>Cy Ann>Bo Cy>Bo Bo!Cy Bo!Ann")
+  year.delete(id_of(year, "Cy"))
+  expect year == year_of("Ann:A Bo:A Ann>Bo Bo!Ann")
 }
