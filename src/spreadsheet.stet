@@ -3,23 +3,46 @@
 import csv
 import unicode
 import ./names { tidy }
-import ./year { Details, Id, Letter, Status, Support, Year }
+import ./year { Details, Id, Letter, Status, Support, Year, asks_for, must_be_apart }
 
 const columns = ["name", "current class", "class", "status", "support", "friends", "apart", "note"]
 
 pub data Mistake { line: Size, message: Text }
 
 // The children whom a row names. They may be in later rows, so they're looked up at the end.
-type Links { line: Size, id: Id, friends: Text, apart: Text }
+type Named { line: Size, id: Id, friends: Text, apart: Text }
+
+type Links { id: Id, friends: List<Id>, apart: List<Id> }
+
+spec fn keeps_links(before: Year, after: Year) -> Bool {
+  every a: Id {
+    every b: Id {
+      (if asks_for(before, a, b) { asks_for(after, a, b) })
+        and (if must_be_apart(before, a, b) { must_be_apart(after, a, b) })
+    }
+  }
+}
+
+// Every child who was there is just as they were, with their class and their requests, and no
+// separation is lost.
+spec fn keeps_the_record(before: Year, after: Year) -> Bool {
+  (every id, child in before.children { after.children.get(id) == child })
+    and keeps_links(before, after)
+}
 
 pub fn with_children(take year: Year, text: Str) -> Year {
-  var reader = csv.named_reader(text, csv.guess_separator(text)), links = List<Links>()
+  claim if succeeds { keeps_the_record(old year, result) }
+
+  var reader = csv.named_reader(text, csv.guess_separator(text)), named = List<Named>()
   reader.rename_columns(name => tidy(name).lower_ascii())
   check_columns(reader.names)
   while reader.next() {
+    invariant keeps_the_record(old year, year)
+    invariant every row in named { not (old year).children.has(row.id) }
+
     if reader.row.all(each => each.is_blank()) { continue }
     id = add_row(edit year, reader)
-    links.push(Links {
+    named.push(Named {
       line: reader.line,
       id,
       friends: cell(reader, "friends"),
@@ -28,12 +51,65 @@ pub fn with_children(take year: Year, text: Str) -> Year {
   }
 
   directory = directory_of(year)
-  for row in links {
-    for friend in look_up(directory, row, row.friends) { year.set_request(row.id, friend, true) }
-    for other in look_up(directory, row, row.apart) { year.set_separation(row.id, other, true) }
-  }
+  add_all_links(edit year, named.map(row => Links {
+    id: row.id,
+    friends: look_up(directory, row, row.friends),
+    apart: look_up(directory, row, row.apart),
+  }))
 
   year
+}
+
+spec fn has_links(year: Year, links: Links) -> Bool {
+  (every friend in links.friends { asks_for(year, links.id, friend) })
+    and (every other in links.apart { must_be_apart(year, links.id, other) })
+}
+
+fn add_all_links(edit year: Year, rows: [Links]) {
+  // What one row asks for is never undone by another.
+  claim every row in rows { has_links(year, row) }
+  claim keeps_links(old year, year)
+  claim every id, child in (old year).children {
+    if every row in rows { row.id != id } { year.children.get(id) == child }
+  }
+
+  for at, row in rows {
+    invariant every done in rows[..at] { has_links(year, done) }
+    invariant keeps_links(old year, year)
+    invariant every id, child in (old year).children {
+      if every each in rows { each.id != id } { year.children.get(id) == child }
+    }
+
+    add_links(edit year, row)
+  }
+}
+
+fn add_links(edit year: Year, row: Links) {
+  claim has_links(year, row) and keeps_links(old year, year)
+  claim every id: Id {
+    if id != row.id { year.children.get(id) == (old year).children.get(id) }
+  }
+
+  for at, friend in row.friends {
+    invariant every done in row.friends[..at] { asks_for(year, row.id, done) }
+    invariant keeps_links(old year, year)
+    invariant every id: Id {
+      if id != row.id { year.children.get(id) == (old year).children.get(id) }
+    }
+
+    year.set_request(row.id, friend, true)
+  }
+
+  for at, other in row.apart {
+    invariant every done in row.friends { asks_for(year, row.id, done) }
+    invariant every done in row.apart[..at] { must_be_apart(year, row.id, done) }
+    invariant keeps_links(old year, year)
+    invariant every id: Id {
+      if id != row.id { year.children.get(id) == (old year).children.get(id) }
+    }
+
+    year.set_separation(row.id, other, true)
+  }
 }
 
 fn check_columns(found: [Text]) {
@@ -51,6 +127,10 @@ fn check_columns(found: [Text]) {
 fn cell(reader: csv.Reader, column: Str) -> Text { tidy(reader.get(column) else "") }
 
 fn add_row(edit year: Year, reader: csv.Reader) -> Id {
+  claim if succeeds {
+    not (old year).children.has(result) and keeps_the_record(old year, year)
+  }
+
   line = reader.line
   details = Details {
     name: cell(reader, "name"),
@@ -105,7 +185,7 @@ fn directory_of(year: Year) -> Map<Text, List<Id>> {
   directory
 }
 
-fn look_up(directory: Map<Text, List<Id>>, row: Links, listed: Str) -> List<Id> {
+fn look_up(directory: Map<Text, List<Id>>, row: Named, listed: Str) -> List<Id> {
   var ids = List<Id>()
   for part in listed.split(';') {
     name = part.trim()

@@ -1,4 +1,4 @@
-import ./samples { year_of }
+import ./samples { Sketch, year_of }
 
 // Returns the line and the message with which a file is refused.
 fn refusal(text: Str) -> Text {
@@ -52,4 +52,43 @@ test "a damaged file never causes a panic" (position: u8, replacement: Text) {
   text = "Name,Class,Status,Support,Friends,Apart\nBo,A,,high,Cy;Ann,\nCy,B,expected,,,Ann\n"
   at = position % text.size
   _ = refusal("{text[..at]}{replacement}{text[at + 1..]}")
+}
+
+test "a separation that's named again, from either side, is kept once" {
+  year = with_children(year_of("Ann:A Bo:B Ann>Bo Ann!Bo"), "Name,Apart\nCy,Ann;Di;Di\nDi,Cy\n")
+  expect year == year_of("Ann:A Bo:B Cy Di Ann>Bo Ann!Bo Cy!Ann Di!Cy")
+}
+
+test "a list of names that can't be read exactly is refused, and not cut short" {
+  expect refusal("Name,Apart\nBo,\nCy,Ann,Bo") == "3: not CSV"
+  expect refusal("Name,Apart\nBo,\nCy,\"Ann,Bo\"") == "3: nobody is called Ann,Bo"
+  expect refusal("Name,Apart\nBo,\nCy,\"Ann\nBo\"") == "3: nobody is called Ann Bo"
+  expect refusal("Name,Apart\nBo,\n,Ann") == "3: Only a kept place can have no name."
+}
+
+// Writes each separation in both children's rows.
+fn csv_of(year: Year) -> Text {
+  var text = "Note,Apart,Friends,Support,Status,Class,Current class,Name\n"
+  for id, child in year.children {
+    Details { name, current_class, status, support, note } = child.details
+    class = if child.class is some(letter) { "{letter}" } else { "" }
+    text.add("{note},{listed(year, year.kept_apart_from(id))},{listed(year, child.friends)},")
+    text.add("{support.label},{status.name},{class},{current_class},{name}\n")
+  }
+
+  text
+}
+
+fn listed(year: Year, ids: [Id]) -> Text { ids.map(id => year.child(id).details.name).join(";") }
+
+fn pairs(year: Year) -> List<(Int, Int)> {
+  year.separations.map(((a, b)) => (min(a, b), max(a, b))).sorted()
+}
+
+test "a year group that's written as a spreadsheet is imported with nothing lost or added" (
+  sketch: Sketch,
+) {
+  year = sketch.year()
+  imported = with_children(year_of(""), csv_of(year))
+  expect imported.children == year.children and pairs(imported) == pairs(year)
 }
