@@ -33,3 +33,24 @@ test "whichever offers are taken, nobody is harmed" (sketch: Sketch, choices: [B
     expect does_no_harm(before, screen.year()) and not screen.screen.app.notice.is_warning
   }
 }
+
+// Says what happened in the words of an offer, going by the two records alone.
+fn moves_between(before: Year, after: Year) -> Text {
+  moved = before.children.keys().filter(id => before.class_of(id) != after.class_of(id))
+  named = moved.map(id => label_with_class(before, id))
+  if moved is [id] { return "Move {named[0]} to {names.whereabouts(after, id)}" }
+  expect moved is [a, b]
+    and after.class_of(a) == before.class_of(b)
+    and after.class_of(b) == before.class_of(a)
+  "Swap {named.join(" with ")}"
+}
+
+test "Enter moves just the children whom the chosen offer names" (sketch: Sketch, choice: u8) {
+  year = sketch.year()
+  var screen = Driver.new(year)
+  screen.press("s{down.repeat(choice % offer_count)}")
+  if screen.words().contains("No single swap") { return }
+  offer = screen.selection()
+  screen.press("\r")
+  expect offer.starts_with(moves_between(year, screen.year()))
+}

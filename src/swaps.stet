@@ -2,7 +2,7 @@
 // proved check of the whole year group before it's offered.
 import ./balance { Measure, counts_toward }
 import ./friendships { are_together, does_no_harm, has_friend, is_harmless }
-import ./year { Id, Letter, Year }
+import ./year { Child, Id, Letter, Year, must_be_apart, same_requests }
 
 // `child` goes from one class to another, and `partner` goes the opposite way. An exchange can't
 // change the classes' sizes, so there may be no partner.
@@ -24,8 +24,38 @@ type Index {
   kept_apart_from: Map<Id, List<Id>> = Map(),
 }
 
+spec fn is_enrolled_in(year: Year, id: Id, letter: Letter) -> Bool {
+  year.children.get(id) is some(child)
+    and child.class == letter
+    and child.details.status == :enrolled
+}
+
+// The children are where the swap says that they are, and neither is a kept place.
+spec fn is_possible(year: Year, swap: Swap) -> Bool {
+  swap.from != swap.to
+    and year.classes.has(swap.to)
+    and is_enrolled_in(year, swap.child, swap.from)
+    and (if swap.partner is some(partner) { is_enrolled_in(year, partner, swap.to) })
+}
+
 // Returns the year group as it would be after the swap.
 pub fn swapped(year: Year, swap: Swap) -> Year {
+  require swap.partner != swap.child
+
+  // Those whom it names go to the classes that it names.
+  claim result.children.get(swap.child) == Child { ..year.children[swap.child], class: swap.to }
+  claim if swap.partner is some(partner) {
+    result.children.get(partner) == Child { ..year.children[partner], class: swap.from }
+  }
+
+  // Nothing else changes.
+  claim every id: Id {
+    if id != swap.child and id != swap.partner { result.children.get(id) == year.children.get(id) }
+  }
+
+  claim result.separations == year.separations and same_requests(year, result)
+  claim result.title == year.title and identical(result.classes, year.classes)
+
   var after = year
   after.place(swap.child, swap.to) catch _ { panic("a swap is between this year's classes") }
   if swap.partner is some(partner) {
@@ -38,6 +68,7 @@ pub fn swapped(year: Year, swap: Swap) -> Year {
 // Returns the best swaps, with no child in more than one. Each is meant to be made by itself.
 pub fn suggest(year: Year, at_most: Size) -> List<Suggestion> {
   claim every suggestion in result { is_harmless(year, swapped(year, suggestion.swap)) }
+  claim every suggestion in result { is_possible(year, suggestion.swap) }
 
   var chosen = List<Suggestion>(), involved = Set<Id>()
   for suggestion in candidates(year) {
@@ -52,12 +83,25 @@ pub fn suggest(year: Year, at_most: Size) -> List<Suggestion> {
   chosen
 }
 
+// The spec's two harms, in its own words, and without the rule that `suggest` checks.
+pub proof fn no_suggestion_harms(year: Year, at_most: Size, at: Size, a: Id, b: Id) {
+  require at < suggest(year, at_most).size, year.children.has(a)
+
+  spec after = swapped(year, suggest(year, at_most)[at].swap)
+  spec was_together = year.class_of(a) is not none and year.class_of(a) == year.class_of(b)
+  spec is_together = after.class_of(a) is not none and after.class_of(a) == after.class_of(b)
+  claim if must_be_apart(year, a, b) and not was_together { not is_together }
+  claim if year.children[a].friends == [b] and was_together { is_together }
+}
+
 pub fn Swap.movers(self) -> List<Id> {
   if @partner is some(partner) { [@child, partner] } else { [@child] }
 }
 
 // Returns every swap that makes something better and nothing worse, the best first.
 fn candidates(year: Year) -> List<Suggestion> {
+  claim every suggestion in result { is_possible(year, suggestion.swap) }
+
   index = Index.new(year)
   letters = year.letters()
 
