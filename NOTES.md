@@ -37,7 +37,7 @@
 - Removing a class makes its children unplaced.
 - Two children can share a name only if their current classes differ.
 - Sheets can be printed while children are unplaced, with a warning that they're on no list.
-- Undo goes back 500 changes, and not past the start of the session.
+- Undo goes back 500 changes, and not past the start of the session. It warns like any other move.
 - After a failed save, `q` is refused and the save is tried again every two seconds. Ctrl-C still
   quits, with exit code 1 if the changes are lost.
 - A year group can be open in only one window. Its data and the staff sheet can be read only by the

@@ -44,14 +44,15 @@ pub fn App.select(edit self, id: Id?) {
 
 pub fn App.warn(edit self, text: Str) { @notice = Notice { text, is_warning: true } }
 
-// Every edit comes through here, so each can be undone and none escapes its warnings.
-pub fn App.change(edit self, after: Year, description: Str) {
-  warnings = concerns.warnings(@year, after)
-  @notice = Notice {
-    text: ([description] + warnings).join(" "),
-    is_warning: not warnings.is_empty(),
-  }
+// Says what has been done, and then any harm that it did.
+fn notice_of(before: Year, after: Year, description: Str) -> Notice {
+  warnings = concerns.warnings(before, after)
+  Notice { text: ([description] + warnings).join(" "), is_warning: not warnings.is_empty() }
+}
 
+// Every edit comes through here, so each can be undone.
+pub fn App.change(edit self, after: Year, description: Str) {
+  @notice = notice_of(@year, after, description)
   if after == @year.value { return }
   if @past.size == max_undo_steps { _ = @past.remove(0) }
   @past.push(Step { before: @year, selected: @selected(), description })
@@ -61,8 +62,8 @@ pub fn App.change(edit self, after: Year, description: Str) {
 
 pub fn App.undo(edit self) {
   step = @past.pop() else return @warn("There's nothing to undo.")
+  @notice = notice_of(@year, step.before, "Undone: {step.description}")
   @year = step.before
-  @notice = Notice { text: "Undone: {step.description}" }
   @refresh(step.selected)
 }
 

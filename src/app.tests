@@ -59,7 +59,6 @@ test "whatever is typed, nobody drops out of sight, and undo leads back to the s
     expect app.rows.sorted() == year.children.keys().sorted()
     expect (app.selected() is none) == year.children.is_empty()
 
-    if app.past.size != before.past.size + 1 { continue }
     for id, child in year.children {
       has_lost = classmates_asked_for(before.year, id) > 0 and classmates_asked_for(year, id) == 0
       if has_lost and child.class is not none {

@@ -27,6 +27,15 @@ test "a move that leaves someone else alone warns, and can be undone" {
   expect screen.words().contains("There's nothing to undo.")
 }
 
+test "an undo warns like any other move" {
+  var screen = Driver.new(year_of("Ann:A Bo:B Cy:A Ann>Bo Ann!Cy"))
+  screen.press("bu")
+  expect screen.screen.app.notice.is_warning
+  expect screen.words().contains(
+    "Undone: Ann is in B. Ann and Cy must be separated, but are both in A. Now without a requested friend: Ann."
+  )
+}
+
 test "Backspace makes a child unplaced" {
   var screen = Driver.new(year_of("Ann:A Bo:A"))
   screen.press(backspace)
