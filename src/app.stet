@@ -44,6 +44,14 @@ pub fn App.select(edit self, id: Id?) {
 
 pub fn App.warn(edit self, text: Str) { @notice = Notice { text, is_warning: true } }
 
+// Returns the messages that the registrar mustn't miss.
+pub fn App.alerts(self) -> List<Text> {
+  var alerts = List<Text>()
+  if @notice.is_warning { alerts.push(@notice.text) }
+  if @save_failure is some(reason) { alerts.push("NOT SAVED: {reason}") }
+  alerts
+}
+
 // Says what has been done, and then any harm that it did.
 fn notice_of(before: Year, after: Year, description: Str) -> Notice {
   warnings = concerns.warnings(before, after)

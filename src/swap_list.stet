@@ -3,7 +3,7 @@ import extra/term_ui as ui
 import ./app { App }
 import ./balance { Measure }
 import ./names { label, label_with_class }
-import ./styles { muted, strong }
+import ./styles { alarm, muted, strong }
 import ./swaps { Suggestion, Swap, swapped }
 import ./year { Year }
 
@@ -27,11 +27,15 @@ pub fn SwapList.new(year: Year) -> SwapList {
 pub fn show(edit app: App, edit list: SwapList) -> Bool {
   var is_done = false
   ui.dialog("swaps", "Suggested swaps", width: :fixed(80), () => {
+    // This dialog stays open after a change, and can cover the table's own messages.
+    alerts = app.alerts()
+    for alert in alerts { ui.text(alert, style: alarm) }
     if list.offers.is_empty() {
       ui.text("No single swap makes anything better without harm.")
     }
 
-    list.row = ui.list("offers", list.offers.size, list.row, height: :fit, row => {
+    height: ui.Length = if alerts.is_empty() { :fit } else { :at_most(2 * offer_count) }
+    list.row = ui.list("offers", list.offers.size, list.row, height: height, row => {
       offer = list.offers[row]
       ui.text(offer.action, style: strong)
       ui.row(padding: (2, 0), () => ui.text(offer.reasons))

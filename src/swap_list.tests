@@ -54,3 +54,17 @@ test "Enter moves just the children whom the chosen offer names" (sketch: Sketch
   screen.press("\r")
   expect offer.starts_with(moves_between(year, screen.year()))
 }
+
+test "a full list of offers hides neither a warning nor a failure to save" {
+  askers = "Ann Bo Cy Di Ed Flo Gus".words().map(name => "{name}:A:high {name}>Jo").join(" ")
+  var screen = Driver.new(year_of("Hal:A:high Ivy:A:high Jo:B {askers}"))
+  screen.press("s\ru")
+  screen.screen.app.save_failure = "the disk is full"
+  expect screen.words().contains("Now without a requested friend: Ann.")
+  expect screen.words().contains("NOT SAVED: the disk is full")
+
+  // They stay in sight when the last offer is chosen, and so does that offer.
+  screen.press(down.repeat(offer_count))
+  expect screen.words().contains("Undone") and screen.words().contains("NOT SAVED")
+  expect screen.selection().starts_with("Move Flo (A) to B")
+}

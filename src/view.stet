@@ -93,8 +93,8 @@ fn overview(edit app: App) {
 
   ui.separator()
   ui.column(height: :fixed(4), () => if app.selected() is some(id) { child_details(app.year, id) })
-  ui.text(app.notice.text, style: if app.notice.is_warning { alarm } else { done })
-  if app.save_failure is some(reason) { ui.text("NOT SAVED: {reason}", style: alarm) }
+  if not app.notice.is_warning { ui.text(app.notice.text, style: done) }
+  for alert in app.alerts() { ui.text(alert, style: alarm) }
   help.reminder()
 }
 

@@ -27,6 +27,15 @@ test "a move that leaves someone else alone warns, and can be undone" {
   expect screen.words().contains("There's nothing to undo.")
 }
 
+test "a warning about a whole class fits on the smallest screen, beside 26 classes' totals" {
+  askers = List.filled_by(30, n => "Abdulrahman-Al-Maktoum{n + 10}")
+  var year = year_of("Aaron:A {askers.map(name => "{name}:A {name}>Aaron").join(" ")}")
+  for letter in "DEFGHIJKLMNOPQRSTUVWXYZ".chars { year.set_class(letter, "") }
+  var screen = Driver.new(year)
+  screen.press("b")
+  expect screen.words().contains("Now without a requested friend: {askers.join(", ")}.")
+}
+
 test "an undo warns like any other move" {
   var screen = Driver.new(year_of("Ann:A Bo:B Cy:A Ann>Bo Ann!Cy"))
   screen.press("bu")
