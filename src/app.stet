@@ -2,6 +2,7 @@
 // about the screen or the disk.
 import ./concerns { Concern }
 import ./names { label, name_of, sort_key }
+import ./wording
 import ./year { Details, Id, Letter, Year }
 
 const max_undo_steps = 500
@@ -14,6 +15,8 @@ pub table Order    | label: Str      | next: Order {
 
 pub data Notice { text: Text = "", is_warning: Bool = false }
 
+spec fn Notice.warns_that(self, sentence: [u8]) -> Bool { @is_warning and @text.contains(sentence) }
+
 type Step { before: Frozen<Year>, selected: Id?, description: Text }
 
 pub type App {
@@ -23,11 +26,17 @@ pub type App {
   pub readonly rows: List<Id> = [],
   pub readonly concerns: List<Concern> = [],
   pub row: Size = 0,
-  pub notice: Notice = Notice {},
+  pub readonly notice: Notice = Notice {},
   // Why the last change isn't on the disk, if it isn't.
   pub save_failure: Text? = none,
   past: List<Step> = [],
 }
+  // However the year group changes, undo included, the notice has each warning about that change.
+  claim every method {
+    if @year != old @year {
+      every sentence in concerns.warnings(old @year, @year) { @notice.warns_that(sentence) }
+    }
+  }
 
 pub fn App.new(year: Year) -> App {
   var app = App { year: Frozen.of(year) }
@@ -46,6 +55,9 @@ pub fn App.warn(edit self, text: Str) { @notice = Notice { text, is_warning: tru
 
 // Returns the messages that the registrar mustn't miss.
 pub fn App.alerts(self) -> List<Text> {
+  claim if @notice.is_warning { result.has(@notice.text) }
+  claim if @save_failure is some(reason) { result.has("NOT SAVED: {reason}") }
+
   var alerts = List<Text>()
   if @notice.is_warning { alerts.push(@notice.text) }
   if @save_failure is some(reason) { alerts.push("NOT SAVED: {reason}") }
@@ -54,8 +66,15 @@ pub fn App.alerts(self) -> List<Text> {
 
 // Says what has been done, and then any harm that it did.
 fn notice_of(before: Year, after: Year, description: Str) -> Notice {
+  claim every sentence in concerns.warnings(before, after) { result.warns_that(sentence) }
+
   warnings = concerns.warnings(before, after)
-  Notice { text: ([description] + warnings).join(" "), is_warning: not warnings.is_empty() }
+  sentences = [description] + warnings
+  prove every at in 0..warnings.size { sentences.join(" ").contains(warnings[at]) } by {
+    wording.within_joined(sentences, " ", at + 1)
+  }
+
+  Notice { text: sentences.join(" "), is_warning: not warnings.is_empty() }
 }
 
 // Every edit comes through here, so each can be undone.

@@ -1,7 +1,10 @@
 // What's still unresolved, and what a change has just made worse, in words for staff.
 import ./balance { Measure }
-import ./friendships { broken_separations, lacks_friend, left_without_friend }
+import ./friendships {
+  broken_separations, has_lost_last_friend, lacks_friend, left_without_friend, share_a_class,
+}
 import ./names { label, label_with_class, whereabouts }
+import ./wording
 import ./year { Id, Year }
 
 // The most urgent kind comes first.
@@ -49,16 +52,29 @@ fn uneven(year: Year, measure: Measure) -> Concern {
 
 // Returns a sentence for each kind of harm that a change has done.
 pub fn warnings(before: Year, after: Year) -> List<Text> {
+  claim every id: Id {
+    if has_lost_last_friend(before, after, id) {
+      any sentence in result {
+        sentence.starts_with("Now without a requested friend")
+          and sentence.contains(label(after, id))
+      }
+    }
+  }
+
+  // That's whether the two have just been put together, or have just been marked to be kept apart.
+  claim every pair in after.separations {
+    if share_a_class(after, pair.0, pair.1)
+        and not (before.separations.has(pair) and share_a_class(before, pair.0, pair.1)) {
+      result.has(joined_warning(after, pair.0, pair.1))
+    }
+  }
+
   known = broken_separations(before)
   joined = broken_separations(after).filter(pair => not known.has(pair))
-  var sentences = joined.map(((a, b)) => {
-    "{label(after, a)} and {label(after, b)} must be separated, but are both in {whereabouts(after, a)}."
-  })
+  var sentences = joined.map(((a, b)) => joined_warning(after, a, b))
 
   alone = left_without_friend(before, after)
-  if not alone.is_empty() {
-    sentences.push("Now without a requested friend: {names.labels(after, alone)}.")
-  }
+  if not alone.is_empty() { sentences.push(alone_warning(after, alone)) }
 
   // Removing a class unplaces all of its children, which may not have been meant.
   displaced = after.children.count((id, child) => {
@@ -70,4 +86,24 @@ pub fn warnings(before: Year, after: Year) -> List<Text> {
   }
 
   sentences
+}
+
+fn joined_warning(year: Year, a: Id, b: Id) -> Text {
+  claim result.starts_with("{label(year, a)} and {label(year, b)} must be separated")
+
+  "{label(year, a)} and {label(year, b)} must be separated, but are both in {whereabouts(year, a)}."
+}
+
+fn alone_warning(year: Year, ids: [Id]) -> Text {
+  claim result.starts_with("Now without a requested friend")
+  claim every id in ids { result.contains(label(year, id)) }
+
+  listed = names.labels(year, ids)
+  sentence = "Now without a requested friend: {listed}."
+  proof wording.within_each("Now without a requested friend: ", listed, ".")
+  prove every id in ids { sentence.contains(label(year, id)) } by {
+    wording.within_part(sentence, listed, label(year, id))
+  }
+
+  sentence
 }

@@ -14,6 +14,14 @@ pub spec fn is_with_a_friend(year: Year, id: Id) -> Bool {
     and any friend in child.friends { share_a_class(year, id, friend) }
 }
 
+// The child is still in a class, and had a requested friend with them, but has none now.
+pub spec fn has_lost_last_friend(before: Year, after: Year, id: Id) -> Bool {
+  after.children.get(id) is some(child)
+    and child.class is not none
+    and is_with_a_friend(before, id)
+    and not is_with_a_friend(after, id)
+}
+
 // Nobody who must be separated has been joined, and nobody who had a friend is left with none.
 pub spec fn is_harmless(before: Year, after: Year) -> Bool {
   (every pair in before.separations {
@@ -59,12 +67,8 @@ fn is_stranded(year: Year, id: Id) -> Bool {
 // Returns the children to warn about after a change: those who have lost their last friend, and
 // those who have lost their last chance of one.
 pub fn left_without_friend(before: Year, after: Year) -> List<Id> {
-  claim every id, child in after.children {
-    if child.class is not none
-        and is_with_a_friend(before, id)
-        and not is_with_a_friend(after, id) {
-      result.has(id)
-    }
+  claim every id: Id {
+    if has_lost_last_friend(before, after, id) { result.has(id) }
   }
 
   claim every id in result { not is_with_a_friend(after, id) }

@@ -1,5 +1,6 @@
 // How children and classes are named and sorted for staff.
 import unicode
+import ./wording
 import ./year { Details, Id, Year }
 
 // A place can be kept before anyone knows who will take it.
@@ -9,6 +10,8 @@ pub fn name_of(details: Details) -> Str {
 
 // Children who share a name are told apart by the class that they're in now.
 pub fn label(year: Year, id: Id) -> Text {
+  claim result.starts_with(year.children[id].details.name)
+
   details = year.child(id).details
   is_shared =
     year.children.any((other, child) => other != id and child.details.name == details.name)
@@ -19,7 +22,16 @@ pub fn label(year: Year, id: Id) -> Text {
   }
 }
 
-pub fn labels(year: Year, ids: [Id]) -> Text { ids.map(id => label(year, id)).join(", ") }
+pub fn labels(year: Year, ids: [Id]) -> Text {
+  claim every id in ids { result.contains(label(year, id)) }
+
+  each = ids.map(id => label(year, id))
+  prove every at in 0..ids.size { each.join(", ").contains(each[at]) } by {
+    wording.within_joined(each, ", ", at)
+  }
+
+  each.join(", ")
+}
 
 pub fn whereabouts(year: Year, id: Id) -> Text {
   child = year.child(id)
