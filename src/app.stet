@@ -22,15 +22,19 @@ type Step { before: Frozen<Year>, selected: Id?, description: Text }
 pub type App {
   pub readonly year: Frozen<Year>,
   pub readonly order: Order = :by_name,
-  // `refresh` works these two out after each change, and not for every frame.
-  pub readonly rows: List<Id> = [],
-  pub readonly concerns: List<Concern> = [],
+  // `show` works these two out after each change, and not for every frame.
+  pub readonly rows: List<Id>,
+  pub readonly concerns: List<Concern>,
   pub row: Size = 0,
   pub readonly notice: Notice = Notice {},
   // Why the last change isn't on the disk, if it isn't.
   pub save_failure: Text? = none,
   past: List<Step> = [],
 }
+  // The table has a row for every child and nobody else, and its concerns are never out of date.
+  claim is_permutation(@rows, @year.children.keys())
+  claim @concerns == concerns.unresolved(@year)
+
   // However the year group changes, undo included, the notice has each warning about that change.
   claim every method {
     if @year != old @year {
@@ -39,9 +43,11 @@ pub type App {
   }
 
 pub fn App.new(year: Year) -> App {
-  var app = App { year: Frozen.of(year) }
-  app.refresh(none)
-  app
+  App {
+    year: Frozen.of(year),
+    rows: sorted_rows(year, :by_name),
+    concerns: concerns.unresolved(year),
+  }
 }
 
 pub fn App.selected(self) -> Id? { @rows.get(@row) }
@@ -79,19 +85,19 @@ fn notice_of(before: Year, after: Year, description: Str) -> Notice {
 
 // Every edit comes through here, so each can be undone.
 pub fn App.change(edit self, after: Year, description: Str) {
-  @notice = notice_of(@year, after, description)
-  if after == @year.value { return }
-  if @past.size == max_undo_steps { _ = @past.remove(0) }
-  @past.push(Step { before: @year, selected: @selected(), description })
-  @year = Frozen.of(after)
-  @refresh(@selected())
+  claim @year.value == after
+
+  if after != @year.value {
+    if @past.size == max_undo_steps { _ = @past.remove(0) }
+    @past.push(Step { before: @year, selected: @selected(), description })
+  }
+
+  @show(Frozen.of(after), @selected(), description)
 }
 
 pub fn App.undo(edit self) {
   step = @past.pop() else return @warn("There's nothing to undo.")
-  @notice = notice_of(@year, step.before, "Undone: {step.description}")
-  @year = step.before
-  @refresh(step.selected)
+  @show(step.before, step.selected, "Undone: {step.description}")
 }
 
 // Places the selected child, and goes on to the one who was next, so that classes can be typed
@@ -162,11 +168,12 @@ pub fn App.report_printed(edit self) {
 
 pub fn App.next_order(edit self) {
   @order = @order.next
-  @notice = Notice { text: "The table is in order of {@order.label}." }
-  @refresh(@selected())
+  @show(@year, @selected(), "The table is in order of {@order.label}.")
 }
 
-fn App.refresh(edit self, selected: Id?) {
+fn App.show(edit self, year: Frozen<Year>, selected: Id?, description: Str) {
+  @notice = notice_of(@year, year, description)
+  @year = year
   @rows = sorted_rows(@year, @order)
   @concerns = concerns.unresolved(@year)
   @select(selected)
@@ -175,6 +182,7 @@ fn App.refresh(edit self, selected: Id?) {
 // Those who have left come last. By class, the unplaced come first.
 fn sorted_rows(year: Year, order: Order) -> List<Id> {
   claim every id, _ in year.children { result.has(id) }
+  claim is_permutation(result, year.children.keys())
 
   year.children.keys().sorted_by(id => {
     child = year.child(id)

@@ -1,7 +1,8 @@
 // What's still unresolved, and what a change has just made worse, in words for staff.
 import ./balance { Measure }
 import ./friendships {
-  broken_separations, has_lost_last_friend, lacks_friend, left_without_friend, share_a_class,
+  broken_separations, has_lost_last_friend, is_friendless, lacks_friend, left_without_friend,
+  share_a_class,
 }
 import ./names { label, label_with_class, whereabouts }
 import ./wording
@@ -17,12 +18,41 @@ pub table Kind | heading: Str {
 
 pub data Concern { kind: Kind, text: Text, about: List<Id> = [] }
 
+spec fn is_real(year: Year, concern: Concern) -> Bool {
+  match concern.kind {
+    :together =>
+      concern.about is [a, b] and year.separations.has((a, b)) and share_a_class(year, a, b)
+    :unplaced => concern.about is [id]
+      and year.children.get(id) is some(child)
+      and child.class is none
+      and child.details.status != :left
+    :no_friend => concern.about is [id] and is_friendless(year, id)
+    :uneven => concern.about.is_empty()
+  }
+}
+
 pub fn unresolved(year: Year) -> List<Concern> {
   claim every id, child in year.children {
     if child.class is none and child.details.status != :left {
       any concern in result { concern.kind == :unplaced and concern.about.has(id) }
     }
   }
+
+  claim every pair in year.separations {
+    if share_a_class(year, pair.0, pair.1) {
+      any concern in result {
+        concern.kind == :together and concern.about == [pair.0, pair.1]
+      }
+    }
+  }
+
+  claim every id, _ in year.children {
+    if is_friendless(year, id) {
+      any concern in result { concern.kind == :no_friend and concern.about == [id] }
+    }
+  }
+
+  claim every concern in result { is_real(year, concern) }
 
   ids = year.children.keys()
   broken_separations(year).map(((a, b)) => together(year, a, b))
@@ -32,20 +62,31 @@ pub fn unresolved(year: Year) -> List<Concern> {
 }
 
 fn together(year: Year, a: Id, b: Id) -> Concern {
+  claim result.kind == :together and result.about == [a, b]
+  claim result.text.starts_with("{label(year, a)} and {label(year, b)}")
+
   text = "{label(year, a)} and {label(year, b)} are both in {whereabouts(year, a)}."
   Concern { kind: :together, text, about: [a, b] }
 }
 
 fn unplaced(year: Year, id: Id) -> Concern {
+  claim result.kind == :unplaced and result.about == [id]
+  claim result.text.starts_with(label(year, id))
+
   Concern { kind: :unplaced, text: "{label(year, id)} has no class.", about: [id] }
 }
 
 fn no_friend(year: Year, id: Id) -> Concern {
+  claim result.kind == :no_friend and result.about == [id]
+  claim result.text.starts_with(label(year, id))
+
   asked = year.child(id).friends.map(friend => label_with_class(year, friend)).join(", ")
   Concern { kind: :no_friend, text: "{label_with_class(year, id)} asked for {asked}.", about: [id] }
 }
 
 fn uneven(year: Year, measure: Measure) -> Concern {
+  claim result.kind == :uneven and result.about.is_empty()
+
   counts = year.letters().map(letter => "{letter} has {balance.count(year, letter, measure)}")
   Concern { kind: :uneven, text: "By {measure.label}, {counts.join(", ")}." }
 }

@@ -1,4 +1,4 @@
-import ./samples { after_leaving, id_of, moved, year_of }
+import ./samples { Sketch, after_leaving, id_of, moved, year_of }
 import ./year { Details }
 
 fn texts(year: Year) -> List<Text> { unresolved(year).map(concern => concern.text) }
@@ -35,4 +35,31 @@ test "a warning names only the harm that's new" {
   expect warnings(year, moved(year, "Ann", 'B'))
     == ["Ann and Cy must be separated, but are both in B.", "Now without a requested friend: Bo."]
   expect warnings(year, moved(year, "Cy", 'C')).is_empty()
+}
+
+// The claims leave out uneven classes, and allow a concern to be listed twice.
+test "there are as many concerns of each kind as a plain count finds" (sketch: Sketch) {
+  year = sketch.year()
+  children = year.children.values()
+  placed = children.filter(child => child.class is not none)
+  together = year.separations.count(((a, b)) => {
+    year.children[a].class is not none and year.children[a].class == year.children[b].class
+  })
+
+  unplaced = children.count(child => child.details.status != :left) - placed.size
+  alone = placed.count(child => {
+    child.friends.size > 0 and child.friends.all(id => year.children[id].class != child.class)
+  })
+
+  uneven = ["none some high", "some high", "high"].count(levels => {
+    counts = "ABC".char_list().map(letter => {
+      placed.count(child => child.class == letter and levels.contains(child.details.support.label))
+    })
+
+    counts.any(one => counts.any(other => one > other + 1))
+  })
+
+  found = unresolved(year)
+  expect Kind.all.map(kind => found.count(concern => concern.kind == kind))
+    == [together, unplaced, alone, uneven]
 }

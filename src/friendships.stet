@@ -14,6 +14,14 @@ pub spec fn is_with_a_friend(year: Year, id: Id) -> Bool {
     and any friend in child.friends { share_a_class(year, id, friend) }
 }
 
+// The child is in a class and asked for someone, but has none of those friends with them.
+pub spec fn is_friendless(year: Year, id: Id) -> Bool {
+  year.children.get(id) is some(child)
+    and child.class is not none
+    and child.friends.size > 0
+    and not is_with_a_friend(year, id)
+}
+
 // The child is still in a class, and had a requested friend with them, but has none now.
 pub spec fn has_lost_last_friend(before: Year, after: Year, id: Id) -> Bool {
   after.children.get(id) is some(child)
@@ -54,6 +62,8 @@ pub fn does_no_harm(before: Year, after: Year) -> Bool {
 
 // Returns whether the child is in a class with none of the friends that they asked for.
 pub fn lacks_friend(year: Year, id: Id) -> Bool {
+  claim result == is_friendless(year, id)
+
   child = year.children.get(id) else return false
   child.class is not none and not child.friends.is_empty() and not has_friend(year, id)
 }
@@ -83,6 +93,7 @@ pub fn left_without_friend(before: Year, after: Year) -> List<Id> {
 // Returns the pairs who must be separated and are in the same class.
 pub fn broken_separations(year: Year) -> List<(Id, Id)> {
   claim every pair in year.separations { result.has(pair) == share_a_class(year, pair.0, pair.1) }
+  claim every pair in result { year.separations.has(pair) }
 
   year.separations.filter(((a, b)) => are_together(year, a, b))
 }

@@ -66,6 +66,16 @@ test "in order of class, typing goes on to the child who was next" {
   expect screen.year() == year_of("Ann:B Bo:C Cy:A Di")
 }
 
+test "the table can be put in order of current class, with leavers still last" {
+  var year = after_leaving(year_of("Ann Bo Cy"), "Ann")
+  year.set_details(2, Details { name: "Bo", current_class: "3B" })
+  year.set_details(3, Details { name: "Cy", current_class: "3a" })
+  var screen = Driver.new(year)
+  screen.press("oo")
+  expect screen.screen.app.rows == [3, 2, 1] and screen.selection() == "Bo 3B unplaced"
+  expect screen.words().contains("The table is in order of current class.")
+}
+
 test "a screen of any size can be drawn" (columns: u8, rows: u8) {
   var screen = Driver.new(year_of("Ann:A Bo Ann>Bo"))
   screen.session.resize((Int(columns), Int(rows)))
