@@ -33,6 +33,13 @@ pub fn print_parent_lists(folder: Path, year: Year, today: time.Date) {
 }
 
 pub fn print_staff_sheet(folder: Path, year: Year, today: time.Date) {
+  claim before io.save_private(_, contents) {
+    contents == staff_sheet.document(year, today).text().bytes
+  }
+
+  claim if succeeds { io.save_private returned _ }
+  claim never uses files except [io.make_folders, io.save_private]
+
   io.make_folders("{folder}/staff-only")
   io.save_private("{folder}/staff-only/concerns.html", staff_sheet.document(year, today).text())
 }

@@ -1,4 +1,4 @@
-import ./samples { year_of }
+import ./samples { Sketch, year_of }
 import ./year { Details }
 
 fn printed(year: Year) -> Text { document(year, time.date(Moment.epoch())).text() }
@@ -16,4 +16,22 @@ test "the sheet has each concern with its notes, the totals and the kept places"
 test "a settled year group's sheet says so" {
   sheet = printed(year_of("Ann:A Bo:A Cy:B Di:C Ann>Bo"))
   expect sheet.contains("0 unresolved concerns") and not sheet.contains("<h2>")
+}
+
+test "each concern is printed once, under its own heading" (sketch: Sketch) {
+  year = sketch.year()
+  sections = printed(year).split_text("<h2>").list()
+  all = concerns.unresolved(year)
+  for kind in Kind.all {
+    section = sections.first_where(each => each.starts_with("{kind.heading}</h2>")) else ""
+    items = section.split_text("<li>").list()[1..].map(each => Text(each.cut_text("</li>").0))
+    expect items == all.filter(concern => concern.kind == kind).map(concern => concern.text)
+  }
+}
+
+test "a name or a note can't add markup" {
+  var year = year_of("")
+  _ = year.add(Details { name: "<!--", note: "<script>" })
+  expect printed(year).contains("<li>&lt;!-- has no class.")
+    and not printed(year).contains("<script")
 }
