@@ -26,6 +26,7 @@ pub fn save(folder: Path, year: Year) {
 // The two sheets go in separate folders, so that the wrong one is harder to send.
 pub fn print_parent_lists(folder: Path, year: Year, today: time.Date) {
   claim before io.save(_, contents) { contents == parent_lists.document(year, today).text().bytes }
+  claim if succeeds { io.save returned _ }
   claim never uses files except [io.make_folders, io.save]
 
   io.make_folders("{folder}/for-parents")

@@ -3,6 +3,7 @@
 import markup
 import time
 import ./names { sort_key }
+import ./sheets { escaped, joined, source_of }
 import ./year { Child, Letter, Year }
 
 const style: Html = embed "print.html"
@@ -12,7 +13,45 @@ data Entry { name: Text, current_class: Text, class: Letter }
 
 data Roster { title: Text, classes: Map<Letter, Text>, entries: List<Entry> }
 
-pub fn document(year: Year, today: time.Date) -> Html { pages(roster_of(year), today) }
+pub fn document(year: Year, today: time.Date) -> Html {
+  // After its head, it has one page for each class and nothing else.
+  claim result.text().ends_with(
+    style.text()
+      + source_of(year.letters().map(letter => page(roster_of(year), letter, today)))
+      + "</html>"
+  )
+
+  pages(roster_of(year), today)
+}
+
+spec fn belongs_on(letter: Letter, child: Child) -> Bool {
+  child.details.status == :enrolled and child.class == letter
+}
+
+// A class's page has each child who is enrolled in it, once, and nobody else. Namesakes each count.
+pub proof fn each_child_is_listed_once(year: Year, letter: Letter) {
+  claim is_permutation(
+    entries_on(roster_of(year), letter),
+    year.children.values().filter(child => belongs_on(letter, child)).map(child => Entry {
+      name: child.details.name,
+      current_class: child.details.current_class,
+      class: letter,
+    }),
+  )
+
+  entries_of_class(year.children.values(), letter)
+}
+
+proof fn entries_of_class(children: [Child], letter: Letter) {
+  claim children.filter_map(child => entry_for(child)).filter(entry => entry.class == letter)
+    == children.filter(child => belongs_on(letter, child)).map(child => Entry {
+      name: child.details.name,
+      current_class: child.details.current_class,
+      class: letter,
+    })
+
+  if children.size > 0 { entries_of_class(children[..children.size - 1], letter) }
+}
 
 spec fn look_alike(a: Child, b: Child) -> Bool {
   a.details.name == b.details.name
@@ -62,30 +101,52 @@ fn pages(roster: Roster, today: time.Date) -> Html {
   """
     <!doctype html>
     <html lang="en"><meta charset="utf-8"><title>{roster.title}: class lists</title>
-    {style}{sections}</html>
+    {style}{joined(sections)}</html>
     """
 }
 
-// `bdi` keeps a name in Arabic from reordering the text around it.
-fn page(roster: Roster, letter: Letter, today: time.Date) -> Html {
-  entries =
-    roster.entries.filter(entry => entry.class == letter).sorted_by(entry => sort_key(entry.name))
-  var rows = List<Html>()
-  for at, entry in entries {
-    rows.push(
-      "<tr><td>{at + 1}<td><bdi>{entry.name}</bdi><td><bdi>{entry.current_class}</bdi></tr>\n"
-    )
-  }
+fn entries_on(roster: Roster, letter: Letter) -> List<Entry> {
+  roster.entries.filter(entry => entry.class == letter).sorted_by(entry => sort_key(entry.name))
+}
 
-  name = roster.classes[letter]
-  heading = if name.is_empty() { "Class {letter}" } else { "Class {letter}: {name}" }
+fn page(roster: Roster, letter: Letter, today: time.Date) -> Html {
+  // It's headed with this class's letter, and its table has this class's rows and no others.
+  claim result.text().starts_with(
+    "<section>\n<h1>{escaped(roster.title).text()}</h1><h2>{escaped(heading(roster, letter)).text()}</h2>"
+  )
+  claim result.text().ends_with(
+    "</thead>\n" + source_of(rows(entries_on(roster, letter))) + "</table>\n</section>\n"
+  )
+
+  entries = entries_on(roster, letter)
   subtitle = "{entries.size.with_noun("child", "children")}, as of {today}"
   """
     <section>
-    <h1>{roster.title}</h1><h2>{heading}</h2><p>{subtitle}</p>
+    <h1>{roster.title}</h1><h2>{heading(roster, letter)}</h2><p>{subtitle}</p>
     <table><thead><tr><th>No.<th>Name<th>Coming from</tr></thead>
-    {rows}</table>
+    {joined(rows(entries))}</table>
     </section>
 
     """
+}
+
+fn heading(roster: Roster, letter: Letter) -> Text {
+  claim result.starts_with("Class {letter}")
+
+  name = roster.classes[letter]
+  if name.is_empty() { "Class {letter}" } else { "Class {letter}: {name}" }
+}
+
+fn rows(entries: [Entry]) -> List<Html> {
+  claim result.size == entries.size
+  claim every at, entry in entries { result[at].text() == row(at + 1, entry).text() }
+
+  List.filled_by(entries.size, at => row(at + 1, entries[at]))
+}
+
+// `bdi` keeps a name in Arabic from reordering the text around it.
+fn row(number: Int, entry: Entry) -> Html {
+  claim result.text().starts_with("<tr><td>{number}<td><bdi>{escaped(entry.name).text()}</bdi>")
+
+  "<tr><td>{number}<td><bdi>{entry.name}</bdi><td><bdi>{entry.current_class}</bdi></tr>\n"
 }

@@ -1,4 +1,4 @@
-import ./samples { after_leaving, year_of }
+import ./samples { Sketch, after_leaving, year_of }
 import ./year { Details }
 
 fn printed(year: Year) -> Text { document(year, time.date(Moment.epoch())).text() }
@@ -25,3 +25,27 @@ test "choices, support needs, notes and kept places leave no trace" {
 }
 
 test "a name can't add markup" { expect names_by_page(year_of("<b&:A"))[0] == ["&lt;b&amp;"] }
+
+test "each enrolled child with a class is on that page, once, and on no other" (sketch: Sketch) {
+  year = sketch.year()
+  expected = "ABC".char_list().map(letter => {
+    enrolled = year.children.values().filter(child => child.details.status == :enrolled)
+    enrolled.filter(child => child.class == letter).map(child => Text(child.details.name))
+  })
+
+  expect names_by_page(year) == expected
+}
+
+test "namesakes are both listed, under their class's name" {
+  var year = year_of("")
+  year.set_class('B', "Falcons")
+  for current_class in ["3A", "3B"] {
+    year.place(year.add(Details { name: "Ali", current_class }), 'B')
+  }
+
+  expect names_by_page(year) == [[], ["Ali", "Ali"], []]
+  page = printed(year).split_text("<section>").list()[2]
+  expect page.contains("<h2>Class B: Falcons</h2><p>2 children")
+  expect page.contains("<td>1<td><bdi>Ali</bdi><td><bdi>3A</bdi>")
+  expect page.contains("<td>2<td><bdi>Ali</bdi><td><bdi>3B</bdi>")
+}

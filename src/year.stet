@@ -105,7 +105,11 @@ pub fn Year.child(self, id: Id) -> read Child {
 
 pub fn Year.class_of(self, id: Id) -> Letter? { try @children.get(id).map(child => child.class) }
 
-pub fn Year.letters(self) -> List<Letter> { @classes.keys().sorted() }
+pub fn Year.letters(self) -> List<Letter> {
+  claim is_permutation(result, @classes.keys())
+
+  @classes.keys().sorted()
+}
 
 // Returns those whom this child must be separated from.
 pub fn Year.kept_apart_from(self, id: Id) -> List<Id> {
