@@ -20,6 +20,8 @@ pub fn load(folder: Path) -> Year? {
 
 // The file holds staff notes, so other users of the computer can't read it.
 pub fn save(folder: Path, year: Year) {
+  claim if succeeds { io.save_private returned _ }
+
   io.save_private("{folder}/year.json", json.pretty(json.encode(year)) + "\n")
 }
 

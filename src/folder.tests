@@ -2,7 +2,8 @@
 import extra/tui
 import server/scenarios { HostProcess, becomes_true, read_file, run_command, start_command }
 import ./main
-import ./samples { Sketch, year_of }
+import ./samples { Sketch, moved, year_of }
+import ./year { Details }
 
 fn with_saved(contents: Str, scene: fn()) {
   scenarios.run(main.main, autostart: false, files: [("y4/year.json", contents)], scene)
@@ -30,6 +31,51 @@ fn press(process: HostProcess, keys: Str, expected: Str) {
 
 test "a year group reads back as it was saved" (sketch: Sketch) {
   expect json.decode_saved<Year>(json.pretty(json.encode(sketch.year()))) == sketch.year()
+}
+
+test "any text reads back as it was saved" (details: Details, title: Text, class_name: Text) {
+  var year = Year.new(title)
+  year.set_class('A', class_name)
+  _ = year.add(details)
+  expect json.decode_saved<Year>(json.pretty(json.encode(year))) == year
+}
+
+type Event = type_a | type_b | undo | fill_disk | break_disk | break_last_sync | mend_disk
+
+test "whatever the disk does, the table is saved or says that it isn't" (events: [Event; 6])
+    with scenarios {
+  set_time_limit(120s)
+  with_saved(json.encode(year_of("Ann")), () => {
+    table = open_table()
+    var history: List<Year> = [year_of("Ann")]
+    for event in events {
+      match event {
+        :type_a | :type_b => {
+          letter = if event is :type_a { 'A' } else { 'B' }
+          table.type_text("{letter}")
+          after = moved(history[history.size - 1], "Ann", letter)
+          if after != history.last() { history.push(after) }
+        }
+        :undo => {
+          table.type_text("u")
+          history.truncate(max(history.size - 1, 1))
+        }
+        :fill_disk => scenarios.set_disk_fault(:full, optional: true)
+        :break_disk => scenarios.set_disk_fault(:error, optional: true)
+        :break_last_sync => scenarios.set_disk_fault(:error_after(1), optional: true)
+        :mend_disk => scenarios.set_disk_fault(:ok)
+      }
+
+      scenarios.wait(500ms)
+      expect saved() == history.last() or screen(table).contains("NOT SAVED")
+    }
+
+    // Once the warning has gone, even a power cut loses nothing.
+    scenarios.set_disk_fault(:ok)
+    expect becomes_true(5s, () => not screen(table).contains("NOT SAVED"))
+    scenarios.power_loss()
+    expect saved() == history.last()
+  })
 }
 
 test "a move that's on the screen survives a power cut" with scenarios {

@@ -24,6 +24,15 @@ data Options {
 
 Options is cli.Cli { folder as "FOLDER", spreadsheet as "--import FILE" }
 
+// Only these write files, so nothing else can put a note in the folder for parents.
+claim never uses files except [
+  files.read,
+  folder.open,
+  folder.save,
+  folder.print_parent_lists,
+  folder.print_staff_sheet,
+]
+
 // How long the program has to finish after a signal such as SIGTERM.
 const time_to_stop = 5s
 const save_retry_interval = 2s
@@ -34,6 +43,13 @@ type Failure { message: LogLine }
 type State { screen: view.Screen, saved: Frozen<Year>? }
 
 fn save_changes(path: Path, edit state: State) {
+  claim state.screen.app.year == old state.screen.app.year
+  claim before folder.save(to, year) { to == path and year == (old state).screen.app.year.value }
+
+  // A year group only counts as saved once a save of it has succeeded.
+  claim if succeeds { state.saved == state.screen.app.year } else { state.saved is none }
+  claim if succeeds and old state.saved != state.screen.app.year { folder.save returned _ }
+
   if state.saved == state.screen.app.year { return }
   state.saved = none
   folder.save(path, state.screen.app.year)
@@ -43,6 +59,8 @@ fn save_changes(path: Path, edit state: State) {
 
 // A change is saved before it's drawn. After a failure, work goes on and a timer tries again.
 fn autosave(path: Path, edit state: State) {
+  claim state.saved == state.screen.app.year or state.screen.app.save_failure is not none
+
   if state.screen.app.save_failure is none or ui.every("save", save_retry_interval) {
     save_changes(path, edit state) catch e { state.screen.app.save_failure = "{e}" }
   }
