@@ -3,7 +3,7 @@ import extra/term_ui as ui
 import ./app { App }
 import ./names { tidy }
 import ./styles { muted }
-import ./year { Letter, Year }
+import ./year { Letter, Year, same_requests }
 
 // Nothing changes until the form is saved, and then it's one step to undo.
 pub data Form { title: Text, classes: List<(Letter, Text)> }
@@ -67,6 +67,8 @@ fn Form.free_letter(self) -> Letter? {
 fn Form.has(self, letter: Char) -> Bool { @classes.any(((each, _)) => each == letter) }
 
 fn Form.applied_to(self, take year: Year) -> Year {
+  claim same_requests(old year, result) and result.separations == (old year).separations
+
   year.set_title(tidy(@title))
   for letter in year.letters() {
     if not @has(letter) { year.remove_class(letter) }

@@ -2,6 +2,7 @@
 import extra/term_ui as ui
 import ./app { App }
 import ./balance { Measure }
+import ./friendships { does_no_harm, is_harmless }
 import ./names { label, label_with_class }
 import ./styles { alarm, muted, strong }
 import ./swaps { Suggestion, Swap, swapped }
@@ -25,6 +26,8 @@ pub fn SwapList.new(year: Year) -> SwapList {
 
 // Returns true when the dialog should close.
 pub fn show(edit app: App, edit list: SwapList) -> Bool {
+  claim never uses App.change except [make]
+
   var is_done = false
   ui.dialog("swaps", "Suggested swaps", width: :fixed(80), () => {
     // This dialog stays open after a change, and can cover the table's own messages.
@@ -44,7 +47,7 @@ pub fn show(edit app: App, edit list: SwapList) -> Bool {
     ui.label("↑↓ choose   Enter make this swap   u undo   Esc close", style: muted)
 
     if list.offers.get(list.row)?.swap is some(swap) and ui.is_pressed(:enter) {
-      app.change(swapped(app.year, swap), outcome(app.year, swap))
+      make(edit app, swap)
       list = SwapList.new(app.year)
     }
 
@@ -57,6 +60,16 @@ pub fn show(edit app: App, edit list: SwapList) -> Bool {
   })
 
   is_done
+}
+
+// An offer that was harmless may not be after another change, so it's checked again as it's made.
+fn make(edit app: App, swap: Swap) {
+  claim app.year.value == swapped((old app).year, swap)
+  claim is_harmless((old app).year, app.year)
+
+  after = swapped(app.year, swap)
+  if not does_no_harm(app.year, after) { panic("the offers are made again after each change") }
+  app.change(after, outcome(app.year, swap))
 }
 
 fn action(year: Year, swap: Swap) -> Text {
