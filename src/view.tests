@@ -1,5 +1,5 @@
-import ./driver { Driver, backspace, down, up }
-import ./samples { after_leaving, year_of }
+import ./driver { Driver, backspace, down, escape, up }
+import ./samples { Sketch, after_leaving, year_of }
 
 test "classes are typed straight down the column, and the totals follow" {
   var screen = Driver.new(year_of("Ann Bo Cy Di Ann>Bo"))
@@ -8,6 +8,23 @@ test "classes are typed straight down the column, and the totals follow" {
   expect screen.year() == year_of("Ann:A Bo:A Cy:B Di Ann>Bo")
   expect screen.words().contains("1 unplaced") and screen.selection() == "Di unplaced"
   expect screen.words().contains("Ann A 1 of 1 │ A 2 0 0 0 0")
+}
+
+test "each child's row shows their class, or that they're unplaced or have left" (sketch: Sketch) {
+  year = sketch.year()
+  var screen = Driver.new(year)
+  lines = screen.frame().text().lines().map(line => line.words().list().join(" "))
+  for _, child in year.children {
+    place = if child.class is some(letter) {
+      "{letter}"
+    } else if child.details.status == :left {
+      "left"
+    } else {
+      "unplaced"
+    }
+
+    expect lines.count(line => line.starts_with("{child.details.name} {place} ")) == 1
+  }
 }
 
 test "the totals show kept places, support and children who are alone" {
@@ -88,6 +105,19 @@ test "the concerns are listed, and Enter goes to the child" {
   expect screen.selection() == "Not placed Di has no class."
   screen.press(down + "\r")
   expect screen.selection() == "Cy C 0 of 1"
+}
+
+test "every concern can be reached in a list that's longer than the screen" {
+  children = List.filled_by(40, n => "Child{n}")
+  var screen = Driver.new(year_of(children.join(" ")))
+  screen.press("v")
+  for name in children {
+    expect screen.selection() == "Not placed {name} has no class."
+    screen.press(down)
+  }
+
+  screen.press(escape)
+  expect screen.screen.dialog is none
 }
 
 test "? explains the keys, and keys do nothing else until it's closed" {

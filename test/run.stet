@@ -1,6 +1,7 @@
 // Takes the built program, PROGRAM, through a summer's work on a terminal of its own. The year
 // group is far larger than a real one, with 1,040 children in all 26 classes.
 import exec
+import file_details
 import io
 import net
 import settings
@@ -77,5 +78,13 @@ fn main() {
   if lists.contains("Private") { panic("a note is on a list for parents") }
   if not io.read_text("year4/staff-only/concerns.html").contains("Private") {
     panic("the staff sheet has no notes")
+  }
+
+  if file_details.metadata("year4/staff-only/concerns.html", true)?.mode != 0o600 {
+    panic("other users can read the staff sheet")
+  }
+
+  if io.list_names("year4/for-parents") != ["class-lists.html"] {
+    panic("there's another file among those for parents")
   }
 }
