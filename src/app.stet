@@ -2,7 +2,6 @@
 // about the screen or the disk.
 import ./concerns { Concern }
 import ./names { label, name_of, sort_key }
-import ./wording
 import ./year { Details, Id, Letter, Year }
 
 const max_undo_steps = 500
@@ -76,10 +75,7 @@ fn notice_of(before: Year, after: Year, description: Str) -> Notice {
 
   warnings = concerns.warnings(before, after)
   sentences = [description] + warnings
-  prove every at in 0..warnings.size { sentences.join(" ").contains(warnings[at]) } by {
-    wording.within_joined(sentences, " ", at + 1)
-  }
-
+  prove every at in 0..warnings.size { sentences[at + 1] == warnings[at] }
   Notice { text: sentences.join(" "), is_warning: not warnings.is_empty() }
 }
 

@@ -5,7 +5,6 @@ import ./friendships {
   share_a_class,
 }
 import ./names { label, label_with_class, whereabouts }
-import ./wording
 import ./year { Id, Year }
 
 // The most urgent kind comes first.
@@ -139,12 +138,5 @@ fn alone_warning(year: Year, ids: [Id]) -> Text {
   claim result.starts_with("Now without a requested friend")
   claim every id in ids { result.contains(label(year, id)) }
 
-  listed = names.labels(year, ids)
-  sentence = "Now without a requested friend: {listed}."
-  proof wording.within_each("Now without a requested friend: ", listed, ".")
-  prove every id in ids { sentence.contains(label(year, id)) } by {
-    wording.within_part(sentence, listed, label(year, id))
-  }
-
-  sentence
+  "Now without a requested friend: {names.labels(year, ids)}."
 }

@@ -1,6 +1,5 @@
 // How children and classes are named and sorted for staff.
 import unicode
-import ./wording
 import ./year { Details, Id, Year }
 
 // A place can be kept before anyone knows who will take it.
@@ -25,12 +24,7 @@ pub fn label(year: Year, id: Id) -> Text {
 pub fn labels(year: Year, ids: [Id]) -> Text {
   claim every id in ids { result.contains(label(year, id)) }
 
-  each = ids.map(id => label(year, id))
-  prove every at in 0..ids.size { each.join(", ").contains(each[at]) } by {
-    wording.within_joined(each, ", ", at)
-  }
-
-  each.join(", ")
+  ids.map(id => label(year, id)).join(", ")
 }
 
 pub fn whereabouts(year: Year, id: Id) -> Text {

@@ -73,15 +73,7 @@ fn add_all_links(edit year: Year, rows: [Links]) {
     if every row in rows { row.id != id } { year.children.get(id) == child }
   }
 
-  for at, row in rows {
-    invariant every done in rows[..at] { has_links(year, done) }
-    invariant keeps_links(old year, year)
-    invariant every id, child in (old year).children {
-      if every each in rows { each.id != id } { year.children.get(id) == child }
-    }
-
-    add_links(edit year, row)
-  }
+  for row in rows { add_links(edit year, row) }
 }
 
 fn add_links(edit year: Year, row: Links) {
@@ -90,9 +82,7 @@ fn add_links(edit year: Year, row: Links) {
     if id != row.id { year.children.get(id) == (old year).children.get(id) }
   }
 
-  for at, friend in row.friends {
-    invariant every done in row.friends[..at] { asks_for(year, row.id, done) }
-    invariant keeps_links(old year, year)
+  for friend in row.friends {
     invariant every id: Id {
       if id != row.id { year.children.get(id) == (old year).children.get(id) }
     }
@@ -100,16 +90,7 @@ fn add_links(edit year: Year, row: Links) {
     year.set_request(row.id, friend, true)
   }
 
-  for at, other in row.apart {
-    invariant every done in row.friends { asks_for(year, row.id, done) }
-    invariant every done in row.apart[..at] { must_be_apart(year, row.id, done) }
-    invariant keeps_links(old year, year)
-    invariant every id: Id {
-      if id != row.id { year.children.get(id) == (old year).children.get(id) }
-    }
-
-    year.set_separation(row.id, other, true)
-  }
+  for other in row.apart { year.set_separation(row.id, other, true) }
 }
 
 fn check_columns(found: [Text]) {

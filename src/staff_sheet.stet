@@ -5,7 +5,6 @@ import ./balance
 import ./concerns { Concern, Kind }
 import ./names { label, label_with_class }
 import ./sheets { escaped, joined }
-import ./wording
 import ./year { Year }
 
 const style: Html = embed "print.html"
@@ -17,34 +16,19 @@ pub fn document(year: Year, today: time.Date) -> Html {
 
   all = concerns.unresolved(year)
   summary = "{all.size.with_noun("unresolved concern", "unresolved concerns")}, as of {today}"
-  opening: Html = """
+  awaited = list("Places kept for later arrivals", kept_places(year))
+  """
     <!doctype html>
     <html lang="en"><meta charset="utf-8"><title>Staff only: {year.title}</title>
     {style}<h1>{year.title}: staff only</h1><p>{summary}. Not for parents.</p>
-    {totals(year)}
+    {totals(year)}{by_kind(year, all)}{awaited}</html>
     """
-
-  groups = by_kind(year, all)
-  closing: Html = "{list("Places kept for later arrivals", kept_places(year))}</html>"
-  sheet: Html = "{opening}{groups}{closing}"
-  proof wording.within_each(opening.text(), groups.text(), closing.text())
-  prove every concern in all { sheet.text().contains(item(year, concern).text()) } by {
-    wording.within_part(sheet.text(), groups.text(), item(year, concern).text())
-  }
-
-  sheet
 }
 
 fn by_kind(year: Year, all: [Concern]) -> Html {
   claim every concern in all { result.text().contains(item(year, concern).text()) }
 
-  groups = Kind.all.map(kind => group(year, all, kind))
-  html = joined(groups)
-  prove every concern in all { html.text().contains(item(year, concern).text()) } by {
-    wording.within_part(html.text(), groups[Int(concern.kind)].text(), item(year, concern).text())
-  }
-
-  html
+  joined(Kind.all.map(kind => group(year, all, kind)))
 }
 
 fn group(year: Year, all: [Concern], kind: Kind) -> Html {
@@ -60,15 +44,7 @@ fn list(heading: Str, items: [Html]) -> Html {
   claim every each in items { result.text().contains(each.text()) }
 
   if items.is_empty() { return "" }
-  opening: Html = "<h2>{heading}</h2>\n<ul>"
-  body = joined(items)
-  html: Html = "{opening}{body}</ul>\n"
-  proof wording.within_each(opening.text(), body.text(), "</ul>\n")
-  prove every at in 0..items.size { html.text().contains(items[at].text()) } by {
-    wording.within_part(html.text(), body.text(), items[at].text())
-  }
-
-  html
+  "<h2>{heading}</h2>\n<ul>{joined(items)}</ul>\n"
 }
 
 // A concern comes with the notes on the children whom it's about.
