@@ -16,6 +16,10 @@
 4. When my move leaves someone without a friend, I'm told who.
 5. Lists for parents never include friendship choices, support needs or staff notes.
 6. What I've typed is still there tomorrow, or I'm told that it wasn't saved.
+7. No edit, swap or import drops a request or a separation that it isn't about.
+8. Each enrolled child with a class is on that class's list for parents, once, and on no other.
+9. Every broken separation, and every placed child with none of the friends that they asked for, is
+   among the concerns and on the staff sheet.
 
 ## Other rules
 - A new folder starts with classes A and B. There can be 26, one for each letter.
@@ -25,6 +29,10 @@
   for lacking a friend.
 - A child who has never had a friend in their class is warned about only once all those they asked
   for are placed or have left. They're among the concerns as soon as they're placed.
+- Removing the request for a child's last friend in their class warns too, even by undo. A child who
+  is made unplaced isn't named as having lost a friend, though those they leave behind are.
+- A warning stays until the next message replaces it. The list of swaps repeats it, along with any
+  failure to save, since that list can cover them.
 - A suggestion exchanges two children, or moves one, since an exchange can't even out sizes. It never
   moves a kept place, and never places an unplaced child.
 - A suggestion never widens the gap between its two classes in size, language support or high
