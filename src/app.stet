@@ -74,9 +74,7 @@ fn notice_of(before: Year, after: Year, description: Str) -> Notice {
   claim every sentence in concerns.warnings(before, after) { result.warns_that(sentence) }
 
   warnings = concerns.warnings(before, after)
-  sentences = [description] + warnings
-  prove every at in 0..warnings.size { sentences[at + 1] == warnings[at] }
-  Notice { text: sentences.join(" "), is_warning: not warnings.is_empty() }
+  Notice { text: ([description] + warnings).join(" "), is_warning: not warnings.is_empty() }
 }
 
 // Every edit comes through here, so each can be undone.
