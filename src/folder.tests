@@ -134,6 +134,14 @@ test "a file that's damaged, or that breaks a rule, is left alone" with scenario
   })
 }
 
+test "a child can be added to a file that has used the highest id" with scenarios {
+  with_saved(json.encode(year_of("Ann")).replace("[[1,", "[[{Int.max_value()},"), () => {
+    scenarios.write_file("new.csv", "Name\nBo\n")
+    expect run_command("y4 --import new.csv").stdout == "Added 1 child.\n"
+    expect saved()?.children.keys() == [Int.max_value(), 2]
+  })
+}
+
 test "an import adds everybody or nobody" with scenarios {
   with_saved(json.encode(year_of("Ann")), () => {
     scenarios.write_file("new.csv", "Name,Friends\nBo,Ann\nCy,Di\n")

@@ -147,7 +147,9 @@ pub fn Year.add(edit self, details: Details) -> Id {
     if other != result { @children.get(other) == (old @children).get(other) }
   }
 
-  id: Id = (@children.keys().max() else 0) + 1
+  // A saved file can have any ids, so there may be none after the highest.
+  var id: Id = @children.size + 1
+  while @children.has(id) { id += 1 }
   @children[id] = Child { details }
   id
 }
