@@ -34,3 +34,8 @@ pub fn Driver.words(edit self) -> Text { @frame().text().words().list().join(" "
 pub fn Driver.selection(edit self) -> Text {
   ui.highlighted_text(@frame()).words().list().join(" ")
 }
+
+// Returns the words below the selected child's details, which is where the messages are.
+pub fn Driver.messages(edit self) -> Text {
+  @words().cut_text(" Note ").1 else panic("the details are out of sight")
+}

@@ -142,3 +142,10 @@ test "typing a child's own class clears an old message, and isn't a step to undo
   screen.press("u")
   expect screen.words().contains("There's nothing to undo.")
 }
+
+test "a warning isn't lost when the next child's class is typed straight after it" {
+  var screen = Driver.new(year_of("Ann:A Bo:A Cy:B Zed:A Zed>Ann Ann!Cy"))
+  screen.press("ba")
+  expect screen.messages().contains("Bo is in A.")
+  expect screen.messages().contains("Zed") and screen.messages().contains("Ann and Cy")
+}
