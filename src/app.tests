@@ -90,3 +90,49 @@ test "undo remembers the latest changes" {
   for _ in 0..=max_undo_steps { app.undo() }
   expect app.year.class_of(1) == 'A' and app.notice.text == "There's nothing to undo."
 }
+
+// Keys that replace the message, and leave no dialog open.
+const quick_keys: List<Text> = ["a", "b", "c", "d", backspace, down, up, "u", "o", "r\r", "x\r"]
+
+fn is_alone(year: Year, id: Id) -> Bool {
+  child = year.children[id]
+  child.class is not none and child.friends.size > 0 and classmates_asked_for(year, id) == 0
+}
+
+fn has_no_chance(year: Year, id: Id) -> Bool {
+  is_alone(year, id) and year.children[id].friends.all(friend => {
+    year.children[friend].class is not none or year.children[friend].details.status == :left
+  })
+}
+
+fn is_in_breach(year: Year, pair: (Id, Id)) -> Bool {
+  class = year.children[pair.0].class
+  year.separations.has(pair) and class is not none and class == year.children[pair.1].class
+}
+
+test "however many keys follow, the screen names whoever was harmed and still is" (
+  sketch: Sketch,
+  choices: [u8; 15],
+) {
+  set_time_limit(120s)
+  var driver = Driver.new(sketch.year()), alone = Set<Id>(), joined = Set<(Id, Id)>()
+  for choice in choices {
+    before = driver.year()
+    driver.press(quick_keys[choice % quick_keys.size])
+    year = driver.year()
+    for id, _ in year.children {
+      has_lost_chance = has_no_chance(year, id) and not has_no_chance(before, id)
+      if classmates_asked_for(before, id) > 0 or has_lost_chance { _ = alone.add(id) }
+    }
+
+    joined.extend(year.separations.filter(pair => not is_in_breach(before, pair)))
+    alone.retain(id => is_alone(year, id))
+    joined.retain(pair => is_in_breach(year, pair))
+
+    messages = driver.messages()
+    for id in alone { expect messages.contains(label(year, id)) }
+    for (a, b) in joined {
+      expect messages.contains("{label(year, a)} and {label(year, b)}")
+    }
+  }
+}
