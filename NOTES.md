@@ -13,7 +13,7 @@
 1. Each child is in exactly one class, or is visibly unplaced.
 2. A suggested swap never joins children who must be separated.
 3. A suggested swap never takes away anyone's only requested friend.
-4. When my move leaves someone without a friend, I'm told who.
+4. When my move leaves someone without a friend, I'm told who, however quickly I type on.
 5. Lists for parents never include friendship choices, support needs or staff notes.
 6. What I've typed is still there tomorrow, or I'm told that it wasn't saved.
 7. No edit, swap or import drops a request or a separation that it isn't about.
@@ -33,6 +33,8 @@
   is made unplaced isn't named as having lost a friend, though those they leave behind are.
 - A warning stays until the next message replaces it. The list of swaps repeats it, along with any
   failure to save, since that list can cover them.
+- Those whom a warning named stay flagged at the foot of the table until the harm is mended, `w` is
+  pressed or the session ends. Each kind of harm has a count and two rows of names, the latest first.
 - A suggestion exchanges two children, or moves one, since an exchange can't even out sizes. It never
   moves a kept place, and never places an unplaced child.
 - A suggestion never widens the gap between its two classes in size, language support or high

@@ -1,6 +1,7 @@
 // The state of the placement table, and what the registrar can do to it. This module knows nothing
 // about the screen or the disk.
 import ./concerns { Concern }
+import ./flags { Flags }
 import ./names { label, name_of, sort_key }
 import ./year { Details, Id, Letter, Year }
 
@@ -26,6 +27,7 @@ pub type App {
   pub readonly concerns: List<Concern>,
   pub row: Size = 0,
   pub readonly notice: Notice = Notice {},
+  pub readonly flags: Flags = Flags {},
   // Why the last change isn't on the disk, if it isn't.
   pub save_failure: Text? = none,
   past: List<Step> = [],
@@ -40,6 +42,10 @@ pub type App {
       every sentence in concerns.warnings(old @year, @year) { @notice.warns_that(sentence) }
     }
   }
+
+  // Whoever is harmed stays flagged until the harm is mended, or the registrar clears the flags.
+  claim every method except [clear_flags] { @flags.follow(old @flags, old @year, @year) }
+  claim @flags.are_true_of(@year)
 
 pub fn App.new(year: Year) -> App {
   App {
@@ -57,6 +63,8 @@ pub fn App.select(edit self, id: Id?) {
 }
 
 pub fn App.warn(edit self, text: Str) { @notice = Notice { text, is_warning: true } }
+
+pub fn App.clear_flags(edit self) { @flags = Flags {} }
 
 // Returns the messages that the registrar mustn't miss.
 pub fn App.alerts(self) -> List<Text> {
@@ -167,6 +175,7 @@ pub fn App.next_order(edit self) {
 
 fn App.show(edit self, year: Frozen<Year>, selected: Id?, description: Str) {
   @notice = notice_of(@year, year, description)
+  @flags.update(@year, year)
   @year = year
   @rows = sorted_rows(@year, @order)
   @concerns = concerns.unresolved(@year)

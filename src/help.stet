@@ -36,6 +36,7 @@ const explanations = [
   ("m", "Set the title, and add, name or remove classes."),
   ("/  o", "Find a child, or change the table's order."),
   ("u  q", "Undo, or quit. Each change is saved as you make it."),
+  ("w", "Clear the names that warnings left. They're still concerns."),
   ("", ""),
   ("Now", "The class that the child is in this year."),
   ("clash", "They're with a child whom they must be separated from."),

@@ -95,6 +95,10 @@ fn overview(edit app: App) {
   ui.column(height: :fixed(4), () => if app.selected() is some(id) { child_details(app.year, id) })
   if not app.notice.is_warning { ui.text(app.notice.text, style: done) }
   for alert in app.alerts() { ui.text(alert, style: alarm) }
+  for line in app.flags.lines(app.year) {
+    ui.column(height: :at_most(2), () => ui.text(line, style: attention))
+  }
+
   help.reminder()
 }
 
@@ -231,6 +235,7 @@ fn commands(edit app: App, edit dialog: Dialog?, edit wants_printing: Bool) {
   if ui.is_pressed(:char('m')) { dialog = :classes(class_form.Form(app.year)) }
   if ui.is_pressed(:char('o')) { app.next_order() }
   if ui.is_pressed(:char('u')) { app.undo() }
+  if ui.is_pressed(:char('w')) { app.clear_flags() }
   if ui.is_pressed(:char('?')) { dialog = :help }
   if ui.is_pressed(:char('q')) { quit_if_saved(edit app) }
 }

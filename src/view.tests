@@ -149,3 +149,33 @@ test "a warning isn't lost when the next child's class is typed straight after i
   expect screen.messages().contains("Bo is in A.")
   expect screen.messages().contains("Zed") and screen.messages().contains("Ann and Cy")
 }
+
+test "a name stays flagged until the harm is mended, or w is pressed" {
+  var screen = Driver.new(year_of("Ann:A Bo:A Cy:B Yan:A Zed:A Zed>Ann Yan>Bo Ann!Cy"))
+  screen.press("bcbp")
+  expect screen.messages().contains(
+    "1 pair to separate (w clears): Ann and Cy 2 to find a friend for (w clears): Yan, Zed a-l"
+  )
+  screen.press("c")
+  expect screen.messages().contains("1 to find a friend for (w clears): Zed a-l")
+  screen.press("w")
+  expect screen.messages().starts_with("Yan is in C. a-l")
+  expect screen.screen.app.concerns.count(concern => not concern.about.is_empty()) == 2
+}
+
+test "deleting a child who is flagged drops their flags" {
+  var screen = Driver.new(year_of("Ann:A Bo:A Cy:B Ann>Bo Ann!Cy"))
+  screen.press("b{up}\r\t\t\t\t\t\r")
+  expect screen.messages().starts_with("Ann is deleted. a-l")
+}
+
+test "a long run of warnings is counted, and leaves room for the table and a failure to save" {
+  numbers = List.filled_by(40, n => n + 10)
+  var screen =
+    Driver.new(year_of(numbers.map(n => "Mover{n}:A Stayer{n}:A Stayer{n}>Mover{n}").join(" ")))
+  screen.press("b".repeat(40))
+  screen.screen.app.save_failure = "the disk is full"
+  expect screen.messages().contains("40 to find a friend for (w clears): Stayer49, Stayer48,")
+  expect screen.messages().contains("…") and screen.messages().contains("NOT SAVED")
+  expect screen.selection() == "Stayer10 A 0 of 1"
+}

@@ -1,0 +1,63 @@
+// Those whom a warning has named, for as long as the harm lasts. Classes are typed straight down
+// the column, so the warning itself can be replaced before it's read, or even drawn.
+import ./friendships {
+  broken_separations, has_lost_last_friend, is_friendless, lacks_friend, left_without_friend,
+  share_a_class,
+}
+import ./names { label }
+import ./year { Id, Year }
+
+// The latest come first, since there may not be room to name them all.
+pub data Flags { alone: List<Id> = [], joined: List<(Id, Id)> = [] }
+
+spec fn is_in_breach(year: Year, pair: (Id, Id)) -> Bool {
+  year.separations.has(pair) and share_a_class(year, pair.0, pair.1)
+}
+
+// Whoever was flagged, or has just been harmed, is flagged now unless the harm has been mended.
+pub spec fn Flags.follow(self, earlier: Flags, before: Year, after: Year) -> Bool {
+  (every id: Id {
+    if is_friendless(after, id)
+        and (earlier.alone.has(id) or has_lost_last_friend(before, after, id)) {
+      @alone.has(id)
+    }
+  })
+    and (every pair: (Id, Id) {
+      if is_in_breach(after, pair)
+          and (earlier.joined.has(pair) or not is_in_breach(before, pair)) {
+        @joined.has(pair)
+      }
+    })
+}
+
+pub spec fn Flags.are_true_of(self, year: Year) -> Bool {
+  (every id in @alone { is_friendless(year, id) })
+    and (every pair in @joined { is_in_breach(year, pair) })
+}
+
+pub fn Flags.update(edit self, before: Year, after: Year) {
+  claim @follow(old self, before, after) and @are_true_of(after)
+
+  newly_alone = left_without_friend(before, after).filter(id => not @alone.has(id))
+  @alone = (newly_alone + @alone).filter(id => lacks_friend(after, id))
+
+  was_broken = broken_separations(before)
+  broken = broken_separations(after)
+  newly_joined = broken.filter(pair => not was_broken.has(pair))
+  @joined = newly_joined + @joined.filter(pair => broken.has(pair))
+}
+
+// Returns a line for each kind of harm that's flagged. Its count comes before the names.
+pub fn Flags.lines(self, year: Year) -> List<Text> {
+  var lines = List<Text>()
+  if not @joined.is_empty() {
+    pairs = @joined.map(((a, b)) => "{label(year, a)} and {label(year, b)}").join(", ")
+    lines.push("{@joined.size.with_noun("pair", "pairs")} to separate (w clears): {pairs}")
+  }
+
+  if not @alone.is_empty() {
+    lines.push("{@alone.size} to find a friend for (w clears): {names.labels(year, @alone)}")
+  }
+
+  lines
+}
