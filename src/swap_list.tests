@@ -68,3 +68,16 @@ test "a full list of offers hides neither a warning nor a failure to save" {
   expect screen.words().contains("Undone") and screen.words().contains("NOT SAVED")
   expect screen.selection().starts_with("Move Flo (A) to B")
 }
+
+// Names that are this long make a full list of offers as tall as the screen.
+fn crowded_year(surname: Str) -> Year {
+  askers = List.filled_by(9, n => "Child{n}{surname}")
+  year_of("Ann:C:kept Bo:B:kept {askers.map(name => "{name}:A:high {name}>Bo").join(" ")}")
+}
+
+test "undoing a separation from the list of offers says so" {
+  var screen = Driver.new(crowded_year("-Abdulrahman-Al-Maktoum"))
+  screen.press("xbo\rs\ruu")
+  expect screen.year().separations.is_empty()
+  expect screen.words().contains("Undone: Ann and Bo are to be kept apart.")
+}
