@@ -41,9 +41,6 @@ fn classmates_asked_for(year: Year, id: Id) -> Size {
   )
 }
 
-// Leaves out the spaces and a dialog's borders, so that it doesn't matter where a line breaks.
-fn letters_of(text: Str) -> Text { text.replace("│", "").replace(" ", "") }
-
 test "whatever is typed, nobody drops out of sight, and undo leads back to the start" (
   sketch: Sketch,
   choices: [u8; 25],
@@ -70,7 +67,7 @@ test "whatever is typed, nobody drops out of sight, and undo leads back to the s
 
         // A form that a later key has opened may be in the way.
         if driver.screen.dialog is none or driver.screen.dialog is :swaps(_) {
-          expect letters_of(driver.words()).contains(letters_of(app.notice.text))
+          expect driver.shows(app.notice.text)
         }
       }
     }

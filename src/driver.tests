@@ -39,3 +39,10 @@ pub fn Driver.selection(edit self) -> Text {
 pub fn Driver.messages(edit self) -> Text {
   @words().cut_text(" Note ").1 else panic("the details are out of sight")
 }
+
+// It doesn't matter where a line breaks, even in a dialog.
+pub fn Driver.shows(edit self, text: Str) -> Bool {
+  letters_of(@words()).contains(letters_of(text))
+}
+
+fn letters_of(text: Str) -> Text { text.replace("│", "").replace(" ", "") }

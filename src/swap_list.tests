@@ -81,3 +81,19 @@ test "undoing a separation from the list of offers says so" {
   expect screen.year().separations.is_empty()
   expect screen.words().contains("Undone: Ann and Bo are to be kept apart.")
 }
+
+type SurnameSize = Int where 0 <= it <= 60
+
+test "whatever is done in the list of offers, the message about it is in sight" (
+  surname_size: SurnameSize,
+  choices: [u8; 6],
+) {
+  set_time_limit(120s)
+  var screen = Driver.new(crowded_year("x".repeat(surname_size)))
+  screen.press("xbo\rr\rbs")
+  for choice in choices {
+    screen.press(["u", "\r", down][choice % 3])
+    expect screen.shows(screen.screen.app.notice.text)
+    expect screen.selection().starts_with("Move")
+  }
+}
