@@ -31,8 +31,8 @@
   for are placed or have left. They're among the concerns as soon as they're placed.
 - Removing the request for a child's last friend in their class warns too, even by undo. A child who
   is made unplaced isn't named as having lost a friend, though those they leave behind are.
-- A warning stays until the next message replaces it. The list of swaps repeats it, along with any
-  failure to save, since that list can cover them.
+- A warning stays until the next message replaces it. The list of swaps repeats every message,
+  along with any failure to save, since that list can cover them. Undo there reaches earlier edits too.
 - Those whom a warning named stay flagged at the foot of the table until the harm is mended, `w` is
   pressed or the session ends. Each kind of harm has a count and two rows of names, the latest first.
 - A suggestion exchanges two children, or moves one, since an exchange can't even out sizes. It never

@@ -3,8 +3,9 @@ import extra/term_ui as ui
 import ./app { App }
 import ./balance { Measure }
 import ./friendships { does_no_harm, is_harmless }
+import ./messages
 import ./names { label, label_with_class }
-import ./styles { alarm, muted, strong }
+import ./styles { muted, strong }
 import ./swaps { Suggestion, Swap, swapped }
 import ./year { Year }
 
@@ -30,15 +31,14 @@ pub fn show(edit app: App, edit list: SwapList) -> Bool {
 
   var is_done = false
   ui.dialog("swaps", "Suggested swaps", width: :fixed(80), () => {
-    // This dialog stays open after a change, and can cover the table's own messages.
-    alerts = app.alerts()
-    for alert in alerts { ui.text(alert, style: alarm) }
+    messages.show(app)
     if list.offers.is_empty() {
       ui.text("No single swap makes anything better without harm.")
     }
 
-    height: ui.Length = if alerts.is_empty() { :fit } else { :at_most(2 * offer_count) }
-    list.row = ui.list("offers", list.offers.size, list.row, height: height, row => {
+    // The offers scroll, so that they never push the messages out of sight.
+    rows = offer_count * if app.alerts().is_empty() { 3 } else { 2 }
+    list.row = ui.list("offers", list.offers.size, list.row, height: :at_most(rows), row => {
       offer = list.offers[row]
       ui.text(offer.action, style: strong)
       ui.row(padding: (2, 0), () => ui.text(offer.reasons))

@@ -94,6 +94,10 @@ test "whatever is done in the list of offers, the message about it is in sight" 
   for choice in choices {
     screen.press(["u", "\r", down][choice % 3])
     expect screen.shows(screen.screen.app.notice.text)
-    expect screen.selection().starts_with("Move")
+    if swaps.suggest(screen.year(), 1).is_empty() {
+      expect screen.shows("No single swap")
+    } else {
+      expect screen.selection().starts_with("Move")
+    }
   }
 }

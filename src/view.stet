@@ -7,9 +7,10 @@ import ./child_form { Form }
 import ./class_form
 import ./friendships { are_together, lacks_friend }
 import ./help
+import ./messages
 import ./names { label_with_class, name_of, whereabouts }
 import ./picker { Picker }
-import ./styles { alarm, attention, done, muted, plain, strong }
+import ./styles { alarm, attention, muted, plain, strong }
 import ./swap_list { SwapList }
 import ./year { Details, Id, Letter, Year }
 
@@ -93,8 +94,7 @@ fn overview(edit app: App) {
 
   ui.separator()
   ui.column(height: :fixed(4), () => if app.selected() is some(id) { child_details(app.year, id) })
-  if not app.notice.is_warning { ui.text(app.notice.text, style: done) }
-  for alert in app.alerts() { ui.text(alert, style: alarm) }
+  messages.show(app)
   for line in app.flags.lines(app.year) {
     ui.column(height: :at_most(2), () => ui.text(line, style: attention))
   }
