@@ -179,3 +179,15 @@ test "a long run of warnings is counted, and leaves room for the table and a fai
   expect screen.messages().contains("…") and screen.messages().contains("NOT SAVED")
   expect screen.selection() == "Stayer10 A 0 of 1"
 }
+
+test "children whose rows look the same can be told apart" {
+  var year = year_of("")
+  _ = year.add(Details { name: "Mohammed Abdulrahman Al Maktoum" })
+  _ = year.add(Details { name: "Mohammed Abdulrahman Al Mansoori" })
+  _ = year.add(Details { name: "Sara Khan", current_class: "Year 3A" })
+  _ = year.add(Details { name: "Sara Khan", current_class: "Year 3B" })
+  var screen = Driver.new(year)
+  expect screen.shows("Al Maktoum") and not screen.shows("Al Mansoori")
+  screen.press("aaa")
+  expect screen.shows("Sara Khan of Year 3B") and not screen.shows("Year 3A")
+}
