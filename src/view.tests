@@ -191,3 +191,30 @@ test "children whose rows look the same can be told apart" {
   screen.press("aaa")
   expect screen.shows("Sara Khan of Year 3B") and not screen.shows("Year 3A")
 }
+
+type NameSize = Int where 1 <= it <= 100
+type ClassSize = Int where 0 <= it <= 30
+
+test "wherever a child is chosen, the screen has all that sets them apart from another" (
+  name_size: NameSize,
+  class_size: ClassSize,
+  are_namesakes: Bool,
+  extra_columns: u8,
+) {
+  var year = year_of("")
+  for ending in ["1", "2"] {
+    _ = year.add(Details {
+      name: "{"n".repeat(name_size)}{if are_namesakes { "" } else { ending }}",
+      current_class: "{"c".repeat(class_size)}{ending}",
+    })
+  }
+
+  var screen = Driver.new(year)
+  screen.session.resize((80 + Int(extra_columns), 24))
+  screen.press(down)
+  expect screen.shows(names.label(year, 2))
+
+  // Requests, separations and searches all use this list.
+  screen.press("x")
+  expect screen.selection().replace(" ", "").contains(names.label(year, 1).replace(" ", ""))
+}
