@@ -25,7 +25,7 @@ pub fn show(edit app: App, edit picker: Picker) -> Bool {
     ids = matches(app, picker, ticked)
     picker.row = ui.list("matches", ids.size, picker.row, takes_focus: false, row => {
       id = ids[row]
-      ui.label("{if ticked.has(id) { "✓" } else { " " }} {label_with_class(app.year, id)}")
+      ui.text("{if ticked.has(id) { "✓" } else { " " }} {label_with_class(app.year, id)}")
     })
 
     ui.label("↑↓ choose   Enter {action}   Esc cancel", style: muted)

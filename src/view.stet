@@ -8,7 +8,7 @@ import ./class_form
 import ./friendships { are_together, lacks_friend }
 import ./help
 import ./messages
-import ./names { label_with_class, name_of, whereabouts }
+import ./names { label, label_with_class, name_of, whereabouts }
 import ./picker { Picker }
 import ./styles { alarm, attention, muted, plain, strong }
 import ./swap_list { SwapList }
@@ -93,7 +93,7 @@ fn overview(edit app: App) {
   })
 
   ui.separator()
-  ui.column(height: :fixed(4), () => if app.selected() is some(id) { child_details(app.year, id) })
+  if app.selected() is some(id) { child_details(app.year, id) }
   messages.show(app)
   for line in app.flags.lines(app.year) {
     ui.column(height: :at_most(2), () => ui.text(line, style: attention))
@@ -190,6 +190,9 @@ fn class_totals(year: Year) {
 fn figure(count: Size, style: Style) -> Run { Run { text: "{count}".pad_start(5), style } }
 
 fn child_details(year: Year, id: Id) {
+  // A row may have no room for the part of a name or a class that tells two children apart.
+  ui.column(height: :at_most(2), () => ui.text(label(year, id), style: strong))
+
   askers = year.children.keys().filter(other => year.child(other).friends.has(id))
   detail("Asked for", with_classes(year, year.child(id).friends))
   detail("Wanted by", with_classes(year, askers))

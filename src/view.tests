@@ -188,7 +188,7 @@ test "children whose rows look the same can be told apart" {
   _ = year.add(Details { name: "Sara Khan", current_class: "Year 3B" })
   var screen = Driver.new(year)
   expect screen.shows("Al Maktoum") and not screen.shows("Al Mansoori")
-  screen.press("aaa")
+  screen.press(down.repeat(3))
   expect screen.shows("Sara Khan of Year 3B") and not screen.shows("Year 3A")
 }
 
