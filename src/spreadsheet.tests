@@ -92,3 +92,8 @@ test "a year group that's written as a spreadsheet is imported with nothing lost
   imported = with_children(year_of(""), csv_of(year))
   expect imported.children == year.children and pairs(imported) == pairs(year)
 }
+
+test "a direction mark doesn't make a second child out of one" {
+  expect refusal("Name,Class\nنور علي,A\n\u{200f}نور علي,B\n").contains("is already here")
+  expect refusal("Name\n\u{200f}\n") == "2: Only a kept place can have no name."
+}
