@@ -45,7 +45,8 @@
 - A child who leaves gives up their place, and stays on record with the requests that name them.
   Deleting a record erases those requests and its separations too.
 - Removing a class makes its children unplaced.
-- Two children can share a name only if their current classes differ.
+- Two children can share a name only if their current classes differ. Case doesn't count, and
+  invisible marks, such as those for direction, are dropped from whatever is typed or imported.
 - Sheets can be printed while children are unplaced, with a warning that they're on no list.
 - Undo goes back 500 changes, and not past the start of the session. It warns like any other move.
 - After a failed save, `q` is refused and the save is tried again every two seconds. Ctrl-C still

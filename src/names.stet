@@ -44,23 +44,41 @@ pub fn label_with_class(year: Year, id: Id) -> Text {
 
 // Says why these details can't be entered, if they can't. `editing` is the child whose they are.
 pub fn objection(year: Year, details: Details, editing: Id? = none) -> Text? {
-  if details.name.is_empty() {
+  name = match_key(details.name)
+  if name.is_empty() {
     return if details.status == :expected { none } else { "Only a kept place can have no name." }
   }
 
-  name = unicode.name_key(details.name)
+  current_class = match_key(details.current_class)
   is_repeated = year.children.any((id, child) => {
     id != editing
-      and unicode.equals_no_case(child.details.current_class, details.current_class)
-      and unicode.name_key(child.details.name) == name
+      and match_key(child.details.name) == name
+      and match_key(child.details.current_class) == current_class
   })
 
   if not is_repeated { return none }
   "{details.name} is already here. A namesake needs another current class or a fuller name."
 }
 
-// Puts one space between words, and drops line breaks.
-pub fn tidy(text: Str) -> Text { unicode.words(text).join(" ") }
+// Gives text that looks the same one spelling, with one space between words and no line breaks.
+pub fn tidy(text: Str) -> Text {
+  var kept = ""
+  for char in text.chars {
+    if not is_stray_mark(char) { kept.push_char(char) }
+  }
+
+  unicode.words(unicode.nfc(kept)).join(" ")
+}
+
+// These invisible marks, most of them for direction, come along with copied text. The joiners
+// aren't among them, since they change how a name is written in Persian or Hindi.
+fn is_stray_mark(char: Char) -> Bool {
+  char is '\u{ad}' | '\u{61c}' | '\u{200b}' | '\u{200e}' | '\u{200f}' | '\u{202a}'..='\u{202e}'
+    | '\u{2060}'..='\u{2069}' | '\u{feff}'
+}
+
+// Two names, or two current classes, are the same if this is. A saved file's may not be tidy.
+pub fn match_key(text: Str) -> Text { unicode.name_key(tidy(text)) }
 
 // Ignores case and accents, so that Élodie comes between Eli and Emma.
 pub fn sort_key(name: Str) -> Text {

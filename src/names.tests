@@ -62,3 +62,15 @@ test "names that look the same are the same, however they're entered" (
   both = with_child(year, second.of(name), "3B", is_typed)
   expect labels(both, [1, 2]) == "{name} of 3 Été, {name} of 3B"
 }
+
+test "a name that was saved with marks in it is still matched" (disguise: Disguise) {
+  var year = year_of("")
+  _ = year.add(Details { name: disguise.of("Élodie Martin"), current_class: disguise.of("3A") })
+  expect with_child(year, "élodie martin", "3a", false) == year
+  expect spreadsheet.with_children(year, "Name,Apart\nBo,Élodie Martin of 3A\n").kept_apart_from(1)
+    == [2]
+}
+
+test "a joiner is part of how a name is written, and is kept" {
+  expect tidy("\u{200f}علی\u{200c}رضا") == "علی\u{200c}رضا"
+}

@@ -1,8 +1,7 @@
 // Adds children from a CSV file. Anything that it can't read exactly is refused, since a separation
 // that was quietly dropped would be worse than no import at all.
 import csv
-import unicode
-import ./names { tidy }
+import ./names { match_key, tidy }
 import ./year { Details, Id, Letter, Status, Support, Year, asks_for, must_be_apart }
 
 const columns = ["name", "current class", "class", "status", "support", "friends", "apart", "note"]
@@ -159,7 +158,7 @@ fn directory_of(year: Year) -> Map<Text, List<Id>> {
   var directory = Map<Text, List<Id>>()
   for id, child in year.children {
     for name in [child.details.name, "{child.details.name} of {child.details.current_class}"] {
-      directory.get_or_insert(unicode.name_key(name), []).push(id)
+      directory.get_or_insert(match_key(name), []).push(id)
     }
   }
 
@@ -172,7 +171,7 @@ fn look_up(directory: Map<Text, List<Id>>, row: Named, listed: Str) -> List<Id> 
     name = part.trim()
     if name.is_empty() { continue }
     line = row.line
-    matches = directory.get(unicode.name_key(name))
+    matches = directory.get(match_key(name))
       else fail Mistake { line, message: "nobody is called {name}" }
     others = matches.filter(id => id != row.id)
     if others.is_empty() {
