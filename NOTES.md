@@ -3,7 +3,16 @@
 ## Open questions about the spec
 - **What is "anyone's only requested friend"?** Here a suggestion never leaves a child who has a
   requested friend in their class with none. It may exchange one requested friend for another, since
-  otherwise hardly any child could be moved.
+  otherwise hardly any child could be moved. The alternative is never to part a child from the one
+  requested friend who's in their class now.
+- **Does a friend who hasn't arrived yet count?** Here they do. If Ann asks for Bo and Di, and Di has
+  a kept place in her class, then moving Bo away is offered, and gives no warning. The alternative is
+  to count only enrolled friends, so that Ann isn't alone if Di never comes.
+- **Should removing a separation be confirmed?** Here `x` and a name adds one, or removes it if it's
+  there, and a message says which. So entering the same pair again from the other child's row removes
+  it. The alternative is to ask first, or to have a separate key for removing.
+- **How many classes must fit on the smallest screen?** The totals don't scroll, so a large year group
+  needs a taller window (see README.md). The alternative is a screen of their own.
 - **What does "balanced" cover?** Only what the spec names: sizes, language support and friendships.
   Gender and attainment aren't recorded.
 - **Do parents see a child who hasn't arrived yet?** Not here. A kept place counts toward its class's
