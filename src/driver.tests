@@ -40,6 +40,17 @@ pub fn Driver.messages(edit self) -> Text {
   @words().cut_text(" Note ").1 else panic("the details are out of sight")
 }
 
+// Returns what each offer would do, if the list of swaps were opened now.
+pub fn Driver.offers(self) -> List<Text> {
+  var other = Driver.new(@year())
+  other.press("s")
+  other.frame().text().lines().filter_map(line => {
+    inside = try line.split_text("│").get(1)
+    offer = inside.trim()
+    if offer.starts_with("Move ") or offer.starts_with("Swap ") { Text(offer) } else { none }
+  })
+}
+
 // It doesn't matter where a line breaks, even in a dialog.
 pub fn Driver.shows(edit self, text: Str) -> Bool {
   letters_of(@words()).contains(letters_of(text))

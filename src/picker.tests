@@ -1,5 +1,5 @@
 import ./driver { Driver, down, escape }
-import ./samples { year_of }
+import ./samples { two_classes, year_of }
 
 test "a request is added by part of a name, and removed the same way" {
   var screen = Driver.new(year_of("Ann:A Bo:A Élodie:B"))
@@ -35,4 +35,29 @@ test "finding a child selects them" {
   var screen = Driver.new(year_of("Ann Bo Cy"))
   screen.press("/c\rb")
   expect screen.year() == year_of("Ann Bo Cy:B")
+}
+
+test "a separation that's entered under both children stays, and is one step to undo" {
+  start = two_classes("Ann:A Bo:B Cy:A Di:A")
+  var screen = Driver.new(start)
+  screen.press("xBo\r{down}")
+  for keys in ["xAnn\r", "x\r"] {
+    screen.press(keys)
+    expect screen.year() == two_classes("Ann:A Bo:B Cy:A Di:A Ann!Bo")
+    expect screen.screen.dialog is none and screen.messages().contains("already recorded")
+  }
+
+  expect screen.offers() == ["Move Cy (A) to B", "Move Di (A) to B"]
+  screen.press("u")
+  expect screen.year() == start
+}
+
+test "a request that's entered again stays, and leaves nothing to undo" {
+  start = two_classes("Ann:A Bo:A Ann>Bo")
+  var screen = Driver.new(start)
+  screen.press("rBo\r")
+  expect screen.year() == start
+  expect screen.screen.dialog is none and screen.messages().contains("already recorded")
+  screen.press("u")
+  expect screen.messages().contains("There's nothing to undo.")
 }

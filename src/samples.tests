@@ -29,6 +29,13 @@ pub fn year_of(words: Str) -> Year {
   year
 }
 
+// The same, with only classes A and B.
+pub fn two_classes(words: Str) -> Year {
+  var year = year_of(words)
+  year.remove_class('C')
+  year
+}
+
 pub fn id_of(year: Year, name: Str) -> Id {
   year.children.keys().first_where(id => year.child(id).details.name == name)
     else panic("there's no {name}")
