@@ -8,9 +8,6 @@
 - **Does a friend who hasn't arrived yet count?** Here they do. If Ann asks for Bo and Di, and Di has
   a kept place in her class, then moving Bo away is offered, and gives no warning. The alternative is
   to count only enrolled friends, so that Ann isn't alone if Di never comes.
-- **Should removing a separation be confirmed?** Here `x` and a name adds one, or removes it if it's
-  there, and a message says which. So entering the same pair again from the other child's row removes
-  it. The alternative is to ask first, or to have a separate key for removing.
 - **How many classes must fit on the smallest screen?** The totals don't scroll, so a large year group
   needs a taller window (see README.md). The alternative is a screen of their own.
 - **What does "balanced" cover?** Only what the spec names: sizes, language support and friendships.
@@ -29,6 +26,7 @@
 8. Each enrolled child with a class is on that class's list for parents, once, and on no other.
 9. Every broken separation, and every placed child with none of the friends that they asked for, is
    among the concerns and on the staff sheet.
+10. Entering a separation or a request, however often and from either row, never removes one.
 
 ## Other rules
 - A new folder starts with classes A and B. There can be 26, one for each letter.
@@ -36,6 +34,8 @@
   stays among the concerns.
 - A request goes one way, and a separation both ways. A child who asked for nobody is never a concern
   for lacking a friend.
+- In the lists for `r` and `x`, Enter on a name that's ticked, or Ctrl-R on one that isn't, closes the
+  list, says so and leaves nothing to undo.
 - A child who has never had a friend in their class is warned about only once all those they asked
   for are placed or have left. They're among the concerns as soon as they're placed.
 - Removing the request for a child's last friend in their class warns too, even by undo. A child who

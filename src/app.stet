@@ -3,7 +3,7 @@
 import ./concerns { Concern }
 import ./flags { Flags }
 import ./names { label, name_of, sort_key }
-import ./year { Details, Id, Letter, Year }
+import ./year { Details, Id, Letter, Year, asks_for, keeps_links, must_be_apart }
 
 const max_undo_steps = 500
 
@@ -46,6 +46,11 @@ pub type App {
   // Whoever is harmed stays flagged until the harm is mended, or the registrar clears the flags.
   claim every method except [clear_flags] { @flags.follow(old @flags, old @year, @year) }
   claim @flags.are_true_of(@year)
+
+// There's nothing new to save or to undo.
+spec fn App.is_unchanged_since(self, earlier: App) -> Bool {
+  @year == earlier.year and @past == earlier.past
+}
 
 pub fn App.new(year: Year) -> App {
   App {
@@ -137,6 +142,14 @@ pub fn App.set_details(edit self, id: Id, details: Details) {
 }
 
 pub fn App.set_request(edit self, id: Id, friend: Id, is_wanted: Bool) {
+  claim asks_for(@year, id, friend) == is_wanted
+  claim if is_wanted { keeps_links(old @year, @year) } else { keeps_links(@year, old @year) }
+  claim if asks_for(old @year, id, friend) == is_wanted { @is_unchanged_since(old self) }
+
+  if @year.child(id).friends.has(friend) == is_wanted {
+    return @report_no_change("{label(@year, id)}'s request for {label(@year, friend)}", is_wanted)
+  }
+
   var after = copy @year.value
   after.set_request(id, friend, is_wanted)
   verb = if is_wanted { "asks" } else { "no longer asks" }
@@ -144,10 +157,23 @@ pub fn App.set_request(edit self, id: Id, friend: Id, is_wanted: Bool) {
 }
 
 pub fn App.set_separation(edit self, a: Id, b: Id, is_wanted: Bool) {
+  claim must_be_apart(@year, a, b) == is_wanted
+  claim if is_wanted { keeps_links(old @year, @year) } else { keeps_links(@year, old @year) }
+  claim if must_be_apart(old @year, a, b) == is_wanted { @is_unchanged_since(old self) }
+
+  if @year.kept_apart_from(a).has(b) == is_wanted {
+    return @report_no_change("The separation of {label(@year, a)} and {label(@year, b)}", is_wanted)
+  }
+
   var after = copy @year.value
   after.set_separation(a, b, is_wanted)
   verb = if is_wanted { "are" } else { "are no longer" }
   @change(after, "{label(after, a)} and {label(after, b)} {verb} to be kept apart.")
+}
+
+fn App.report_no_change(edit self, link: Str, is_recorded: Bool) {
+  state = if is_recorded { "is already recorded" } else { "isn't recorded, so nothing is removed" }
+  @notice = Notice { text: "{link} {state}." }
 }
 
 pub fn App.delete(edit self, id: Id) {

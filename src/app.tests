@@ -1,6 +1,6 @@
 // Wanders through the whole interface with generated keys.
 import ./balance
-import ./driver { Driver, backspace, down, escape, right, up }
+import ./driver { Driver, backspace, ctrl_r, down, escape, right, up }
 import ./samples { Sketch }
 
 const keys: List<Text> = [
@@ -31,6 +31,8 @@ const keys: List<Text> = [
   "m\t\t\r\r",
   "r\r",
   "x\r",
+  "r{ctrl_r}",
+  "x{ctrl_r}",
 ]
 
 // Goes by the record alone, and uses nothing from the friendships module.
@@ -89,7 +91,21 @@ test "undo remembers the latest changes" {
 }
 
 // Keys that replace the message, and leave no dialog open.
-const quick_keys: List<Text> = ["a", "b", "c", "d", backspace, down, up, "u", "o", "r\r", "x\r"]
+const quick_keys: List<Text> = [
+  "a",
+  "b",
+  "c",
+  "d",
+  backspace,
+  down,
+  up,
+  "u",
+  "o",
+  "r\r",
+  "x\r",
+  "r{ctrl_r}",
+  "x{ctrl_r}",
+]
 
 fn is_alone(year: Year, id: Id) -> Bool {
   child = year.children[id]

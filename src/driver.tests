@@ -9,6 +9,7 @@ pub const up = "\x1b[A"
 pub const down = "\x1b[B"
 pub const right = "\x1b[C"
 pub const backspace = "\x7f"
+pub const ctrl_r = "\x12"
 pub const escape = "\x1b"
 
 pub data Driver { screen: view.Screen, session: ui.Session }

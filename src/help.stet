@@ -29,7 +29,8 @@ const explanations = [
   ("a to l", "Put the child in that class. Classes M to Z take a capital."),
   ("Backspace", "Make the child unplaced."),
   ("Enter", "Edit details, or record that a child has arrived or left."),
-  ("r  x", "Add or remove a friend request, or a separation."),
+  ("r  x", "Add a friend request, or a separation."),
+  ("Ctrl-R", "In the list for r or x, remove the one that's highlighted."),
   ("n  +", "Add a child, or keep a place for one who arrives later."),
   ("s  v", "See suggested swaps, or the unresolved concerns."),
   ("p", "Write the lists for parents and the sheet for staff."),

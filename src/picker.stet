@@ -5,6 +5,9 @@ import ./names { label, label_with_class, name_of, sort_key }
 import ./styles { muted }
 import ./year { Id, Year }
 
+// Letters, Backspace and Delete all edit the query, so removing takes a key that doesn't.
+const editing_keys = "Enter add   Ctrl-R remove"
+
 pub type Purpose = find | friend_of(Id) | apart_from(Id)
 
 pub data Picker { purpose: Purpose, query: Text = "", row: Size = 0 }
@@ -12,10 +15,10 @@ pub data Picker { purpose: Purpose, query: Text = "", row: Size = 0 }
 // Returns true when the dialog should close.
 pub fn show(edit app: App, edit picker: Picker) -> Bool {
   var is_done = false
-  (title, action) = match picker.purpose {
-    :find => ("Find a child", "go to")
-    :friend_of(id) => ("{label(app.year, id)} asks to be with", "add or remove")
-    :apart_from(id) => ("Keep {label(app.year, id)} apart from", "add or remove")
+  (title, actions) = match picker.purpose {
+    :find => ("Find a child", "Enter go to")
+    :friend_of(id) => ("{label(app.year, id)} asks to be with", editing_keys)
+    :apart_from(id) => ("Keep {label(app.year, id)} apart from", editing_keys)
   }
 
   ui.dialog("picker", title, width: :fixed(60), height: :fixed(16), () => {
@@ -28,13 +31,14 @@ pub fn show(edit app: App, edit picker: Picker) -> Bool {
       ui.text("{if ticked.has(id) { "✓" } else { " " }} {label_with_class(app.year, id)}")
     })
 
-    ui.label("↑↓ choose   Enter {action}   Esc cancel", style: muted)
+    ui.label("↑↓ choose   {actions}   Esc cancel", style: muted)
 
-    if is_entered and ids.get(picker.row) is some(id) {
+    is_removing = picker.purpose != :find and ui.is_pressed(:char('r'), mods: :ctrl)
+    if (is_entered or is_removing) and ids.get(picker.row) is some(id) {
       match picker.purpose {
         :find => app.select(id)
-        :friend_of(asker) => app.set_request(asker, id, not ticked.has(id))
-        :apart_from(other) => app.set_separation(other, id, not ticked.has(id))
+        :friend_of(asker) => app.set_request(asker, id, is_wanted: is_entered)
+        :apart_from(other) => app.set_separation(other, id, is_wanted: is_entered)
       }
 
       is_done = true
@@ -55,7 +59,7 @@ fn already_chosen(year: Year, purpose: Purpose) -> List<Id> {
 }
 
 // Returns the children whose names have every word of the query. Those who are ticked come first,
-// but only until something is typed, so that a search for Ali doesn't untick Khalid.
+// but only until something is typed, so that a search for Ali doesn't choose Khalid.
 fn matches(app: App, picker: Picker, ticked: [Id]) -> List<Id> {
   query = sort_key(picker.query.trim())
   others =

@@ -1,13 +1,14 @@
-import ./driver { Driver, down, escape }
+import ./driver { Driver, ctrl_r, down, escape }
 import ./samples { Seat, Sketch, id_of, two_classes, year_of }
 
-test "a request is added by part of a name, and removed the same way" {
+test "a request is added by part of a name, and removed by Ctrl-R" {
   var screen = Driver.new(year_of("Ann:A Bo:A Élodie:B"))
   screen.press("relo\r")
   expect screen.year() == year_of("Ann:A Bo:A Élodie:B Ann>Élodie")
   screen.press("r")
   expect screen.words().contains("✓ Élodie (B)")
-  screen.press("elo\r")
+  expect screen.words().contains("Enter add Ctrl-R remove")
+  screen.press("elo{ctrl_r}")
   expect screen.year() == year_of("Ann:A Bo:A Élodie:B")
 }
 
@@ -18,7 +19,7 @@ test "separating two classmates warns at once" {
   expect screen.words().contains("Ann and Cy must be separated")
 }
 
-test "a search for one child doesn't untick another whose name contains it" {
+test "a search for one child doesn't choose another whose name contains it" {
   var screen = Driver.new(year_of("Abe Khalid Lida Abe!Khalid"))
   screen.press("xlid\r")
   expect screen.year() == year_of("Abe Khalid Lida Abe!Khalid Abe!Lida")
@@ -62,8 +63,31 @@ test "a request that's entered again stays, and leaves nothing to undo" {
   expect screen.messages().contains("There's nothing to undo.")
 }
 
+test "removing a request warns, can be undone, and never adds" {
+  start = two_classes("Ann:A Bo:A Ann>Bo")
+  var screen = Driver.new(start)
+  screen.press("rBo{ctrl_r}")
+  expect screen.year() == two_classes("Ann:A Bo:A")
+  expect screen.messages().contains("Now without a requested friend: Ann.")
+  screen.press("rBo{ctrl_r}")
+  expect screen.year() == two_classes("Ann:A Bo:A")
+  expect screen.messages().contains("Ann's request for Bo isn't recorded, so nothing is removed.")
+  screen.press("u")
+  expect screen.year() == start
+}
+
+test "Ctrl-R does nothing in a search, and the help names it" {
+  var screen = Driver.new(year_of("Ann Bo Ann!Bo"))
+  screen.press("/Bo{ctrl_r}")
+  expect screen.screen.dialog is :picker(_) and not screen.shows("Ctrl-R")
+  screen.press(escape)
+  screen.press("?")
+  expect screen.shows("Ctrl-R In the list for r or x, remove") and screen.shows("Esc close")
+  expect screen.year() == year_of("Ann Bo Ann!Bo")
+}
+
 // From one child's row, this chooses another by name, or else by position in the list.
-data Visit { key: ListKey, from: Seat, to: Seat, is_by_name: Bool }
+data Visit { key: ListKey, from: Seat, to: Seat, is_by_name: Bool, removes: Bool }
 
 type ListKey = r | x
 
@@ -90,15 +114,19 @@ fn Visit.start(self, edit screen: Driver) -> Link? {
   if @key is :r { :asks(a, b) } else { :apart(min(a, b), max(a, b)) }
 }
 
-test "Enter only adds, and only what's new is a step to undo" (sketch: Sketch, visits: [Visit; 6]) {
+test "Enter only adds, Ctrl-R only removes, and only a change is a step to undo" (
+  sketch: Sketch,
+  visits: [Visit; 8],
+) {
   set_time_limit(120s)
   var screen = Driver.new(sketch.year()), history = List<Year>()
   for visit in visits {
     before = screen.year()
     link = visit.start(edit screen) else continue
-    screen.press("\r")
+    screen.press(if visit.removes { ctrl_r } else { "\r" })
     var links = links_of(before)
-    if links.add(link) { history.push(before) } else { expect screen.year() == before }
+    if visit.removes { links.retain(other => other != link) } else { _ = links.add(link) }
+    if links == links_of(before) { expect screen.year() == before } else { history.push(before) }
     expect links_of(screen.year()) == links and screen.screen.dialog is none
   }
 

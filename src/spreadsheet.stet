@@ -2,7 +2,7 @@
 // that was quietly dropped would be worse than no import at all.
 import csv
 import ./names { match_key, tidy }
-import ./year { Details, Id, Letter, Status, Support, Year, asks_for, must_be_apart }
+import ./year { Details, Id, Letter, Status, Support, Year, asks_for, keeps_links, must_be_apart }
 
 const columns = ["name", "current class", "class", "status", "support", "friends", "apart", "note"]
 
@@ -12,15 +12,6 @@ pub data Mistake { line: Size, message: Text }
 type Named { line: Size, id: Id, friends: Text, apart: Text }
 
 type Links { id: Id, friends: List<Id>, apart: List<Id> }
-
-spec fn keeps_links(before: Year, after: Year) -> Bool {
-  every a: Id {
-    every b: Id {
-      (if asks_for(before, a, b) { asks_for(after, a, b) })
-        and (if must_be_apart(before, a, b) { must_be_apart(after, a, b) })
-    }
-  }
-}
 
 // Every child who was there is just as they were, with their class and their requests, and no
 // separation is lost.

@@ -92,6 +92,16 @@ pub spec fn same_requests(before: Year, after: Year) -> Bool {
   }
 }
 
+// No request or separation is lost.
+pub spec fn keeps_links(before: Year, after: Year) -> Bool {
+  every a: Id {
+    every b: Id {
+      (if asks_for(before, a, b) { asks_for(after, a, b) })
+        and (if must_be_apart(before, a, b) { must_be_apart(after, a, b) })
+    }
+  }
+}
+
 pub fn Year.new(title: Str) -> Year { Year { title } }
 
 // What a new folder starts with.
