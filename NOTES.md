@@ -1,24 +1,12 @@
 # Notes
 
 ## Open questions about the spec
-- **What is "anyone's only requested friend"?** Here a suggestion never leaves a child who has a
-  requested friend in their class with none. It may exchange one requested friend for another, since
-  otherwise hardly any child could be moved. The alternative is never to part a child from the one
-  requested friend who's in their class now.
-- **Does a friend who hasn't arrived yet count?** Here they do. If Ann asks for Bo and Di, and Di has
-  a kept place in her class, then moving Bo away is offered, and gives no warning. The alternative is
-  to count only enrolled friends, so that Ann isn't alone if Di never comes.
-- **How many classes must fit on the smallest screen?** The totals don't scroll, so a large year group
-  needs a taller window (see README.md). The alternative is a screen of their own.
-- **What does "balanced" cover?** Only what the spec names: sizes, language support and friendships.
-  Gender and attainment aren't recorded.
-- **Do parents see a child who hasn't arrived yet?** Not here. A kept place counts toward its class's
-  size, but is on no list for parents until the child is marked as enrolled.
+None.
 
 ## Rules that must always hold
 1. Each child is in exactly one class, or is visibly unplaced.
 2. A suggested swap never joins children who must be separated.
-3. A suggested swap never takes away anyone's only requested friend.
+3. A suggested swap never takes away anyone's only requested friend, or their only one who's enrolled.
 4. When my move leaves someone without a friend, I'm told who, however quickly I type on.
 5. Lists for parents never include friendship choices, support needs or staff notes.
 6. What I've typed is still there tomorrow, or I'm told that it wasn't saved.
@@ -27,6 +15,9 @@
 9. Every broken separation, and every placed child with none of the friends that they asked for, is
    among the concerns and on the staff sheet.
 10. Entering a separation or a request, however often and from either row, never removes one.
+11. Every waiting child is among the concerns and on the staff sheet, and I'm told when my change
+    leaves someone waiting who had an enrolled friend. A child is *waiting* when they have requested
+    friends in their class, and all of those are only expected. Their own status doesn't matter.
 
 ## Other rules
 - A new folder starts with classes A and B. There can be 26, one for each letter.
@@ -40,16 +31,24 @@
   for are placed or have left. They're among the concerns as soon as they're placed.
 - Removing the request for a child's last friend in their class warns too, even by undo. A child who
   is made unplaced isn't named as having lost a friend, though those they leave behind are.
+- A waiting child doesn't count under Alone. Their concern comes after those with no requested
+  friend. There's no warning if they had no friend in their class just before the change.
 - A warning stays until the next message replaces it. The list of swaps repeats every message,
   along with any failure to save, since that list can cover them. Undo there reaches earlier edits too.
 - Those whom a warning named stay flagged at the foot of the table until the harm is mended, `w` is
   pressed or the session ends. Each kind of harm has a count and two rows of names, the latest first.
+  A flag for waiting lasts for as long as the child is waiting.
 - A suggestion exchanges two children, or moves one, since an exchange can't even out sizes. It never
   moves a kept place, and never places an unplaced child.
 - A suggestion never widens the gap between its two classes in size, language support or high
-  support. It has to narrow one, separate a pair or give someone a friend.
+  support. It has to narrow one, separate a pair or give someone a friend. Giving a waiting child an
+  enrolled friend counts as that too.
+- A suggestion may exchange one requested friend for another, but never an enrolled one for one who's
+  only expected, unless the child has another who's enrolled. It never leaves a waiting child alone.
 - Up to six are offered, with no child in two. Separating a pair ranks first, then narrowing the
   gaps, and then finding friends.
+- Balance covers sizes, language support and friendships. A kept place counts toward its class's size,
+  but is on no list for parents until the child is marked as enrolled.
 - Classes are uneven when two differ by more than one in any of those three counts.
 - A child who leaves gives up their place, and stays on record with the requests that name them.
   Deleting a record erases those requests and its separations too.
