@@ -1,6 +1,6 @@
 import ./driver { Driver, down }
 import ./friendships { does_no_harm }
-import ./samples { Sketch, year_of }
+import ./samples { Sketch, two_classes, year_of }
 
 test "an offer says what it improves, and Enter makes it" {
   var screen =
@@ -100,4 +100,18 @@ test "whatever is done in the list of offers, the message about it is in sight" 
       expect screen.selection().starts_with("Move")
     }
   }
+}
+
+fn offers_for(words: Str) -> List<Text> { Driver.new(two_classes(words)).offers() }
+
+test "no offer takes away the only friend who has arrived" {
+  expect offers_for("Ann:A Bo:A Di:A:kept Ed:B Ann>Bo Ann>Di").is_empty()
+}
+
+test "no offer moves a child from a friend who has arrived to one who hasn't" {
+  expect offers_for("Ann:A Bo:A Cy:A Di:B:kept Ann>Bo Bo>Ann Cy>Ann Cy>Di").is_empty()
+}
+
+test "no offer parts a waiting child from the friend who's expected" {
+  expect offers_for("Ann:A Cy:A Di:A:kept Ed:B Ann>Di") == ["Move Cy (A) to B"]
 }
