@@ -2,7 +2,7 @@
 // proved check of the whole year group before it's offered.
 import ./balance { Measure, counts_toward }
 import ./friendships { are_together, does_no_harm, has_friend, is_harmless }
-import ./year { Child, Id, Letter, Year, must_be_apart, same_requests }
+import ./year { Child, Id, Letter, Year, asks_for, must_be_apart, same_requests }
 
 // `child` goes from one class to another, and `partner` goes the opposite way. An exchange can't
 // change the classes' sizes, so there may be no partner.
@@ -92,6 +92,17 @@ pub proof fn no_suggestion_harms(year: Year, at_most: Size, at: Size, a: Id, b: 
   spec is_together = after.class_of(a) is not none and after.class_of(a) == after.class_of(b)
   claim if must_be_apart(year, a, b) and not was_together { not is_together }
   claim if year.children[a].friends == [b] and was_together { is_together }
+}
+
+// Even if no expected family ever comes, a suggestion has left nobody without a friend.
+pub proof fn no_suggestion_counts_on_an_arrival(year: Year, at_most: Size, at: Size, a: Id, b: Id) {
+  require at < suggest(year, at_most).size, asks_for(year, a, b)
+
+  spec after = swapped(year, suggest(year, at_most)[at].swap)
+  claim if year.class_of(a) is some(was) and is_enrolled_in(year, b, was) {
+    after.class_of(a) is some(now)
+      and any friend in after.children[a].friends { is_enrolled_in(after, friend, now) }
+  }
 }
 
 pub fn Swap.movers(self) -> List<Id> {
