@@ -14,6 +14,12 @@ pub spec fn is_with_a_friend(year: Year, id: Id) -> Bool {
     and any friend in child.friends { share_a_class(year, id, friend) }
 }
 
+pub spec fn is_with_an_enrolled_friend(year: Year, id: Id) -> Bool {
+  year.children.get(id) is some(child) and any friend in child.friends {
+    share_a_class(year, id, friend) and year.children[friend].details.status == :enrolled
+  }
+}
+
 // The child is in a class and asked for someone, but has none of those friends with them.
 pub spec fn is_friendless(year: Year, id: Id) -> Bool {
   year.children.get(id) is some(child)
@@ -31,12 +37,16 @@ pub spec fn has_lost_last_friend(before: Year, after: Year, id: Id) -> Bool {
 }
 
 // Nobody who must be separated has been joined, and nobody who had a friend is left with none.
+// That goes for enrolled friends too, since a family that's expected may never come.
 pub spec fn is_harmless(before: Year, after: Year) -> Bool {
   (every pair in before.separations {
     if share_a_class(after, pair.0, pair.1) { share_a_class(before, pair.0, pair.1) }
   })
     and (every id, _ in before.children {
       if is_with_a_friend(before, id) { is_with_a_friend(after, id) }
+    })
+    and (every id, _ in before.children {
+      if is_with_an_enrolled_friend(before, id) { is_with_an_enrolled_friend(after, id) }
     })
 }
 
@@ -53,11 +63,23 @@ pub fn has_friend(year: Year, id: Id) -> Bool {
   child.friends.any(friend => are_together(year, id, friend))
 }
 
+fn has_enrolled_friend(year: Year, id: Id) -> Bool {
+  claim result == is_with_an_enrolled_friend(year, id)
+
+  child = year.children.get(id) else return false
+  child.friends.any(friend => {
+    are_together(year, id, friend) and year.child(friend).details.status == :enrolled
+  })
+}
+
 pub fn does_no_harm(before: Year, after: Year) -> Bool {
   claim result == is_harmless(before, after)
 
   before.separations.all(((a, b)) => are_together(before, a, b) or not are_together(after, a, b))
     and before.children.all((id, _) => has_friend(after, id) or not has_friend(before, id))
+    and before.children.all((id, _) => {
+      has_enrolled_friend(after, id) or not has_enrolled_friend(before, id)
+    })
 }
 
 // Returns whether the child is in a class with none of the friends that they asked for.

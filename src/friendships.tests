@@ -38,3 +38,10 @@ test "harm is a new broken separation or a lost last friend" {
   expect not does_no_harm(year, moved(year, "Bo", 'C'))
   expect does_no_harm(year, moved(year, "Cy", 'C'))
 }
+
+test "losing the last enrolled friend is harm, even if another is expected" {
+  year = year_of("Ann:A Bo:A Cy:B Di:A:kept Ed:C:kept Ann>Bo Ann>Cy Ann>Di Ann>Ed")
+  expect not does_no_harm(year, moved(year, "Bo", 'B'))
+  expect not does_no_harm(year, moved(year, "Ann", 'C'))
+  expect does_no_harm(year, moved(year, "Ann", 'B'))
+}

@@ -115,3 +115,12 @@ test "no offer moves a child from a friend who has arrived to one who hasn't" {
 test "no offer parts a waiting child from the friend who's expected" {
   expect offers_for("Ann:A Cy:A Di:A:kept Ed:B Ann>Di") == ["Move Cy (A) to B"]
 }
+
+test "giving a waiting child an enrolled friend counts as finding them one" {
+  var screen = Driver.new(two_classes("Ann:A Bo:B Di:A:kept Ed:B Ann>Bo Ann>Di"))
+  expect screen.offers() == ["Swap Ann (A) with Ed (B)"]
+  screen.press("s")
+  expect screen.selection() == "Swap Ann (A) with Ed (B) 1 more with a friend"
+  screen.press("\r")
+  expect screen.screen.app.concerns.is_empty()
+}

@@ -1,7 +1,7 @@
 // Suggests swaps that improve the balance. A quick search proposes them, and each one has to pass a
 // proved check of the whole year group before it's offered.
 import ./balance { Measure, counts_toward }
-import ./friendships { are_together, does_no_harm, has_friend, is_harmless }
+import ./friendships { are_together, does_no_harm, is_harmless }
 import ./year { Child, Id, Letter, Year, asks_for, must_be_apart, same_requests }
 
 // `child` goes from one class to another, and `partner` goes the opposite way. An exchange can't
@@ -16,6 +16,9 @@ pub data Benefit {
 }
 
 pub data Suggestion { swap: Swap, benefit: Benefit }
+
+// The best that a child has in their class, from worst to best.
+type Company = no_friend | expected_friend | enrolled_friend
 
 // What the search would otherwise work out again for every pair of children.
 type Index {
@@ -202,7 +205,8 @@ fn Index.pairs_separated(self, year: Year, swap: Swap) -> Int? {
   separated
 }
 
-// Returns how many children gain their first friend, or none if anyone loses their last.
+// Returns how many children gain their first friend, or their first who's enrolled. It's none if
+// anyone loses their last of either.
 fn Index.friends_found(self, year: Year, swap: Swap) -> Int? {
   var affected = swap.movers(), found = 0
   for mover in swap.movers() {
@@ -211,13 +215,24 @@ fn Index.friends_found(self, year: Year, swap: Swap) -> Int? {
 
   for id in affected {
     class = swap.class_after(year, id) else continue
-    will_have = year.child(id).friends.any(friend => swap.class_after(year, friend) == class)
-    if will_have == has_friend(year, id) { continue }
-    if not will_have { return none }
-    found += 1
+    had = company(year, id, friend => are_together(year, id, friend))
+    will_have = company(year, id, friend => swap.class_after(year, friend) == class)
+    if Int(will_have) < Int(had) { return none }
+    if will_have != had { found += 1 }
   }
 
   found
+}
+
+fn company(year: Year, id: Id, is_classmate: fn(Id) -> Bool) -> Company {
+  var best = Company.no_friend
+  for friend in year.child(id).friends {
+    if not is_classmate(friend) { continue }
+    if year.child(friend).details.status == :enrolled { return :enrolled_friend }
+    best = :expected_friend
+  }
+
+  best
 }
 
 fn Swap.class_after(self, year: Year, id: Id) -> Letter? {

@@ -49,7 +49,11 @@ fn model_faults(year: Year) -> List<Int> {
   })
 
   alone = placed.map(child => child.friends.all(id => year.children[id].class != child.class))
-  squares + (joined + alone).map(is_fault => if is_fault { 1 } else { 0 })
+  nobody_here = placed.map(child => child.friends.all(id => {
+    year.children[id].class != child.class or year.children[id].details.status == :expected
+  }))
+
+  squares + (joined + alone + nobody_here).map(is_fault => if is_fault { 1 } else { 0 })
 }
 
 fn model_improves(before: Year, after: Year) -> Bool {
@@ -81,6 +85,28 @@ test "the search finds just the swaps that a slow model does" (sketch: Sketch) {
   expected = model_swaps(year)
   expect Set.of(candidates(year).map(each => each.swap)) == expected
   expect suggest(year, 9).is_empty() == expected.is_empty()
+}
+
+test "each child whom a swap gives a friend, or one who's enrolled, counts once" (sketch: Sketch) {
+  year = sketch.year()
+  for each in candidates(year) {
+    after = swapped(year, each.swap)
+    helped = year.children.count((id, _) => {
+      [["enrolled"][..], ["enrolled", "expected"][..]].any(statuses => {
+        model_has(after, id, statuses) and not model_has(year, id, statuses)
+      })
+    })
+
+    expect each.benefit.friends_found == helped
+  }
+}
+
+fn model_has(year: Year, id: Id, statuses: [Str]) -> Bool {
+  child = year.children[id]
+  child.class is not none and child.friends.any(friend => {
+    year.children[friend].class == child.class
+      and statuses.has(year.children[friend].details.status.name)
+  })
 }
 
 test "taking the first suggestion again and again comes to an end" (sketch: Sketch) {
