@@ -1,8 +1,8 @@
 // What's still unresolved, and what a change has just made worse, in words for staff.
 import ./balance { Measure }
 import ./friendships {
-  broken_separations, has_lost_last_friend, is_friendless, lacks_friend, left_without_friend,
-  share_a_class,
+  awaits_friend, broken_separations, has_lost_last_friend, is_friendless, is_waiting, lacks_friend,
+  left_without_friend, share_a_class,
 }
 import ./names { label, label_with_class, whereabouts }
 import ./year { Id, Year }
@@ -12,6 +12,7 @@ pub table Kind | heading: Str {
   together     | "Must be separated"
   unplaced     | "Not placed"
   no_friend    | "No requested friend"
+  waiting      | "Friend not here yet"
   uneven       | "Uneven classes"
 }
 
@@ -26,6 +27,7 @@ spec fn is_real(year: Year, concern: Concern) -> Bool {
       and child.class is none
       and child.details.status != :left
     :no_friend => concern.about is [id] and is_friendless(year, id)
+    :waiting => concern.about is [id] and is_waiting(year, id)
     :uneven => concern.about.is_empty()
   }
 }
@@ -51,12 +53,19 @@ pub fn unresolved(year: Year) -> List<Concern> {
     }
   }
 
+  claim every id, _ in year.children {
+    if is_waiting(year, id) {
+      any concern in result { concern.kind == :waiting and concern.about == [id] }
+    }
+  }
+
   claim every concern in result { is_real(year, concern) }
 
   ids = year.children.keys()
   broken_separations(year).map(((a, b)) => together(year, a, b))
     + ids.filter(id => year.child(id).is_unplaced()).map(id => unplaced(year, id))
-    + ids.filter(id => lacks_friend(year, id)).map(id => no_friend(year, id))
+    + ids.filter(id => lacks_friend(year, id)).map(id => unmet(year, id, :no_friend))
+    + ids.filter(id => awaits_friend(year, id)).map(id => unmet(year, id, :waiting))
     + Measure.all.filter(each => balance.is_uneven(year, each)).map(each => uneven(year, each))
 }
 
@@ -75,12 +84,13 @@ fn unplaced(year: Year, id: Id) -> Concern {
   Concern { kind: :unplaced, text: "{label(year, id)} has no class.", about: [id] }
 }
 
-fn no_friend(year: Year, id: Id) -> Concern {
-  claim result.kind == :no_friend and result.about == [id]
+// Names the child, and those whom they asked for.
+fn unmet(year: Year, id: Id, kind: Kind) -> Concern {
+  claim result.kind == kind and result.about == [id]
   claim result.text.starts_with(label(year, id))
 
   asked = year.child(id).friends.map(friend => label_with_class(year, friend)).join(", ")
-  Concern { kind: :no_friend, text: "{label_with_class(year, id)} asked for {asked}.", about: [id] }
+  Concern { kind, text: "{label_with_class(year, id)} asked for {asked}.", about: [id] }
 }
 
 fn uneven(year: Year, measure: Measure) -> Concern {

@@ -12,6 +12,15 @@ test "each kind of concern is listed, the most urgent first" {
   ]
 }
 
+test "a waiting child comes after those with no friend, whatever their own status" {
+  year = year_of("Ann:A:kept Bo:B Cy:B Di:A:kept Ann>Bo Ann>Di Cy>Di")
+  expect unresolved(year).map(concern => "{concern.kind.heading}: {concern.text}") == [
+    "No requested friend: Cy (B) asked for Di (A).",
+    "Friend not here yet: Ann (A) asked for Bo (B), Di (A).",
+    "Uneven classes: By size, A has 2, B has 2, C has 0.",
+  ]
+}
+
 test "a settled year group has no concerns" {
   expect texts(year_of("Ann:A Bo:A Cy:B Di:C:kept Ann>Bo Ann!Cy")).is_empty()
 }
@@ -51,6 +60,11 @@ test "there are as many concerns of each kind as a plain count finds" (sketch: S
     child.friends.size > 0 and child.friends.all(id => year.children[id].class != child.class)
   })
 
+  waiting = placed.count(child => {
+    there = child.friends.filter(id => year.children[id].class == child.class)
+    there.size > 0 and there.all(id => year.children[id].details.status == :expected)
+  })
+
   uneven = ["none some high", "some high", "high"].count(levels => {
     counts = "ABC".char_list().map(letter => {
       placed.count(child => child.class == letter and levels.contains(child.details.support.label))
@@ -61,5 +75,5 @@ test "there are as many concerns of each kind as a plain count finds" (sketch: S
 
   found = unresolved(year)
   expect Kind.all.map(kind => found.count(concern => concern.kind == kind))
-    == [together, unplaced, alone, uneven]
+    == [together, unplaced, alone, waiting, uneven]
 }

@@ -28,6 +28,13 @@ pub spec fn is_friendless(year: Year, id: Id) -> Bool {
     and not is_with_a_friend(year, id)
 }
 
+// The child has requested friends in their class, and all of those are only expected.
+pub spec fn is_waiting(year: Year, id: Id) -> Bool {
+  is_with_a_friend(year, id) and every friend in year.children[id].friends {
+    if share_a_class(year, id, friend) { year.children[friend].details.status == :expected }
+  }
+}
+
 // The child is still in a class, and had a requested friend with them, but has none now.
 pub spec fn has_lost_last_friend(before: Year, after: Year, id: Id) -> Bool {
   after.children.get(id) is some(child)
@@ -88,6 +95,12 @@ pub fn lacks_friend(year: Year, id: Id) -> Bool {
 
   child = year.children.get(id) else return false
   child.class is not none and not child.friends.is_empty() and not has_friend(year, id)
+}
+
+pub fn awaits_friend(year: Year, id: Id) -> Bool {
+  claim result == is_waiting(year, id)
+
+  has_friend(year, id) and not has_enrolled_friend(year, id)
 }
 
 // While a requested friend is still unplaced, it's too early to warn about a child.

@@ -13,6 +13,12 @@ test "the sheet has each concern with its notes, the totals and the kept places"
   expect sheet.contains("<td>A <td>2<td>0<td>1<td>1") and sheet.contains("<li>Di (C)")
 }
 
+test "a waiting child is on the sheet, after those with no friend" {
+  sheet = printed(year_of("Ann:A Bo:B Cy:C Di:A:kept Ann>Bo Ann>Di Cy>Bo"))
+  expect sheet.cut_text("<h2>No requested friend</h2>").1 is some(rest)
+    and rest.contains("<h2>Friend not here yet</h2>\n<ul><li>Ann (A) asked for Bo (B), Di (A).")
+}
+
 test "a settled year group's sheet says so" {
   sheet = printed(year_of("Ann:A Bo:A Cy:B Di:C Ann>Bo"))
   expect sheet.contains("0 unresolved concerns") and not sheet.contains("<h2>")

@@ -1,3 +1,4 @@
+import ./concerns { Concern }
 import ./driver { Driver, down }
 import ./friendships { does_no_harm }
 import ./samples { Sketch, two_classes, year_of }
@@ -113,7 +114,14 @@ test "no offer moves a child from a friend who has arrived to one who hasn't" {
 }
 
 test "no offer parts a waiting child from the friend who's expected" {
-  expect offers_for("Ann:A Cy:A Di:A:kept Ed:B Ann>Di") == ["Move Cy (A) to B"]
+  var screen = Driver.new(two_classes("Ann:A Cy:A Di:A:kept Ed:B Ann>Di"))
+  expect screen.offers() == ["Move Cy (A) to B"]
+
+  // She's a concern before and after, and it gives no warning.
+  concern = Concern { kind: :waiting, text: "Ann (A) asked for Di (A).", about: [1] }
+  expect screen.screen.app.concerns.has(concern)
+  screen.press("s\r")
+  expect screen.screen.app.concerns == [concern] and not screen.screen.app.notice.is_warning
 }
 
 test "giving a waiting child an enrolled friend counts as finding them one" {

@@ -1,5 +1,5 @@
 import ./driver { Driver, backspace, down, escape, up }
-import ./samples { Sketch, after_leaving, year_of }
+import ./samples { Sketch, after_leaving, two_classes, year_of }
 
 test "classes are typed straight down the column, and the totals follow" {
   var screen = Driver.new(year_of("Ann Bo Cy Di Ann>Bo"))
@@ -105,6 +105,14 @@ test "the concerns are listed, and Enter goes to the child" {
   expect screen.selection() == "Not placed Di has no class."
   screen.press(down + "\r")
   expect screen.selection() == "Cy C 0 of 1"
+}
+
+test "a waiting child is a concern, but isn't alone" {
+  var screen = Driver.new(two_classes("Ann:A Bo:B Di:A:kept Ed:B Ann>Bo Ann>Di"))
+  expect screen.words().contains(" 1 concern ")
+  expect screen.words().contains("│ A 2 1 0 0 0 ") and screen.words().contains("│ B 2 0 0 0 0 ")
+  screen.press("v")
+  expect screen.selection() == "Friend not here yet Ann (A) asked for Bo (B), Di (A)."
 }
 
 test "every concern can be reached in a list that's longer than the screen" {
