@@ -1,6 +1,6 @@
 // Wanders through the whole interface with generated keys.
 import ./balance
-import ./driver { Driver, backspace, ctrl_r, down, escape, right, up }
+import ./driver { Driver, backspace, ctrl_r, down, escape, left, right, up }
 import ./samples { Sketch }
 
 const keys: List<Text> = [
@@ -146,6 +146,55 @@ test "however many keys follow, the screen names whoever was harmed and still is
     for id in alone { expect messages.contains(label(year, id)) }
     for (a, b) in joined {
       expect messages.contains("{label(year, a)} and {label(year, b)}")
+    }
+  }
+}
+
+// These also change a child's status, and delete a record.
+const arrival_keys: List<Text> =
+  quick_keys + ["\r\t\t\t{left}\r", "\r\t\t\t{right}\r", "\r\t\t\t\t\t\r", "w"]
+
+// Returns the status of each requested friend who's in the child's class.
+fn friends_there(year: Year, id: Id) -> List<Text> {
+  child = year.children.get(id) else return []
+  child.friends.map(friend => year.children[friend]).filter_map(friend => {
+    if child.class is not none and friend.class == child.class {
+      Text(friend.details.status.name)
+    } else {
+      none
+    }
+  })
+}
+
+test "the screen names just those who were left waiting, for as long as they are" (
+  sketch: Sketch,
+  choices: [u8; 15],
+) {
+  set_time_limit(120s)
+  var driver = Driver.new(sketch.close_knit_year()), flagged = List<Id>()
+  for choice in choices {
+    before = driver.year()
+    key = arrival_keys[choice % arrival_keys.size]
+    driver.press(key)
+    year = driver.year()
+    waiting = year.children.keys()
+      .filter(id => Set.of(friends_there(year, id)) == Set.of([Text("expected")]))
+    newly = waiting.filter(id => friends_there(before, id).has("enrolled"))
+    flagged = if key == "w" { [] } else { newly + flagged.filter(id => waiting.has(id)) }
+
+    messages = driver.messages()
+    if not newly.is_empty() {
+      expect messages.contains(
+        "Now only with a friend who hasn't arrived: {names.labels(year, newly)}."
+      )
+    } else if year != before {
+      expect not messages.contains("hasn't arrived")
+    }
+
+    if flagged.is_empty() {
+      expect not messages.contains("waiting")
+    } else {
+      expect messages.contains("to arrive (w clears): {names.labels(year, flagged)} a-l")
     }
   }
 }

@@ -1,8 +1,8 @@
 // What's still unresolved, and what a change has just made worse, in words for staff.
 import ./balance { Measure }
 import ./friendships {
-  awaits_friend, broken_separations, has_lost_last_friend, is_friendless, is_waiting, lacks_friend,
-  left_without_friend, share_a_class,
+  awaits_friend, broken_separations, has_lost_last_friend, is_friendless, is_left_waiting,
+  is_waiting, lacks_friend, left_waiting, left_without_friend, share_a_class,
 }
 import ./names { label, label_with_class, whereabouts }
 import ./year { Id, Year }
@@ -111,6 +111,15 @@ pub fn warnings(before: Year, after: Year) -> List<Text> {
     }
   }
 
+  claim every id: Id {
+    if is_left_waiting(before, after, id) {
+      any sentence in result {
+        sentence.starts_with("Now only with a friend who hasn't arrived")
+          and sentence.contains(label(after, id))
+      }
+    }
+  }
+
   // That's whether the two have just been put together, or have just been marked to be kept apart.
   claim every pair in after.separations {
     if share_a_class(after, pair.0, pair.1)
@@ -125,6 +134,9 @@ pub fn warnings(before: Year, after: Year) -> List<Text> {
 
   alone = left_without_friend(before, after)
   if not alone.is_empty() { sentences.push(alone_warning(after, alone)) }
+
+  waiting = left_waiting(before, after)
+  if not waiting.is_empty() { sentences.push(waiting_warning(after, waiting)) }
 
   // Removing a class unplaces all of its children, which may not have been meant.
   displaced = after.children.count((id, child) => {
@@ -149,4 +161,11 @@ fn alone_warning(year: Year, ids: [Id]) -> Text {
   claim every id in ids { result.contains(label(year, id)) }
 
   "Now without a requested friend: {names.labels(year, ids)}."
+}
+
+fn waiting_warning(year: Year, ids: [Id]) -> Text {
+  claim result.starts_with("Now only with a friend who hasn't arrived")
+  claim every id in ids { result.contains(label(year, id)) }
+
+  "Now only with a friend who hasn't arrived: {names.labels(year, ids)}."
 }

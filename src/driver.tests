@@ -8,6 +8,7 @@ import ./year { Year }
 pub const up = "\x1b[A"
 pub const down = "\x1b[B"
 pub const right = "\x1b[C"
+pub const left = "\x1b[D"
 pub const backspace = "\x7f"
 pub const ctrl_r = "\x12"
 pub const escape = "\x1b"

@@ -1,14 +1,14 @@
 // Those whom a warning has named, for as long as the harm lasts. Classes are typed straight down
 // the column, so the warning itself can be replaced before it's read, or even drawn.
 import ./friendships {
-  broken_separations, has_lost_last_friend, is_friendless, lacks_friend, left_without_friend,
-  share_a_class,
+  awaits_friend, broken_separations, has_lost_last_friend, is_friendless, is_left_waiting,
+  is_waiting, lacks_friend, left_waiting, left_without_friend, share_a_class,
 }
 import ./names { label }
 import ./year { Id, Year }
 
 // The latest come first, since there may not be room to name them all.
-pub data Flags { alone: List<Id> = [], joined: List<(Id, Id)> = [] }
+pub data Flags { alone: List<Id> = [], waiting: List<Id> = [], joined: List<(Id, Id)> = [] }
 
 spec fn is_in_breach(year: Year, pair: (Id, Id)) -> Bool {
   year.separations.has(pair) and share_a_class(year, pair.0, pair.1)
@@ -22,6 +22,11 @@ pub spec fn Flags.follow(self, earlier: Flags, before: Year, after: Year) -> Boo
       @alone.has(id)
     }
   })
+    and (every id: Id {
+      if is_waiting(after, id) and (earlier.waiting.has(id) or is_left_waiting(before, after, id)) {
+        @waiting.has(id)
+      }
+    })
     and (every pair: (Id, Id) {
       if is_in_breach(after, pair)
           and (earlier.joined.has(pair) or not is_in_breach(before, pair)) {
@@ -32,6 +37,7 @@ pub spec fn Flags.follow(self, earlier: Flags, before: Year, after: Year) -> Boo
 
 pub spec fn Flags.are_true_of(self, year: Year) -> Bool {
   (every id in @alone { is_friendless(year, id) })
+    and (every id in @waiting { is_waiting(year, id) })
     and (every pair in @joined { is_in_breach(year, pair) })
 }
 
@@ -40,6 +46,7 @@ pub fn Flags.update(edit self, before: Year, after: Year) {
 
   newly_alone = left_without_friend(before, after).filter(id => not @alone.has(id))
   @alone = (newly_alone + @alone).filter(id => lacks_friend(after, id))
+  @waiting = left_waiting(before, after) + @waiting.filter(id => awaits_friend(after, id))
 
   was_broken = broken_separations(before)
   broken = broken_separations(after)
@@ -57,6 +64,12 @@ pub fn Flags.lines(self, year: Year) -> List<Text> {
 
   if not @alone.is_empty() {
     lines.push("{@alone.size} to find a friend for (w clears): {names.labels(year, @alone)}")
+  }
+
+  if not @waiting.is_empty() {
+    lines.push(
+      "{@waiting.size} waiting for a friend to arrive (w clears): {names.labels(year, @waiting)}"
+    )
   }
 
   lines

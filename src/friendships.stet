@@ -43,6 +43,11 @@ pub spec fn has_lost_last_friend(before: Year, after: Year, id: Id) -> Bool {
     and not is_with_a_friend(after, id)
 }
 
+// The child had an enrolled requested friend with them, and is now waiting.
+pub spec fn is_left_waiting(before: Year, after: Year, id: Id) -> Bool {
+  is_with_an_enrolled_friend(before, id) and is_waiting(after, id)
+}
+
 // Nobody who must be separated has been joined, and nobody who had a friend is left with none.
 // That goes for enrolled friends too, since a family that's expected may never come.
 pub spec fn is_harmless(before: Year, after: Year) -> Bool {
@@ -123,6 +128,12 @@ pub fn left_without_friend(before: Year, after: Year) -> List<Id> {
       after.class_of(id) is not none and has_friend(before, id) and not has_friend(after, id)
     has_lost or (is_stranded(after, id) and not is_stranded(before, id))
   })
+}
+
+pub fn left_waiting(before: Year, after: Year) -> List<Id> {
+  claim every id: Id { result.has(id) == is_left_waiting(before, after, id) }
+
+  after.children.keys().filter(id => awaits_friend(after, id) and has_enrolled_friend(before, id))
 }
 
 // Returns the pairs who must be separated and are in the same class.

@@ -90,3 +90,20 @@ pub fn Sketch.year(self) -> Year {
 
   year
 }
+
+// Every child here is in A or B, about a third are only expected, and each asks for two more. So a
+// change often leaves someone waiting.
+pub fn Sketch.close_knit_year(self) -> Year {
+  var year = @year()
+  ids = year.children.keys()
+  for seat, (slot, _, luck) in @children {
+    status: Status = if (seat + luck) % 3 == 0 { :expected } else { :enrolled }
+    year.set_details(ids[seat], Details { ..year.child(ids[seat]).details, status })
+    year = moved(year, "Child{seat}", if slot is :b { 'B' } else { 'A' })
+    for step in [1, 2] {
+      year.set_request(ids[seat], ids[(seat + step) % ids.size], true)
+    }
+  }
+
+  year
+}

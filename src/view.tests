@@ -1,4 +1,4 @@
-import ./driver { Driver, backspace, down, escape, up }
+import ./driver { Driver, backspace, down, escape, left, up }
 import ./samples { Sketch, after_leaving, two_classes, year_of }
 
 test "classes are typed straight down the column, and the totals follow" {
@@ -169,6 +169,59 @@ test "a name stays flagged until the harm is mended, or w is pressed" {
   screen.press("w")
   expect screen.messages().starts_with("Yan is in C. a-l")
   expect screen.screen.app.concerns.count(concern => not concern.about.is_empty()) == 2
+}
+
+test "a change that leaves a child waiting warns and flags, and so does an undo" {
+  warning = "Now only with a friend who hasn't arrived: Ann."
+  flag = "1 waiting for a friend to arrive (w clears): Ann"
+  var screen = Driver.new(two_classes("Ann:A Bo:A Di:A:kept Ed:B Ann>Bo Ann>Di"))
+  screen.press("{down}b")
+  expect screen.messages().starts_with("Bo is in B. {warning} {flag} a-l")
+  expect screen.screen.app.concerns.map(concern => concern.kind) == [:waiting]
+
+  // Di arrives.
+  screen.press("\r\t\t\t{left}\r")
+  expect screen.year() == two_classes("Ann:A Bo:B Di:A Ed:B Ann>Bo Ann>Di")
+  expect screen.messages().starts_with("Di is updated. a-l")
+    and screen.screen.app.concerns.is_empty()
+
+  screen.press("u")
+  expect screen.messages().starts_with("Undone: Di is updated. {warning} {flag} a-l")
+  expect screen.screen.app.concerns.map(concern => concern.kind) == [:waiting]
+
+  // The flag outlasts the warning, and the concern outlasts the flag.
+  screen.press("o")
+  expect screen.messages().contains(flag) and not screen.messages().contains(warning)
+  screen.press("w")
+  expect not screen.messages().contains(flag) and screen.screen.app.concerns.size == 1
+}
+
+test "a child who had no friend just before isn't warned about for waiting" {
+  var screen = Driver.new(year_of("Ann:B Di:A:kept Ann>Di"))
+  screen.press("a")
+  expect screen.messages().starts_with("Ann is in A. a-l")
+}
+
+test "every kind of flag fits on the smallest screen, with a warning and a failure to save" {
+  numbers = List.filled_by(12, n => n + 10)
+  var screen = Driver.new(
+    year_of(
+      "Zoe:A:kept "
+        + numbers
+          .map(n => {
+            "Mover{n}:A Rival{n}:B Stayer{n}:A Waiter{n}:A Mover{n}!Rival{n} Stayer{n}>Mover{n} Waiter{n}>Mover{n} Waiter{n}>Zoe"
+          })
+          .join(" ")
+    )
+  )
+  screen.press("b".repeat(12))
+  screen.screen.app.save_failure = "the disk is full"
+  expect screen.shows(screen.screen.app.notice.text) and screen.shows("NOT SAVED")
+  for flag in ["12 pairs to separate", "12 to find a friend for", "12 waiting for a friend"] {
+    expect screen.messages().contains(flag)
+  }
+
+  expect screen.selection() == "Rival10 B clash"
 }
 
 test "deleting a child who is flagged drops their flags" {
