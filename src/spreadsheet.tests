@@ -97,3 +97,9 @@ test "a direction mark doesn't make a second child out of one" {
   expect refusal("Name,Class\nنور علي,A\n\u{200f}نور علي,B\n").contains("is already here")
   expect refusal("Name\n\u{200f}\n") == "2: Only a kept place can have no name."
 }
+
+test "an empty column is ignored, but not if it has something in a cell" {
+  expect with_children(year_of(""), "Name,,Class,,\nAnn,,A,,\n") == year_of("Ann:A")
+  expect refusal("Name,,Class,,\nCy,,A,Bo,\n") == "2: \"Bo\" is in a column with no heading"
+  expect refusal("Name,\nCy,\n,Ann\n") == "3: \"Ann\" is in a column with no heading"
+}
