@@ -103,3 +103,39 @@ test "an empty column is ignored, but not if it has something in a cell" {
   expect refusal("Name,,Class,,\nCy,,A,Bo,\n") == "2: \"Bo\" is in a column with no heading"
   expect refusal("Name,\nCy,\n,Ann\n") == "3: \"Ann\" is in a column with no heading"
 }
+
+// What a cell that looks empty may hold.
+const blanks: List<Text> = ["", " ", "\u{a0}", "\u{200f}", "\"\""]
+
+data EmptyColumn { position: u8, heading: u8, cell: u8 }
+
+// Returns the rows of cells, heading first, with an empty row at the end.
+fn padded(year: Year, extras: [EmptyColumn]) -> List<List<Text>> {
+  var rows = (csv_of(year) + ",,,,,,,").lines().map(line => line.split(',').map(each => Text(each)))
+  for extra in extras {
+    for at, edit row in rows {
+      blank = blanks[(if at == 0 { extra.heading } else { extra.cell }) % blanks.size]
+      row.insert(extra.position % (row.size + 1), blank)
+    }
+  }
+
+  rows
+}
+
+fn text_of(rows: [List<Text>]) -> Text { rows.map(row => row.join(",")).join("\n") }
+
+test "empty columns change nothing, wherever they are, and what's in one is never dropped" (
+  sketch: Sketch,
+  extras: [EmptyColumn; 4],
+  row: u8,
+  column: u8,
+) {
+  year = sketch.year()
+  var rows = padded(year, extras[..each(1, 4)])
+  expect with_children(year_of(""), text_of(rows)) == with_children(year_of(""), csv_of(year))
+
+  unheaded = List.filled_by(rows[0].size, at => at).filter(at => blanks.has(rows[0][at]))
+  at = 1 + row % (rows.size - 1)
+  rows[at][unheaded[column % unheaded.size]] = "Child0"
+  expect refusal(text_of(rows)).starts_with("{at + 1}: \"Child0\" is in a column with no heading")
+}
