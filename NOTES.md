@@ -61,4 +61,5 @@ None.
   quits, with exit code 1 if the changes are lost.
 - A year group can be open in only one window. Its data and the staff sheet can be read only by the
   user who saved them.
-- An import only adds children, along with any classes that it names. It refuses an unknown column.
+- An import only adds children, along with any classes that it names. It refuses an unknown column,
+  and a row with more or fewer cells than the heading, even if the extra ones are blank.

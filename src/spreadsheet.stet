@@ -8,6 +8,9 @@ const columns = ["name", "current class", "class", "status", "support", "friends
 
 pub data Mistake { line: Size, message: Text }
 
+// A row's cells, by their headings.
+type Row { line: Size, cells: Map<Text, Text> }
+
 // The children whom a row names. They may be in later rows, so they're looked up at the end.
 type Named { line: Size, id: Id, friends: Text, apart: Text }
 
@@ -23,20 +26,20 @@ spec fn keeps_the_record(before: Year, after: Year) -> Bool {
 pub fn with_children(take year: Year, text: Str) -> Year {
   claim if succeeds { keeps_the_record(old year, result) }
 
-  var reader = csv.named_reader(text, csv.guess_separator(text)), named = List<Named>()
-  reader.rename_columns(name => tidy(name).lower_ascii())
-  check_columns(reader.names)
+  var reader = csv.reader(text, csv.guess_separator(text)), named = List<Named>()
+  headings = read_headings(edit reader)
   while reader.next() {
     invariant keeps_the_record(old year, year)
-    invariant every row in named { not (old year).children.has(row.id) }
+    invariant every each in named { not (old year).children.has(each.id) }
 
-    if reader.row.all(each => each.is_blank()) { continue }
-    id = add_row(edit year, reader)
+    row = read_row(reader, headings)
+    if row.cells.all((_, each) => each.is_blank()) { continue }
+    id = add_row(edit year, row)
     named.push(Named {
-      line: reader.line,
+      line: row.line,
       id,
-      friends: cell(reader, "friends"),
-      apart: cell(reader, "apart"),
+      friends: cell(row, "friends"),
+      apart: cell(row, "apart"),
     })
   }
 
@@ -83,7 +86,15 @@ fn add_links(edit year: Year, row: Links) {
   for other in row.apart { year.set_separation(row.id, other, true) }
 }
 
-fn check_columns(found: [Text]) {
+// Any number of headings may be blank. csv's named reader would refuse two that are both a space.
+fn read_headings(edit reader: csv.Reader) -> List<Text> {
+  _ = reader.next()
+  headings = reader.row.map(each => tidy(each).lower_ascii())
+  found = headings.filter(each => not each.is_empty())
+  if Set.of(found).size < found.size {
+    fail csv.ParseError { line: reader.line, kind: :duplicate_column }
+  }
+
   if found.first_where(name => not columns.has(name)) is some(unknown) {
     fail Mistake {
       line: 1,
@@ -92,31 +103,50 @@ fn check_columns(found: [Text]) {
   }
 
   if not found.has("name") { fail Mistake { line: 1, message: "there's no Name column" } }
+
+  headings
+}
+
+// A column with no heading is left out, but only if it's empty, since it may hold a separation.
+fn read_row(reader: csv.Reader, headings: [Text]) -> Row {
+  line = reader.line
+  if reader.row.size != headings.size { fail csv.ParseError { line, kind: :wrong_cell_count } }
+
+  var cells = Map<Text, Text>()
+  for at, text in reader.row {
+    if not headings[at].is_empty() {
+      cells[headings[at]] = text
+    } else if not tidy(text).is_empty() {
+      fail Mistake { line, message: "\"{tidy(text)}\" is in a column with no heading" }
+    }
+  }
+
+  Row { line, cells }
 }
 
 // Every column but Name may be left out.
-fn cell(reader: csv.Reader, column: Str) -> Text { tidy(reader.get(column) else "") }
+fn cell(row: Row, column: Str) -> Text { tidy(row.cells.get(column) else "") }
 
-fn add_row(edit year: Year, reader: csv.Reader) -> Id {
+fn add_row(edit year: Year, row: Row) -> Id {
   claim if succeeds {
     not (old year).children.has(result) and keeps_the_record(old year, year)
   }
 
-  line = reader.line
+  line = row.line
   details = Details {
-    name: cell(reader, "name"),
-    current_class: cell(reader, "current class"),
-    status: read_status(cell(reader, "status"))
+    name: cell(row, "name"),
+    current_class: cell(row, "current class"),
+    status: read_status(cell(row, "status"))
       else fail Mistake { line, message: "the status must be enrolled, expected or left" },
-    support: read_support(cell(reader, "support"))
+    support: read_support(cell(row, "support"))
       else fail Mistake { line, message: "the support must be none, some or high" },
-    note: cell(reader, "note"),
+    note: cell(row, "note"),
   }
 
   if names.objection(year, details) is some(message) { fail Mistake { line, message } }
 
   id = year.add(details)
-  class = cell(reader, "class")
+  class = cell(row, "class")
   if class.is_empty() { return id }
   letter = read_letter(class) else fail Mistake { line, message: "the class must be one letter" }
   if not year.classes.has(letter) { year.set_class(letter, "") }

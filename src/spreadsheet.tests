@@ -102,6 +102,10 @@ test "an empty column is ignored, but not if it has something in a cell" {
   expect with_children(year_of(""), "Name,,Class,,\nAnn,,A,,\n") == year_of("Ann:A")
   expect refusal("Name,,Class,,\nCy,,A,Bo,\n") == "2: \"Bo\" is in a column with no heading"
   expect refusal("Name,\nCy,\n,Ann\n") == "3: \"Ann\" is in a column with no heading"
+  expect with_children(year_of(""), ";Name;;\r\n;Ann;;\r\n") == year_of("Ann")
+
+  // A comma that should have been a semicolon mustn't push a separation into the note.
+  expect refusal("Name,Apart,Note,\nBo,,,\nCy,Ann,Bo,,\n") == "3: not CSV"
 }
 
 // What a cell that looks empty may hold.
