@@ -155,6 +155,22 @@ test "an import adds everybody or nobody" with scenarios {
   })
 }
 
+test "a refusal says how to write each namesake, even one with no current class" with scenarios {
+  with_saved(json.encode(year_of("")), () => {
+    start = "Name,Current class,Apart\nMohammed Ali,3A,\nMohammed Ali,,\nOmar,,"
+    spellings = ["Mohammed Ali of 3A", "Mohammed Ali with no current class"]
+    scenarios.write_file("new.csv", "{start}Mohammed Ali\n")
+    expect run_command("y4 --import new.csv").stderr
+      == "class-lists: nobody was added: line 4: several children are called Mohammed Ali, so write \"{spellings[0]}\" or \"{spellings[1]}\"\n"
+    expect saved() == year_of("")
+
+    at = each(0, 1)
+    scenarios.write_file("new.csv", "{start}{spellings[at]}\n")
+    expect run_command("y4 --import new.csv").stdout == "Added 3 children.\n"
+    expect saved()?.separations == [(3, at + 1)]
+  })
+}
+
 test "whatever fails during a save, the year group is the old one or the new one" with scenarios {
   with_saved(json.encode(year_of("Ann")), () => {
     scenarios.write_file("new.csv", "Name\nBo\n")
