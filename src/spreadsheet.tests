@@ -1,3 +1,4 @@
+import system
 import ./samples { Sketch, year_of }
 
 // Returns the line and the message with which a file is refused.
@@ -142,4 +143,53 @@ test "empty columns change nothing, wherever they are, and what's in one is neve
   at = 1 + row % (rows.size - 1)
   rows[at][unheaded[column % unheaded.size]] = "Child0"
   expect refusal(text_of(rows)).starts_with("{at + 1}: \"Child0\" is in a column with no heading")
+}
+
+// Names and current classes that run into each other, or that a cell or a message can't hold.
+const odd_names: List<Text> = [
+  "Ali",
+  "ALI",
+  "\u{200f}Ali",
+  "Ali of",
+  "Ali of 3A",
+  "Ali with no current class",
+  "Ali of 3A #1",
+]
+
+const odd_classes: List<Text> = ["", "3A", "3a", "3B", "3A;3B", "3A,3B", "3\u{1}A", "3A #1", "of"]
+
+// The file has one row, for a child who is to be kept apart from `name`.
+fn apart_from(name: Str) -> Text { "Name,Apart\nOmar,\"{name}\"\n" }
+
+test "each spelling that a refusal gives is accepted, and names a different namesake" (
+  children: [(u8, u8); 6],
+) {
+  // A saved file may even have two children with the same name and current class.
+  var year = year_of("")
+  for (name, class) in children {
+    _ = year.add(Details {
+      name: odd_names[name % odd_names.size],
+      current_class: odd_classes[class % odd_classes.size],
+    })
+  }
+
+  for name in ["ali", "ali of 3a"] {
+    namesakes = year.children.keys().filter(id => {
+      details = year.child(id).details
+      [details.name, "{details.name} of {details.current_class}"].any(
+        each => match_key(each) == name
+      )
+    })
+
+    if namesakes.size < 2 { continue }
+    var message = ""
+    _ = with_children(year, apart_from(name)) catch Mistake(mistake) {
+      message = "{system.unquoted_line(mistake.message)}"
+      year
+    }
+
+    spellings = message.split('"').list().chunks(2).filter_map(pair => pair.get(1))
+    named = spellings.flat_map(each => with_children(year, apart_from(each)).kept_apart_from(7))
+    expect named == namesakes
+  }
 }
