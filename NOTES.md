@@ -63,3 +63,5 @@ None.
   user who saved them.
 - An import only adds children, along with any classes that it names. It refuses an unknown column,
   and a row with more or fewer cells than the heading, even if the extra ones are blank.
+- If even a name with its current class could mean two children, the import's refusal numbers them, as
+  in `Ali of 3A #2`, in the order that they were added. A semicolon there is written as a comma.

@@ -14,6 +14,9 @@ type Row { line: Size, cells: Map<Text, Text> }
 // The children whom a row names. They may be in later rows, so they're looked up at the end.
 type Named { line: Size, id: Id, friends: Text, apart: Text }
 
+// Whom each name could mean, by its `match_key`, and for each child a name that means only them.
+type Directory { called: Map<Text, List<Id>>, spellings: Map<Id, Text> }
+
 type Links { id: Id, friends: List<Id>, apart: List<Id> }
 
 // Every child who was there is just as they were, with their class and their requests, and no
@@ -175,33 +178,61 @@ fn read_letter(text: Str) -> Letter? {
 }
 
 // A child can be called "Ali Khan", or "Ali Khan of 3B" if there are two.
-fn directory_of(year: Year) -> Map<Text, List<Id>> {
-  var directory = Map<Text, List<Id>>()
+fn directory_of(year: Year) -> Directory {
+  var called = Map<Text, List<Id>>()
   for id, child in year.children {
     for name in [child.details.name, "{child.details.name} of {child.details.current_class}"] {
-      directory.get_or_insert(match_key(name), []).push(id)
+      called.get_or_insert(match_key(name), []).push(id)
     }
   }
 
-  directory
+  // If even a full name could mean someone else, it gets a number.
+  var spellings = Map<Id, Text>(), numbers = Map<Text, Int>()
+  for id, child in year.children {
+    name = full_name(child.details)
+    var spelling = name
+    while called.get_or_insert(match_key(spelling), [id]) != [id] {
+      numbers.increment(name)
+      spelling = "{name} #{numbers[name]}"
+    }
+
+    spellings[id] = spelling
+  }
+
+  Directory { called, spellings }
 }
 
-fn look_up(directory: Map<Text, List<Id>>, row: Named, listed: Str) -> List<Id> {
+// This is printed, and then copied into a cell, where a semicolon would end it.
+fn full_name(details: Details) -> Text {
+  class = tidy(details.current_class)
+  name = tidy(
+    if class.is_empty() {
+      "{details.name} with no current class"
+    } else {
+      "{details.name} of {class}"
+    }
+  )
+  name.char_list()
+    .map(char => if char == ';' or char.is_unsafe_to_print() { "," } else { "{char}" })
+    .join("")
+}
+
+fn look_up(directory: Directory, row: Named, listed: Str) -> List<Id> {
   var ids = List<Id>()
   for part in listed.split(';') {
     name = part.trim()
     if name.is_empty() { continue }
     line = row.line
-    matches = directory.get(match_key(name))
+    matches = directory.called.get(match_key(name))
       else fail Mistake { line, message: "nobody is called {name}" }
     others = matches.filter(id => id != row.id)
     if others.is_empty() {
       fail Mistake { line, message: "{name} is the child in this row" }
     }
 
-    [id] = others else fail Mistake {
-      line,
-      message: "several children are called {name}, so add \"of\" and a current class",
+    [id] = others else {
+      choices = others.map(other => "\"{directory.spellings[other]}\"").join(" or ")
+      fail Mistake { line, message: "several children are called {name}, so write {choices}" }
     }
 
     ids.push(id)

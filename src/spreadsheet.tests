@@ -31,6 +31,9 @@ test "namesakes are told apart by their current class" {
   start = "Name,Current class,Friends\nAli,3A,\nAli,3B,\n"
   expect with_children(year_of(""), start + "Bo,3A,Ali of 3b").child(3).friends == [2]
   expect refusal(start + "Bo,3A,Ali").starts_with("4: several children are called Ali")
+
+  // Before there was a fuller way to write a namesake with no current class, this one worked.
+  expect with_children(year_of(""), start + "Ali,,\nBo,3A,Ali of").child(4).friends == [3]
 }
 
 test "a mistake is refused, with its line" {
