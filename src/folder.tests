@@ -107,6 +107,9 @@ test "a full disk is reported, holds up q, and is tried again" with scenarios {
     scenarios.set_disk_fault(:ok)
     expect becomes_true(5s, () => not screen(table).contains("NOT SAVED"))
     expect saved() == year_of("Ann:B Bo")
+    expect not screen(table).contains("aren't saved")
+    table.type_text("q")
+    expect table.wait_for_exit(5s) == 0
   })
 }
 
