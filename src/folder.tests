@@ -113,6 +113,32 @@ test "a full disk is reported, holds up q, and is tried again" with scenarios {
   })
 }
 
+// These try to quit, replace the message, or open a dialog that repeats it.
+const keys_while_failing: List<Text> = ["q", "a", "b", "u", "o", "w", "d", "s"]
+
+test "once a save succeeds, nothing says that it hasn't, and no other warning is lost" (
+  choices: [u8; 3],
+) with scenarios {
+  set_time_limit(120s)
+  with_saved(json.encode(year_of("Ann:A Bo:A Bo>Ann")), () => {
+    table = open_table()
+    scenarios.set_disk_fault(:full)
+    press(table, "b", "NOT SAVED")
+    keys = choices.map(choice => keys_while_failing[choice % keys_while_failing.size])
+    for key in "{keys.join("")}q{each("", "d", "s")}".chars {
+      table.type_text("{key}")
+      scenarios.wait(200ms)
+    }
+
+    before = screen(table)
+    scenarios.set_disk_fault(:ok)
+    expect becomes_true(5s, () => not screen(table).lower_ascii().contains("saved"))
+    for warning in ["Now without a requested friend", "There's no class D", "nothing to undo"] {
+      if before.contains(warning) { expect screen(table).contains(warning) }
+    }
+  })
+}
+
 test "leaving with unsaved changes is a failure" with scenarios {
   with_saved(json.encode(year_of("Ann Bo")), () => {
     table = open_table()
