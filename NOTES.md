@@ -57,8 +57,9 @@ None.
   invisible marks, such as those for direction, are dropped from whatever is typed or imported.
 - Sheets can be printed while children are unplaced, with a warning that they're on no list.
 - Undo goes back 500 changes, and not past the start of the session. It warns like any other move.
-- After a failed save, `q` is refused and the save is tried again every two seconds. Ctrl-C still
-  quits, with exit code 1 if the changes are lost.
+- After a failed save, `q` is refused and the save is tried again every two seconds. Once it
+  succeeds, every message about the failure goes, without a key. Ctrl-C still quits, with exit code 1
+  if the changes are lost.
 - A year group can be open in only one window. Its data and the staff sheet can be read only by the
   user who saved them.
 - An import only adds children, along with any classes that it names. It refuses an unknown column,

@@ -13,7 +13,7 @@ pub table Order    | label: Str      | next: Order {
   by_current_class | "current class" | :by_name
 }
 
-pub data Notice { text: Text = "", is_warning: Bool = false }
+pub data Notice { text: Text = "", is_warning: Bool = false, is_about_saving: Bool = false }
 
 spec fn Notice.warns_that(self, sentence: [u8]) -> Bool { @is_warning and @text.contains(sentence) }
 
@@ -29,7 +29,7 @@ pub type App {
   pub readonly notice: Notice = Notice {},
   pub readonly flags: Flags = Flags {},
   // Why the last change isn't on the disk, if it isn't.
-  pub save_failure: Text? = none,
+  pub readonly save_failure: Text? = none,
   past: List<Step> = [],
 }
   // The table has a row for every child and nobody else, and its concerns are never out of date.
@@ -46,6 +46,9 @@ pub type App {
   // Whoever is harmed stays flagged until the harm is mended, or the registrar clears the flags.
   claim every method except [clear_flags] { @flags.follow(old @flags, old @year, @year) }
   claim @flags.are_true_of(@year)
+
+  // A notice that changes aren't saved lasts no longer than the failure does.
+  claim if @notice.is_about_saving { @save_failure is not none }
 
 // There's nothing new to save or to undo.
 spec fn App.is_unchanged_since(self, earlier: App) -> Bool {
@@ -70,6 +73,30 @@ pub fn App.select(edit self, id: Id?) {
 pub fn App.warn(edit self, text: Str) { @notice = Notice { text, is_warning: true } }
 
 pub fn App.clear_flags(edit self) { @flags = Flags {} }
+
+pub fn App.report_save_failure(edit self, reason: Str) { @save_failure = reason }
+
+pub fn App.report_saved(edit self) {
+  claim if not old @notice.is_about_saving { @notice == old @notice }
+
+  @save_failure = none
+  if @notice.is_about_saving { @notice = Notice {} }
+}
+
+// Returns false, and says why, if quitting would lose changes.
+pub fn App.ask_to_quit(edit self) -> Bool {
+  claim result == (old @save_failure is none)
+  claim result or @notice.is_about_saving
+
+  if @save_failure is none { return true }
+  @notice = Notice {
+    text: "Your changes aren't saved yet. To quit and lose them, press Ctrl-C.",
+    is_warning: true,
+    is_about_saving: true,
+  }
+
+  false
+}
 
 // Returns the messages that the registrar mustn't miss.
 pub fn App.alerts(self) -> List<Text> {

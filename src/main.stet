@@ -48,13 +48,15 @@ fn save_changes(path: Path, edit state: State) {
 
   // A year group only counts as saved once a save of it has succeeded.
   claim if succeeds { state.saved == state.screen.app.year } else { state.saved is none }
-  claim if succeeds and old state.saved != state.screen.app.year { folder.save returned _ }
+  claim if succeeds and old state.saved != state.screen.app.year {
+    folder.save returned _ and state.screen.app.save_failure is none
+  }
 
   if state.saved == state.screen.app.year { return }
   state.saved = none
   folder.save(path, state.screen.app.year)
   state.saved = state.screen.app.year
-  state.screen.app.save_failure = none
+  state.screen.app.report_saved()
 }
 
 // A change is saved before it's drawn. After a failure, work goes on and a timer tries again.
@@ -62,7 +64,7 @@ fn autosave(path: Path, edit state: State) {
   claim state.saved == state.screen.app.year or state.screen.app.save_failure is not none
 
   if state.screen.app.save_failure is none or ui.every("save", save_retry_interval) {
-    save_changes(path, edit state) catch e { state.screen.app.save_failure = "{e}" }
+    save_changes(path, edit state) catch e { state.screen.app.report_save_failure("{e}") }
   }
 }
 

@@ -60,7 +60,7 @@ test "a full list of offers hides neither a warning nor a failure to save" {
   askers = "Ann Bo Cy Di Ed Flo Gus".words().map(name => "{name}:A:high {name}>Jo").join(" ")
   var screen = Driver.new(year_of("Hal:A:high Ivy:A:high Jo:B {askers}"))
   screen.press("s\ru")
-  screen.screen.app.save_failure = "the disk is full"
+  screen.screen.app.report_save_failure("the disk is full")
   expect screen.words().contains("Now without a requested friend: Ann.")
   expect screen.words().contains("NOT SAVED: the disk is full")
 

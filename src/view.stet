@@ -240,12 +240,7 @@ fn commands(edit app: App, edit dialog: Dialog?, edit wants_printing: Bool) {
   if ui.is_pressed(:char('u')) { app.undo() }
   if ui.is_pressed(:char('w')) { app.clear_flags() }
   if ui.is_pressed(:char('?')) { dialog = :help }
-  if ui.is_pressed(:char('q')) { quit_if_saved(edit app) }
-}
-
-fn quit_if_saved(edit app: App) {
-  if app.save_failure is none { return ui.quit() }
-  app.warn("Your changes aren't saved yet. To quit and lose them, press Ctrl-C.")
+  if ui.is_pressed(:char('q')) and app.ask_to_quit() { ui.quit() }
 }
 
 // The first twelve classes don't need Shift.

@@ -215,7 +215,7 @@ test "every kind of flag fits on the smallest screen, with a warning and a failu
     )
   )
   screen.press("b".repeat(12))
-  screen.screen.app.save_failure = "the disk is full"
+  screen.screen.app.report_save_failure("the disk is full")
   expect screen.shows(screen.screen.app.notice.text) and screen.shows("NOT SAVED")
   for flag in ["12 pairs to separate", "12 to find a friend for", "12 waiting for a friend"] {
     expect screen.messages().contains(flag)
@@ -235,7 +235,7 @@ test "a long run of warnings is counted, and leaves room for the table and a fai
   var screen =
     Driver.new(year_of(numbers.map(n => "Mover{n}:A Stayer{n}:A Stayer{n}>Mover{n}").join(" ")))
   screen.press("b".repeat(40))
-  screen.screen.app.save_failure = "the disk is full"
+  screen.screen.app.report_save_failure("the disk is full")
   expect screen.messages().contains("40 to find a friend for (w clears): Stayer49, Stayer48,")
   expect screen.messages().contains("…") and screen.messages().contains("NOT SAVED")
   expect screen.selection() == "Stayer10 A 0 of 1"
