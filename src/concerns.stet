@@ -35,7 +35,7 @@ spec fn is_real(year: Year, concern: Concern) -> Bool {
 pub fn unresolved(year: Year) -> List<Concern> {
   claim every id, child in year.children {
     if child.class is none and child.details.status != :left {
-      any concern in result { concern.kind == :unplaced and concern.about.has(id) }
+      any concern in result { concern.kind == :unplaced and concern.about == [id] }
     }
   }
 
