@@ -217,6 +217,20 @@ test "p writes the two sheets apart, and says who is on no list" with scenarios 
   })
 }
 
+test "staff are told of a waiting child, and parents don't see who's expected" with scenarios {
+  with_saved(json.encode(year_of("Ann:A Bo:A Di:A:kept Ed:B Ann>Bo Ann>Di")), () => {
+    table = open_table()
+    press(table, "/Bo\rb", "Now only with a friend who hasn't arrived: Ann.")
+    press(table, "p", "Ready to print")
+    for_parents = read_file("y4/for-parents/class-lists.html") else panic("there are no lists")
+    for_staff = read_file("y4/staff-only/concerns.html") else panic("there's no staff sheet")
+    expect for_parents.cut_text("Class B").0.contains("1 child,")
+      and not for_parents.contains(">Di<")
+    expect for_parents.cut_text("Class B").0.contains(">Ann<")
+    expect for_staff.contains("Friend not here yet</h2>\n<ul><li>Ann (A) asked for Bo (B), Di (A).")
+  })
+}
+
 test "a failure to print is reported" with scenarios {
   with_saved(json.encode(year_of("Ann:A")), () => {
     table = open_table()

@@ -63,6 +63,8 @@ fn main() {
   press(terminal, edit screen, "Z", "Child 0000 is in Z.")
   press(terminal, edit screen, "p", "Ready to print")
   press(terminal, edit screen, "/1039\ra", "Child 1039 is in A.")
+  press(terminal, edit screen, "/0001\rx\r", "is already recorded")
+  press(terminal, edit screen, "r\x12", "Child 0001 no longer asks")
   press(terminal, edit screen, "s", "separates 2 pairs")
   press(terminal, edit screen, "u", "Undone")
 
