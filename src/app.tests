@@ -182,19 +182,19 @@ test "the screen names just those who were left waiting, for as long as they are
     newly = waiting.filter(id => friends_there(before, id).has("enrolled"))
     flagged = if key == "w" { [] } else { newly + flagged.filter(id => waiting.has(id)) }
 
-    messages = driver.messages()
+    words = driver.words()
     if not newly.is_empty() {
-      expect messages.contains(
+      expect words.contains(
         "Now only with a friend who hasn't arrived: {names.labels(year, newly)}."
       )
     } else if year != before {
-      expect not messages.contains("hasn't arrived")
+      expect not words.contains("hasn't arrived")
     }
 
     if flagged.is_empty() {
-      expect not messages.contains("waiting")
+      expect not words.contains("waiting")
     } else {
-      expect messages.contains("to arrive (w clears): {names.labels(year, flagged)} a-l")
+      expect words.contains("to arrive (w clears): {names.labels(year, flagged)} a-l")
     }
   }
 }
