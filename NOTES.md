@@ -1,7 +1,9 @@
 # Notes
 
 ## Open questions about the spec
-None.
+- **Is a row that's longer than the heading an empty column too, if the extra cells are blank?** Here
+  it's refused, since a comma that should have been a semicolon looks the same, and would push a
+  separation into the next column. The alternative is to drop the extra cells.
 
 ## Rules that must always hold
 1. Each child is in exactly one class, or is visibly unplaced.
@@ -37,7 +39,7 @@ None.
   along with any failure to save, since that list can cover them. Undo there reaches earlier edits too.
 - Those whom a warning named stay flagged at the foot of the table until the harm is mended, `w` is
   pressed or the session ends. Each kind of harm has a count and two rows of names, the latest first.
-  A flag for waiting lasts for as long as the child is waiting.
+  A flag for waiting counts as mended once the child is no longer waiting, for whatever reason.
 - A suggestion exchanges two children, or moves one, since an exchange can't even out sizes. It never
   moves a kept place, and never places an unplaced child.
 - A suggestion never widens the gap between its two classes in size, language support or high
@@ -63,6 +65,6 @@ None.
 - A year group can be open in only one window. Its data and the staff sheet can be read only by the
   user who saved them.
 - An import only adds children, along with any classes that it names. It refuses an unknown column,
-  and a row with more or fewer cells than the heading, even if the extra ones are blank.
+  and a row with more or fewer cells than the heading.
 - If even a name with its current class could mean two children, the import's refusal numbers them, as
   in `Ali of 3A #2`, in the order that they were added. A semicolon there is written as a comma.
