@@ -1,18 +1,18 @@
 # Notes
 
 ## Open questions about the spec
-- **Is a row that's longer than the heading an empty column too, if the extra cells are blank?** Here
-  it's refused, since a comma that should have been a semicolon looks the same, and would push a
-  separation into the next column. The alternative is to drop the extra cells.
+None.
 
 ## Rules that must always hold
 1. Each child is in exactly one class, or is visibly unplaced.
-2. A suggested swap never joins children who must be separated.
-3. A suggested swap never takes away anyone's only requested friend, or their only one who's enrolled.
+2. A suggested swap or a draft never joins children who must be separated.
+3. A suggested swap or a draft never takes away anyone's only requested friend, or their only one
+   who's enrolled.
 4. When my move leaves someone without a friend, I'm told who, however quickly I type on.
-5. Lists for parents never include friendship choices, support needs or staff notes.
+5. Lists for parents never include friendship choices, support needs, staff notes, genders or who is
+   fixed.
 6. What I've typed is still there tomorrow, or I'm told that it wasn't saved.
-7. No edit, swap or import drops a request or a separation that it isn't about.
+7. No edit, swap, draft or import drops a request or a separation that it isn't about.
 8. Each enrolled child with a class is on that class's list for parents, once, and on no other.
 9. Every broken separation, and every placed child with none of the friends that they asked for, is
    among the concerns and on the staff sheet.
@@ -20,11 +20,17 @@
 11. Every waiting child is among the concerns and on the staff sheet, and I'm told when my change
     leaves someone waiting who had an enrolled friend. A child is *waiting* when they have requested
     friends in their class, and all of those are only expected. Their own status doesn't matter.
+12. No draft or suggestion moves a fixed child, or a kept place that has a class.
+13. A draft never unplaces anyone, or places a child who has left. *Place the unplaced* moves nobody
+    who has a class.
+14. Taking a draft makes just the moves that it showed, and one `u` undoes them all.
 
 ## Other rules
 - A new folder starts with classes A and B. There can be 26, one for each letter.
-- The registrar may make any move herself, even one that breaks a separation. She's warned, and it
-  stays among the concerns.
+- The registrar may make any move herself, even one that breaks a separation, unless the child is
+  fixed. She's warned, and it stays among the concerns.
+- Anyone with a class can be fixed, even a kept place. `!` stays on the row. Typing a fixed child's own
+  class goes on to the next child as usual.
 - A request goes one way, and a separation both ways. A child who asked for nobody is never a concern
   for lacking a friend.
 - In the lists for `r` and `x`, Enter on a name that's ticked, or Ctrl-R on one that isn't, closes the
@@ -42,16 +48,23 @@
   A flag for waiting counts as mended once the child is no longer waiting, for whatever reason.
 - A suggestion exchanges two children, or moves one, since an exchange can't even out sizes. It never
   moves a kept place, and never places an unplaced child.
-- A suggestion never widens the gap between its two classes in size, language support or high
-  support. It has to narrow one, separate a pair or give someone a friend. Giving a waiting child an
-  enrolled friend counts as that too.
-- A suggestion may exchange one requested friend for another, but never an enrolled one for one who's
-  only expected, unless the child has another who's enrolled. It never leaves a waiting child alone.
+- A suggestion never widens the gap between its two classes in any of the five counts. It has to
+  narrow one, separate a pair or give someone a friend. Giving a waiting child an enrolled friend
+  counts as that too.
+- A suggestion or a draft may exchange one requested friend for another, but never an enrolled one for
+  one who's only expected, unless the child has another who's enrolled. It never leaves a waiting
+  child alone.
 - Up to six are offered, with no child in two. Separating a pair ranks first, then narrowing the
   gaps, and then finding friends.
-- Balance covers sizes, language support and friendships. A kept place counts toward its class's size,
-  but is on no list for parents until the child is marked as enrolled.
-- Classes are uneven when two differ by more than one in any of those three counts.
+- The five counts to balance are size, language support, high support, girls and boys. A child with no
+  gender is neither. A kept place counts like any child, but is on no list for parents until the child
+  is marked as enrolled.
+- Classes are uneven when two differ by more than one in any of those five counts.
+- A draft's limits, and whom it counts as moved, go by the classes as they stand before it. So a pair
+  who are already together may stay together, in any class.
+- No move of one child, or exchange of two, within a draft's limits improves it. That includes
+  exchanging a child whom it places for one whom it leaves unplaced.
+- Keys that are typed while a draft is being made never take it.
 - A child who leaves gives up their place, and stays on record with the requests that name them.
   Deleting a record erases those requests and its separations too.
 - Removing a class makes its children unplaced.
