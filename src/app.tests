@@ -26,7 +26,7 @@ const keys: List<Text> = [
   "o",
   "u",
   // These reach the far ends of the forms.
-  "\r\t\t\t\t\t\r",
+  "\r\t\t\t\t\t\t\r",
   "\r\t\t\t{right}\r",
   "m\t\t\r\r",
   "r\r",
@@ -152,7 +152,7 @@ test "however many keys follow, the screen names whoever was harmed and still is
 
 // These also change a child's status, and delete a record.
 const arrival_keys: List<Text> =
-  quick_keys + ["\r\t\t\t{left}\r", "\r\t\t\t{right}\r", "\r\t\t\t\t\t\r", "w"]
+  quick_keys + ["\r\t\t\t{left}\r", "\r\t\t\t{right}\r", "\r\t\t\t\t\t\t\r", "w"]
 
 // Returns the status of each requested friend who's in the child's class.
 fn friends_there(year: Year, id: Id) -> List<Text> {

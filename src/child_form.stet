@@ -3,7 +3,7 @@ import extra/term_ui as ui
 import ./app { App }
 import ./names { label, tidy }
 import ./styles { alarm, muted }
-import ./year { Details, Id, Status, Support }
+import ./year { Details, Gender, Id, Status, Support }
 
 // `id` is none for a child who is being added.
 pub data Form { id: Id? = none, details: Details = Details { name: "" }, objection: Text = "" }
@@ -34,6 +34,7 @@ pub fn show(edit app: App, edit form: Form) -> Bool {
 fn fields(edit details: Details) -> Bool {
   var is_entered = false
   var support = Size(Int(details.support)), status = Size(Int(details.status))
+  var gender = Size(Int(details.gender))
   field("Name", () => if ui.text_input("name", edit details.name) { is_entered = true })
   field("Current class", () => if ui.text_input("now", edit details.current_class) {
     is_entered = true
@@ -48,8 +49,11 @@ fn fields(edit details: Details) -> Bool {
     is_entered = true
   })
 
+  field("Gender", () => ui.tabs("gender", Gender.all.map(each => each.name), edit gender))
+
   details.support = Support.all[support]
   details.status = Status.all[status]
+  details.gender = Gender.all[gender]
   is_entered
 }
 

@@ -1,4 +1,4 @@
-import ./driver { Driver, escape, right }
+import ./driver { Driver, escape, left, right }
 import ./samples { after_leaving, year_of }
 
 test "a new arrival is added and selected, ready for a class" {
@@ -38,9 +38,21 @@ test "a child who leaves is kept on record, and their friend is warned about" {
 test "deleting a record warns too, and can be undone" {
   year = year_of("Ann:A Bo:A Bo>Ann")
   var screen = Driver.new(year)
-  screen.press("\r\t\t\t\t\t\r")
+  screen.press("\r\t\t\t\t\t\t\r")
   expect screen.words().contains("Ann is deleted. Now without a requested friend: Bo.")
   expect screen.year().children.size == 1
   screen.press("u")
   expect screen.year() == year
+}
+
+test "a gender starts blank, and can be chosen and cleared" {
+  var screen = Driver.new(year_of(""))
+  screen.press("nAnn\r")
+  expect screen.year().child(1).details.gender == :blank
+  screen.press("\r\t\t\t\t\t{right}\r")
+  expect screen.year() == year_of("Ann::girl")
+  screen.press("\r\t\t\t\t\t{right}\r")
+  expect screen.year() == year_of("Ann::boy")
+  screen.press("\r\t\t\t\t\t{left}{left}\r")
+  expect screen.year() == year_of("Ann")
 }

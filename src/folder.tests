@@ -40,6 +40,15 @@ test "any text reads back as it was saved" (details: Details, title: Text, class
   expect json.decode_saved<Year>(json.pretty(json.encode(year))) == year
 }
 
+test "a folder that was saved before there were genders still opens" {
+  old_file = """
+    \{"title":"Year 4","classes":[["A",""],["B",""],["C",""]],"children":[[1,\{"details":
+    \{"name":"Ann","current_class":"","status":"enrolled","support":"high","note":""},
+    "class":"A","friends":[]}]],"separations":[]}
+    """
+  expect json.decode_saved<Year>(old_file) == year_of("Ann:A:high")
+}
+
 type Event = type_a | type_b | undo | fill_disk | break_disk | break_last_sync | mend_disk
 
 test "whatever the disk does, the table is saved or says that it isn't" (events: [Event; 6])

@@ -1,9 +1,9 @@
 // Year groups for tests.
-import ./year { Details, Id, Letter, Status, Support, Year }
+import ./year { Details, Gender, Id, Letter, Status, Support, Year }
 
 // Builds a year group with classes A, B and C from words such as "Ann:A", or "Bo" for a child who
-// is unplaced. "Cy:B:high" needs high support, and "Di:C:kept" arrives later. After those,
-// "Ann>Bo" is a request and "Ann!Cy" is a separation.
+// is unplaced. "Cy:B:high" needs high support, "Di:C:kept" arrives later, and "Ed::boy" is an
+// unplaced boy. After those, "Ann>Bo" is a request and "Ann!Cy" is a separation.
 pub fn year_of(words: Str) -> Year {
   var year = Year.new("Year 4")
   for letter in "ABC".chars { year.set_class(letter, "") }
@@ -18,9 +18,10 @@ pub fn year_of(words: Str) -> Year {
         name: parts[0],
         status: if parts.has("kept") { :expected } else { :enrolled },
         support: Support.all.first_where(support => parts.has(support.label)) else :no_support,
+        gender: Gender.all.first_where(gender => parts.has(gender.name)) else :blank,
       })
 
-      if parts.size > 1 {
+      if parts.size > 1 and not parts[1].is_empty() {
         year = moved(year, year.child(id).details.name, parts[1].char_list()[0])
       }
     }
@@ -58,6 +59,7 @@ pub data Sketch {
   children: [(Slot, Support, Seat); 9],
   requests: List<(Seat, Seat)>,
   separations: [(Seat, Seat); 3],
+  genders: [Gender; 9],
 }
 
 pub table Slot | class: Letter? {
@@ -76,7 +78,7 @@ pub fn Sketch.year(self) -> Year {
       else => :enrolled
     }
 
-    ids.push(year.add(Details { name: "Child{seat}", support, status }))
+    ids.push(year.add(Details { name: "Child{seat}", support, status, gender: @genders[seat] }))
     if status != :left { year = moved(year, "Child{seat}", slot.class) }
   }
 

@@ -2,9 +2,13 @@
 // that was quietly dropped would be worse than no import at all.
 import csv
 import ./names { match_key, tidy }
-import ./year { Details, Id, Letter, Status, Support, Year, asks_for, keeps_links, must_be_apart }
+import ./year {
+  Details, Gender, Id, Letter, Status, Support, Year, asks_for, keeps_links, must_be_apart,
+}
 
-const columns = ["name", "current class", "class", "status", "support", "friends", "apart", "note"]
+const columns = [
+  "name", "current class", "class", "status", "support", "friends", "apart", "note", "gender",
+]
 
 pub data Mistake { line: Size, message: Text }
 
@@ -144,6 +148,10 @@ fn add_row(edit year: Year, row: Row) -> Id {
     support: read_support(cell(row, "support"))
       else fail Mistake { line, message: "the support must be none, some or high" },
     note: cell(row, "note"),
+    gender: read_gender(cell(row, "gender")) else fail Mistake {
+      line,
+      message: "the gender must be girl, F, female, boy, M, male or blank",
+    },
   }
 
   if names.objection(year, details) is some(message) { fail Mistake { line, message } }
@@ -170,6 +178,15 @@ fn read_status(text: Str) -> Status? {
 fn read_support(text: Str) -> Support? {
   if text.is_empty() { return :no_support }
   Support.all.first_where(support => support.label == text.lower_ascii())
+}
+
+fn read_gender(text: Str) -> Gender? {
+  match text.lower_ascii() {
+    "" => :blank
+    "girl" | "f" | "female" => :girl
+    "boy" | "m" | "male" => :boy
+    else => none
+  }
 }
 
 fn read_letter(text: Str) -> Letter? {

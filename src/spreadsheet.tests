@@ -52,6 +52,18 @@ test "a mistake is refused, with its line" {
   expect refusal("") != "accepted"
 }
 
+test "a gender can be written in several ways, in any case" {
+  girl = each("girl", "GIRL", "f", "F", "Female")
+  boy = each("Boy", "m", "M", " male ")
+  expect with_children(year_of(""), "Name,Gender\nAnn,{girl}\nBo,{boy}\nCy,\n")
+    == year_of("Ann::girl Bo::boy Cy")
+}
+
+test "any other gender is a mistake" {
+  expect refusal("Name,Gender\nBo,m\nCy,{each("X", "g", "b", "blank", "girls")}")
+    == "3: the gender must be girl, F, female, boy, M, male or blank"
+}
+
 test "a damaged file never causes a panic" (position: u8, replacement: Text) {
   text = "Name,Class,Status,Support,Friends,Apart\nBo,A,,high,Cy;Ann,\nCy,B,expected,,,Ann\n"
   at = position % text.size
@@ -72,10 +84,11 @@ test "a list of names that can't be read exactly is refused, and not cut short" 
 
 // Writes each separation in both children's rows.
 fn csv_of(year: Year) -> Text {
-  var text = "Note,Apart,Friends,Support,Status,Class,Current class,Name\n"
+  var text = "Gender,Note,Apart,Friends,Support,Status,Class,Current class,Name\n"
   for id, child in year.children {
-    Details { name, current_class, status, support, note } = child.details
+    Details { name, current_class, status, support, note, gender } = child.details
     class = if child.class is some(letter) { "{letter}" } else { "" }
+    text.add(if gender == :blank { "," } else { "{gender.name}," })
     text.add("{note},{listed(year, year.kept_apart_from(id))},{listed(year, child.friends)},")
     text.add("{support.label},{status.name},{class},{current_class},{name}\n")
   }
@@ -119,7 +132,8 @@ data EmptyColumn { position: u8, heading: u8, cell: u8 }
 
 // Returns the rows of cells, heading first, with an empty row at the end.
 fn padded(year: Year, extras: [EmptyColumn]) -> List<List<Text>> {
-  var rows = (csv_of(year) + ",,,,,,,").lines().map(line => line.split(',').map(each => Text(each)))
+  var rows =
+    (csv_of(year) + ",,,,,,,,").lines().map(line => line.split(',').map(each => Text(each)))
   for extra in extras {
     for at, edit row in rows {
       blank = blanks[(if at == 0 { extra.heading } else { extra.cell }) % blanks.size]

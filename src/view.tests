@@ -226,7 +226,7 @@ test "every kind of flag fits on the smallest screen, with a warning and a failu
 
 test "deleting a child who is flagged drops their flags" {
   var screen = Driver.new(year_of("Ann:A Bo:A Cy:B Ann>Bo Ann!Cy"))
-  screen.press("b{up}\r\t\t\t\t\t\r")
+  screen.press("b{up}\r\t\t\t\t\t\t\r")
   expect screen.messages().starts_with("Ann is deleted. a-l")
 }
 

@@ -14,6 +14,8 @@ pub table Support | label: Str {
   high            | "high"
 }
 
+pub type Gender = blank | girl | boy
+
 // `expected` is a place that's kept for a child who arrives later. A child who has `left` stays on
 // record, so that those who asked to be with them aren't forgotten.
 pub type Status = enrolled | expected | left
@@ -24,6 +26,7 @@ pub data Details {
   status: Status = :enrolled,
   support: Support = :no_support,
   note: Text = "",
+  gender: Gender = :blank,
 }
 
 pub data Child {
@@ -54,7 +57,7 @@ pub type Year {
     pair.0 != pair.1 and @children.has(pair.0) and @children.has(pair.1)
   }
 
-  // Only `set_details` changes a child's name, status, support or note.
+  // Only `set_details` changes a child's name, status, support, note or gender.
   claim every method except [set_details] {
     every id, child in @children {
       if (old @children).get(id) is some(was) { child.details == was.details }
