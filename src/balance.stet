@@ -1,24 +1,28 @@
 // The counts that should be even across the classes.
-import ./year { Letter, Support, Year }
+import ./year { Details, Letter, Year }
 
 pub table Measure  | label: Str {
   places           | "size"
   language_support | "language support"
   high_support     | "high support"
+  girls            | "girls"
+  boys             | "boys"
 }
 
 // A kept place counts like any other child, so that there's room when they arrive.
-pub table counts_toward(measure: Measure, support: Support) -> Bool {
-  :places           | _           => true
-  :language_support | :no_support => false
-  :language_support | _           => true
-  :high_support     | :high       => true
-  :high_support     | _           => false
+pub fn counts_toward(measure: Measure, details: Details) -> Bool {
+  match measure {
+    :places => true
+    :language_support => details.support != :no_support
+    :high_support => details.support == :high
+    :girls => details.gender == :girl
+    :boys => details.gender == :boy
+  }
 }
 
 pub fn count(year: Year, letter: Letter, measure: Measure) -> Size {
   year.children.count((_, child) => {
-    child.class == letter and counts_toward(measure, child.details.support)
+    child.class == letter and counts_toward(measure, child.details)
   })
 }
 

@@ -65,9 +65,12 @@ test "there are as many concerns of each kind as a plain count finds" (sketch: S
     there.size > 0 and there.all(id => year.children[id].details.status == :expected)
   })
 
-  uneven = ["none some high", "some high", "high"].count(levels => {
+  uneven = ["none some high", "some high", "high", "girl", "boy"].count(words => {
     counts = "ABC".char_list().map(letter => {
-      placed.count(child => child.class == letter and levels.contains(child.details.support.label))
+      placed.count(child => {
+        child.class == letter
+          and (words.contains(child.details.support.label) or words == child.details.gender.name)
+      })
     })
 
     counts.any(one => counts.any(other => one > other + 1))

@@ -44,6 +44,7 @@ const explanations = [
   ("Friends", "How many of those they asked for are in their class."),
   ("Size, Kept", "The class's places, and how many of them are kept."),
   ("Lang, High", "How many need language support, and how many need a lot."),
+  ("Girl, Boy", "How many are girls and boys. Enter sets a child's gender."),
   ("Alone", "How many have none of the friends that they asked for."),
 ]
 

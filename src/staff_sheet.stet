@@ -80,11 +80,16 @@ fn totals(year: Year) -> Html {
     kept = balance.kept_places(year, letter)
     support = balance.count(year, letter, :language_support)
     high = balance.count(year, letter, :high_support)
-    rows.push("<tr><td>{class}<td>{size}<td>{kept}<td>{support}<td>{high}</tr>\n")
+    girls = balance.count(year, letter, :girls)
+    boys = balance.count(year, letter, :boys)
+    rows.push(
+      "<tr><td>{class}<td>{size}<td>{kept}<td>{support}<td>{high}<td>{girls}<td>{boys}</tr>\n"
+    )
   }
 
   """
-    <table><tr><th>Class<th>Size<th>Of which kept<th>Language support<th>Of which high</tr>
+    <table><tr><th>Class<th>Size<th>Of which kept<th>Language support<th>Of which high
+    <th>Girls<th>Boys</tr>
     {rows}</table>
 
     """

@@ -1,4 +1,4 @@
-import ./samples { Sketch, year_of }
+import ./samples { Sketch, two_classes, year_of }
 import ./year { Details }
 
 fn printed(year: Year) -> Text { document(year, time.date(Moment.epoch())).text() }
@@ -17,6 +17,15 @@ test "a waiting child is on the sheet, after those with no friend" {
   sheet = printed(year_of("Ann:A Bo:B Cy:C Di:A:kept Ann>Bo Ann>Di Cy>Bo"))
   expect sheet.cut_text("<h2>No requested friend</h2>").1 is some(rest)
     and rest.contains("<h2>Friend not here yet</h2>\n<ul><li>Ann (A) asked for Bo (B), Di (A).")
+}
+
+test "uneven girls and boys are two concerns, and the totals have both" {
+  sheet = printed(two_classes("Ann:A:girl Bea:A:girl Cal:B:boy Dan:B:boy"))
+  expect sheet.contains("2 unresolved concerns")
+    and sheet.contains(
+      "Uneven classes</h2>\n<ul><li>By girls, A has 2, B has 0.</li>\n<li>By boys, A has 0, B has 2.</li>"
+    )
+  expect sheet.contains("<th>Girls<th>Boys</tr>\n<tr><td>A <td>2<td>0<td>0<td>0<td>2<td>0</tr>")
 }
 
 test "a settled year group's sheet says so" {

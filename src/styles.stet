@@ -6,3 +6,7 @@ pub const strong = Style { bold: true }
 pub const done = Style { color: :green }
 pub const attention = Style { color: :yellow, bold: true }
 pub const alarm = Style { color: :red, bold: true }
+
+pub fn attention_if(is_needed: Bool) -> Style {
+  if is_needed { attention } else { plain }
+}

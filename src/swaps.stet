@@ -189,7 +189,7 @@ fn Index.gap_closed(self, year: Year, swap: Swap) -> Int? {
 }
 
 fn weight(year: Year, mover: Id?, measure: Measure) -> Int {
-  if mover is some(id) and counts_toward(measure, year.child(id).details.support) { 1 } else { 0 }
+  if mover is some(id) and counts_toward(measure, year.child(id).details) { 1 } else { 0 }
 }
 
 // Returns none if the swap joins a pair who must be separated.

@@ -16,6 +16,16 @@ test "an exchange evens out language support" {
   expect offered("Ann:A:some Bo:A:some Cy:B Di:B:kept Ed:C:kept Flo:C:kept") == ["Ann/Cy to B"]
 }
 
+test "an exchange evens out girls and boys" {
+  expect offered("Ann:A:girl Bea:A:girl:kept Cal:B:boy Dan:B:boy:kept Ed:C:kept Flo:C:kept")
+    == ["Ann/Cal to B"]
+}
+
+test "nobody is given a friend at the cost of the balance of girls and boys" {
+  others = "Cal:A:kept:boy Di:B:kept:girl Flo:C:kept Gus:C:kept"
+  expect offered("Ann:A:girl Bo:B:boy {others} Ann>Di").is_empty()
+}
+
 test "nobody's only friend is moved, and nobody is moved away from theirs" {
   expect offered("Ann:A Bo:A Cy:B Ann>Bo").is_empty()
 }
@@ -44,6 +54,12 @@ fn model_faults(year: Year) -> List<Int> {
     })
   })
 
+  gender_squares = ["girl", "boy"].map(gender => {
+    "ABC".char_list().sum(letter => {
+      placed.count(child => child.class == letter and child.details.gender.name == gender).pow(2)
+    })
+  })
+
   joined = year.separations.map(((a, b)) => {
     year.children[a].class is not none and year.children[a].class == year.children[b].class
   })
@@ -53,7 +69,9 @@ fn model_faults(year: Year) -> List<Int> {
     year.children[id].class != child.class or year.children[id].details.status == :expected
   }))
 
-  squares + (joined + alone + nobody_here).map(is_fault => if is_fault { 1 } else { 0 })
+  squares
+    + gender_squares
+    + (joined + alone + nobody_here).map(is_fault => if is_fault { 1 } else { 0 })
 }
 
 fn model_improves(before: Year, after: Year) -> Bool {

@@ -2,7 +2,6 @@
 import extra/term_ui as ui
 import extra/tui { Run, Style }
 import ./app { App }
-import ./balance
 import ./child_form { Form }
 import ./class_form
 import ./friendships { are_together, lacks_friend }
@@ -10,12 +9,13 @@ import ./help
 import ./messages
 import ./names { label, label_with_class, name_of, whereabouts }
 import ./picker { Picker }
-import ./styles { alarm, attention, muted, plain, strong }
+import ./styles { alarm, attention, attention_if, muted, strong }
 import ./swap_list { SwapList }
+import ./totals
 import ./year { Details, Id, Letter, Year }
 
 // A wide screen has room to name everyone's requested friends.
-const wide_table = 80
+const wide_table = 71
 
 table Column | title: Str  | width: ui.Length {
   name       | "Child"     | :fixed(28)
@@ -89,7 +89,7 @@ fn overview(edit app: App) {
   ui.row(height: :fill, gap: 1, () => {
     ui.with_size((width, _) => placement_table(edit app, width >= wide_table))
     ui.separator()
-    class_totals(app.year)
+    totals.show(app.year)
   })
 
   ui.separator()
@@ -115,10 +115,6 @@ fn heading(app: App) {
       style: attention_if(not app.concerns.is_empty()),
     )
   })
-}
-
-fn attention_if(is_needed: Bool) -> Style {
-  if is_needed { attention } else { plain }
 }
 
 fn placement_table(edit app: App, is_wide: Bool) {
@@ -160,34 +156,6 @@ fn cell(year: Year, id: Id, column: Column) -> (Text, Style) {
     }
   }
 }
-
-fn class_totals(year: Year) {
-  (size_style, support_style, high_style) = (
-    attention_if(balance.is_uneven(year, :places)),
-    attention_if(balance.is_uneven(year, :language_support)),
-    attention_if(balance.is_uneven(year, :high_support)),
-  )
-  ui.column(width: :fixed(27), () => {
-    ui.label("  Size Kept Lang High Alone", style: strong)
-    for letter in year.letters() {
-      alone = year.children.count((id, child) => child.class == letter and lacks_friend(year, id))
-      ui.styled_text(
-        runs: [
-          Run { text: "{letter}", style: strong },
-          figure(balance.count(year, letter, :places), size_style),
-          figure(balance.kept_places(year, letter), plain),
-          figure(balance.count(year, letter, :language_support), support_style),
-          figure(balance.count(year, letter, :high_support), high_style),
-          Run { text: " " },
-          figure(alone, if alone > 0 { alarm } else { plain }),
-        ],
-        wraps: false,
-      )
-    }
-  })
-}
-
-fn figure(count: Size, style: Style) -> Run { Run { text: "{count}".pad_start(5), style } }
 
 fn child_details(year: Year, id: Id) {
   // A row may have no room for the part of a name or a class that tells two children apart.

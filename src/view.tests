@@ -7,7 +7,7 @@ test "classes are typed straight down the column, and the totals follow" {
   screen.press("aAb")
   expect screen.year() == year_of("Ann:A Bo:A Cy:B Di Ann>Bo")
   expect screen.words().contains("1 unplaced") and screen.selection() == "Di unplaced"
-  expect screen.words().contains("Ann A 1 of 1 │ A 2 0 0 0 0")
+  expect screen.words().contains("Ann A 1 of 1 │ A 2 0 0 0 0 0 0")
 }
 
 test "each child's row shows their class, or that they're unplaced or have left" (sketch: Sketch) {
@@ -29,8 +29,16 @@ test "each child's row shows their class, or that they're unplaced or have left"
 
 test "the totals show kept places, support and children who are alone" {
   var screen = Driver.new(year_of("Ann:A:high Bo:A:some:kept Cy:A Di:B Ann>Di Ann!Cy"))
-  expect screen.words().contains("Ann A clash high 0 of 1 │ A 3 1 2 1 1 Bo A kept some")
+  expect screen.words().contains("Ann A clash high 0 of 1 │ A 3 1 2 1 0 0 1 Bo A kept some")
   expect screen.words().contains("Asked for Di (B) Wanted by Apart from Cy (A)")
+}
+
+test "the smallest screen has the girls and boys of twelve classes, kept places included" {
+  var year = year_of("Ann:A:girl Bea:A:girl:kept Cal:A:boy Di:A Ed::boy")
+  for letter in "DEFGHIJKL".chars { year.set_class(letter, "") }
+  var screen = Driver.new(year)
+  expect screen.words().contains("│ Size Kept Lang High Girl Boy Alone Ann A │ A 4 1 0 0 2 1 0 ")
+  expect screen.words().contains("│ L 0 0 0 0 0 0 0 ")
 }
 
 test "a move that leaves someone else alone warns, and can be undone" {
@@ -110,7 +118,8 @@ test "the concerns are listed, and Enter goes to the child" {
 test "a waiting child is a concern, but isn't alone" {
   var screen = Driver.new(two_classes("Ann:A Bo:B Di:A:kept Ed:B Ann>Bo Ann>Di"))
   expect screen.words().contains(" 1 concern ")
-  expect screen.words().contains("│ A 2 1 0 0 0 ") and screen.words().contains("│ B 2 0 0 0 0 ")
+  expect screen.words().contains("│ A 2 1 0 0 0 0 0 ")
+    and screen.words().contains("│ B 2 0 0 0 0 0 0 ")
   screen.press("v")
   expect screen.selection() == "Friend not here yet Ann (A) asked for Bo (B), Di (A)."
 }
@@ -139,7 +148,7 @@ test "? explains the keys, and keys do nothing else until it's closed" {
 
 test "a wide screen names each child's requested friends" {
   var screen = Driver.new(year_of("Ann:A Bo:B Ann>Bo"))
-  screen.session.resize((120, 24))
+  screen.session.resize((each(110, 120), 24))
   expect screen.selection() == "Ann A 0 of 1 Bo (B)"
 }
 

@@ -1,0 +1,45 @@
+// Each class's totals, with the counts that are uneven picked out.
+import extra/term_ui as ui
+import extra/tui { Run, Style }
+import ./balance { Measure }
+import ./friendships { lacks_friend }
+import ./styles { alarm, attention_if, plain, strong }
+import ./year { Letter, Year }
+
+const heading = "  Size Kept Lang High Girl Boy Alone"
+
+pub fn show(year: Year) {
+  uneven = Measure.all.filter(measure => balance.is_uneven(year, measure))
+  ui.column(width: :fixed(heading.size), () => {
+    ui.label(heading, style: strong)
+    for letter in year.letters() { ui.styled_text(row(year, letter, uneven), wraps: false) }
+  })
+}
+
+fn row(year: Year, letter: Letter, uneven: [Measure]) -> List<Run> {
+  alone = year.children.count((id, child) => child.class == letter and lacks_friend(year, id))
+  [
+    Run { text: "{letter}", style: strong },
+    balanced(year, letter, :places, uneven),
+    figure(balance.kept_places(year, letter), plain),
+    balanced(year, letter, :language_support, uneven),
+    balanced(year, letter, :high_support, uneven),
+    balanced(year, letter, :girls, uneven),
+    balanced(year, letter, :boys, uneven, width: 4),
+    figure(alone, if alone > 0 { alarm } else { plain }, width: 6),
+  ]
+}
+
+fn balanced(
+  year: Year,
+  letter: Letter,
+  measure: Measure,
+  uneven: [Measure],
+  width: Size = 5,
+) -> Run {
+  figure(balance.count(year, letter, measure), attention_if(uneven.has(measure)), width)
+}
+
+fn figure(count: Size, style: Style, width: Size = 5) -> Run {
+  Run { text: "{count}".pad_start(width), style }
+}
