@@ -145,6 +145,7 @@ pub fn App.place_selected(edit self, class: Letter?) {
     return @warn(match refusal {
       :no_such_class(letter) => "There's no class {letter}."
       :has_left => "{name} has left, and can't be placed."
+      :fixed_in(letter) => "{name} is fixed in {letter}. Press ! to free them."
     })
   }
 
@@ -153,6 +154,17 @@ pub fn App.place_selected(edit self, class: Letter?) {
     if class is some(letter) { "{name} is in {letter}." } else { "{name} is unplaced." },
   )
   @select(if class is none { id } else { next })
+}
+
+pub fn App.fix_or_free(edit self, id: Id) {
+  name = label(@year, id)
+  var after = copy @year.value
+  after.set_fixed(id, not @year.child(id).is_fixed) catch _ {
+    return @warn("{name} has no class, and can't be fixed.")
+  }
+
+  state = if after.fixed_class(id) is some(letter) { "fixed in {letter}" } else { "free to move" }
+  @change(after, "{name} is {state}.")
 }
 
 pub fn App.add(edit self, details: Details) {

@@ -25,6 +25,7 @@ const keys: List<Text> = [
   "m",
   "o",
   "u",
+  "!",
   // These reach the far ends of the forms.
   "\r\t\t\t\t\t\t\r",
   "\r\t\t\t{right}\r",

@@ -30,7 +30,8 @@ fn press(process: HostProcess, keys: Str, expected: Str) {
 }
 
 test "a year group reads back as it was saved" (sketch: Sketch) {
-  expect json.decode_saved<Year>(json.pretty(json.encode(sketch.year()))) == sketch.year()
+  year = sketch.year_with_promises()
+  expect json.decode_saved<Year>(json.pretty(json.encode(year))) == year
 }
 
 test "any text reads back as it was saved" (details: Details, title: Text, class_name: Text) {
@@ -40,7 +41,7 @@ test "any text reads back as it was saved" (details: Details, title: Text, class
   expect json.decode_saved<Year>(json.pretty(json.encode(year))) == year
 }
 
-test "a folder that was saved before there were genders still opens" {
+test "a folder that was saved before there were genders or fixed children still opens" {
   old_file = """
     \{"title":"Year 4","classes":[["A",""],["B",""],["C",""]],"children":[[1,\{"details":
     \{"name":"Ann","current_class":"","status":"enrolled","support":"high","note":""},
@@ -93,6 +94,15 @@ test "a move that's on the screen survives a power cut" with scenarios {
     scenarios.power_loss()
     expect saved() == year_of("Ann:B Bo")
     press(open_table(), "", "1 unplaced")
+  })
+}
+
+test "a child is still fixed after quitting and opening again" with scenarios {
+  with_saved(json.encode(year_of("Ann:A Bo:A")), () => {
+    table = open_table()
+    table.type_text("!q")
+    expect table.wait_for_exit(5s) == 0
+    press(open_table(), "b", "Ann is fixed in A. Press ! to free them.")
   })
 }
 
@@ -163,6 +173,7 @@ test "a file that's damaged, or that breaks a rule, is left alone" with scenario
   damaged = each(
     "shopping list",
     good.replace(`"class":"A"`, `"class":"Z"`),
+    good.replace(`"is_fixed":false`, `"is_fixed":true`),
     good.replace(`"friends":[2]`, `"friends":[3]`),
   )
   with_saved(damaged, () => {

@@ -6,11 +6,12 @@ import ./styles { muted, strong }
 const placing_keys = [
   ("a-l", "class"),
   ("Bksp", "unplace"),
+  ("!", "fix"),
   ("Enter", "edit"),
   ("r", "requests"),
   ("x", "apart"),
   ("n", "new"),
-  ("+", "keep place"),
+  ("+", "keep"),
 ]
 
 const other_keys = [
@@ -28,6 +29,7 @@ const other_keys = [
 const explanations = [
   ("a to l", "Put the child in that class. Classes M to Z take a capital."),
   ("Backspace", "Make the child unplaced."),
+  ("!", "Fix the child in their class, or free them."),
   ("Enter", "Edit details, or record that a child has arrived or left."),
   ("r  x", "Add a friend request, or a separation."),
   ("Ctrl-R", "In the list for r or x, remove the one that's highlighted."),
@@ -41,6 +43,7 @@ const explanations = [
   ("", ""),
   ("Now", "The class that the child is in this year."),
   ("clash", "They're with a child whom they must be separated from."),
+  ("fixed, !", "Nothing moves them. Leaving, or removing the class, frees them."),
   ("Friends", "How many of those they asked for are in their class."),
   ("Size, Kept", "The class's places, and how many of them are kept."),
   ("Lang, High", "How many need language support, and how many need a lot."),
@@ -67,15 +70,18 @@ fn key_line(keys: [(Str, Str)]) {
 // Returns true when the dialog should close.
 pub fn show() -> Bool {
   var is_done = false
-  ui.dialog("help", "Help", width: :fixed(80), () => {
-    for (term, meaning) in explanations {
-      ui.row(() => {
-        ui.label(term, style: strong, width: :fixed(12))
-        ui.text(meaning, width: :fill)
-      })
-    }
+  ui.dialog("help", "Help", width: :fixed(80), height: :fill, () => {
+    ui.scroll(
+      "explanations",
+      () => for (term, meaning) in explanations {
+        ui.row(() => {
+          ui.label(term, style: strong, width: :fixed(12))
+          ui.text(meaning, width: :fill)
+        })
+      },
+    )
 
-    ui.label("Esc close", style: muted)
+    ui.label("↑↓ scroll   Esc close", style: muted)
     is_done = ui.is_pressed(:escape) or ui.is_pressed(:enter)
   })
 

@@ -1,5 +1,5 @@
 // The class lists for parents, with a page for each class. They're drawn from a Roster, which has
-// nowhere to hold a friendship choice, a support need, a staff note or a gender.
+// nowhere to hold a friendship choice, a support need, a note, a gender or who is fixed.
 import markup
 import time
 import ./names { sort_key }
@@ -60,8 +60,8 @@ spec fn look_alike(a: Child, b: Child) -> Bool {
     and a.class == b.class
 }
 
-// However friendship choices, separations, support needs, notes and genders change, the lists stay
-// the same.
+// However friendship choices, separations, support needs, notes, genders and who is fixed change,
+// the lists stay the same.
 pub proof fn nothing_private_shows(a: Year, b: Year, today: time.Date) {
   require a.title == b.title, identical(a.classes, b.classes), a.children.size == b.children.size
   require every at in 0..a.children.size {

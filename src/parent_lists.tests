@@ -24,6 +24,11 @@ test "choices, support needs, notes and kept places leave no trace" {
   expect printed(year) == printed(year_of("Ann:A Bo:A Cy:B"))
 }
 
+test "genders and who is fixed leave no trace" {
+  expect printed(year_of("Ann:A:girl:fixed Bea:A:girl Cal:B:boy:fixed Dan:B:boy"))
+    == printed(year_of("Ann:A Bea:A Cal:B Dan:B"))
+}
+
 test "a name can't add markup" { expect names_by_page(year_of("<b&:A"))[0] == ["&lt;b&amp;"] }
 
 test "each enrolled child with a class is on that page, once, and on no other" (sketch: Sketch) {

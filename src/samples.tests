@@ -2,8 +2,9 @@
 import ./year { Details, Gender, Id, Letter, Status, Support, Year }
 
 // Builds a year group with classes A, B and C from words such as "Ann:A", or "Bo" for a child who
-// is unplaced. "Cy:B:high" needs high support, "Di:C:kept" arrives later, and "Ed::boy" is an
-// unplaced boy. After those, "Ann>Bo" is a request and "Ann!Cy" is a separation.
+// is unplaced. "Cy:B:high" needs high support, "Di:C:kept" arrives later, "Ed::boy" is an
+// unplaced boy, and "Flo:A:fixed" is fixed. After those,
+// "Ann>Bo" is a request and "Ann!Cy" is a separation.
 pub fn year_of(words: Str) -> Year {
   var year = Year.new("Year 4")
   for letter in "ABC".chars { year.set_class(letter, "") }
@@ -24,6 +25,8 @@ pub fn year_of(words: Str) -> Year {
       if parts.size > 1 and not parts[1].is_empty() {
         year = moved(year, year.child(id).details.name, parts[1].char_list()[0])
       }
+
+      if parts.has("fixed") { year = fixed(year, parts[0]) }
     }
   }
 
@@ -47,6 +50,11 @@ pub fn moved(take year: Year, name: Str, class: Letter?) -> Year {
   year
 }
 
+pub fn fixed(take year: Year, name: Str) -> Year {
+  year.set_fixed(id_of(year, name), true) catch _ { panic("{name} has no class") }
+  year
+}
+
 pub fn after_leaving(take year: Year, name: Str) -> Year {
   year.set_details(id_of(year, name), Details { name, status: :left })
   year
@@ -60,6 +68,7 @@ pub data Sketch {
   requests: List<(Seat, Seat)>,
   separations: [(Seat, Seat); 3],
   genders: [Gender; 9],
+  to_fix: [Seat; 2],
 }
 
 pub table Slot | class: Letter? {
@@ -88,6 +97,17 @@ pub fn Sketch.year(self) -> Year {
 
   for (a, b) in @separations {
     if a != b { year.set_separation(ids[a], ids[b], true) }
+  }
+
+  year
+}
+
+// The same, with up to two children fixed.
+pub fn Sketch.year_with_promises(self) -> Year {
+  var year = @year()
+  for seat in @to_fix {
+    name = "Child{seat}"
+    if year.class_of(id_of(year, name)) is not none { year = fixed(year, name) }
   }
 
   year

@@ -164,7 +164,7 @@ fn add_row(edit year: Year, row: Row) -> Id {
   year.place(id, letter) catch refusal {
     match refusal {
       :has_left => fail Mistake { line, message: "a child who has left can't have a class" }
-      :no_such_class(_) => panic("the class was just added")
+      :no_such_class(_) | :fixed_in(_) => panic("the class is there, and the child is new")
     }
   }
 

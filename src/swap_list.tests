@@ -132,3 +132,10 @@ test "giving a waiting child an enrolled friend counts as finding them one" {
   screen.press("\r")
   expect screen.screen.app.concerns.is_empty()
 }
+
+test "no offer moves a fixed child, even to separate a pair" {
+  expect offers_for("Ann:A:fixed Bo:A:fixed Cy:A Di:B Ann!Bo") == ["Move Cy (A) to B"]
+  expect offers_for("Ann:A:girl:fixed Bea:A:girl Cal:B:boy:fixed Dan:B:boy")
+    == ["Swap Bea (A) with Dan (B)"]
+  expect offers_for("Ann:A:fixed Bo:A Cy:A Di:A Ann>Bo Cy>Di").is_empty()
+}

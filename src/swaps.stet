@@ -33,12 +33,16 @@ spec fn is_enrolled_in(year: Year, id: Id, letter: Letter) -> Bool {
     and child.details.status == :enrolled
 }
 
-// The children are where the swap says that they are, and neither is a kept place.
+spec fn may_leave(year: Year, id: Id, letter: Letter) -> Bool {
+  is_enrolled_in(year, id, letter) and not year.children[id].is_fixed
+}
+
+// The children are where the swap says that they are, and neither is a kept place or fixed.
 spec fn is_possible(year: Year, swap: Swap) -> Bool {
   swap.from != swap.to
     and year.classes.has(swap.to)
-    and is_enrolled_in(year, swap.child, swap.from)
-    and (if swap.partner is some(partner) { is_enrolled_in(year, partner, swap.to) })
+    and may_leave(year, swap.child, swap.from)
+    and (if swap.partner is some(partner) { may_leave(year, partner, swap.to) })
 }
 
 // Returns the year group as it would be after the swap.
@@ -60,9 +64,9 @@ pub fn swapped(year: Year, swap: Swap) -> Year {
   claim result.title == year.title and identical(result.classes, year.classes)
 
   var after = year
-  after.place(swap.child, swap.to) catch _ { panic("a swap is between this year's classes") }
+  after.place(swap.child, swap.to) catch _ { panic("a swap is possible in this year group") }
   if swap.partner is some(partner) {
-    after.place(partner, swap.from) catch _ { panic("a swap is between this year's classes") }
+    after.place(partner, swap.from) catch _ { panic("a swap is possible in this year group") }
   }
 
   after
@@ -119,9 +123,8 @@ fn candidates(year: Year) -> List<Suggestion> {
   index = Index.new(year)
   letters = year.letters()
 
-  // A place was kept in a particular class on purpose, so it stays there.
   movable = year.children.filter_map((id, child) => {
-    if child.details.status == :enrolled { (id, try child.class) } else { none }
+    if child.is_movable() { (id, try child.class) } else { none }
   })
 
   var found = List<Suggestion>()

@@ -94,12 +94,13 @@ fn model_swaps(year: Year) -> Set<Swap> {
 
   Set.of(all.filter(swap => {
     swap.movers().all(id => year.children[id].details.status == :enrolled)
+      and not swap.movers().any(id => year.children[id].is_fixed)
       and model_improves(year, swapped(year, swap))
   }))
 }
 
 test "the search finds just the swaps that a slow model does" (sketch: Sketch) {
-  year = sketch.year()
+  year = each(sketch.year(), sketch.year_with_promises())
   expected = model_swaps(year)
   expect Set.of(candidates(year).map(each => each.swap)) == expected
   expect suggest(year, 9).is_empty() == expected.is_empty()

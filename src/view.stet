@@ -143,8 +143,9 @@ fn cell(year: Year, id: Id, column: Column) -> (Text, Style) {
     :now => (child.details.current_class, muted)
     :class if child.is_unplaced() => ("unplaced", attention)
     :class if year.kept_apart_from(id).any(other => are_together(year, id, other)) =>
-      ("{whereabouts(year, id)} clash", alarm)
-    :class if child.details.status == :expected => ("{whereabouts(year, id)} kept", usual)
+      ("{marked_class(year, id)} clash", alarm)
+    :class if child.details.status == :expected => ("{marked_class(year, id)} kept", usual)
+    :class if child.is_fixed => ("{marked_class(year, id)} fixed", usual)
     :class => (whereabouts(year, id), usual)
     :support if child.details.support == :no_support => ("", usual)
     :support => (child.details.support.label, usual)
@@ -155,6 +156,11 @@ fn cell(year: Year, id: Id, column: Column) -> (Text, Style) {
       ("{together} of {child.friends.size}", if lacks_friend(year, id) { alarm } else { usual })
     }
   }
+}
+
+// The column has room for just one word, which a clash or a kept place may need.
+fn marked_class(year: Year, id: Id) -> Text {
+  whereabouts(year, id) + if year.child(id).is_fixed { "!" } else { "" }
 }
 
 fn child_details(year: Year, id: Id) {
@@ -189,6 +195,8 @@ fn commands(edit app: App, edit dialog: Dialog?, edit wants_printing: Bool) {
     if ui.is_pressed(:enter) {
       dialog = :child(Form { id, details: app.year.child(id).details })
     }
+
+    if ui.is_pressed(:char('!')) { app.fix_or_free(id) }
 
     if ui.is_pressed(:char('r')) { dialog = :picker(Picker { purpose: :friend_of(id) }) }
 

@@ -1,4 +1,4 @@
-import ./driver { Driver, backspace, down, escape, left, up }
+import ./driver { Driver, backspace, down, escape, left, right, up }
 import ./samples { Sketch, after_leaving, two_classes, year_of }
 
 test "classes are typed straight down the column, and the totals follow" {
@@ -85,6 +85,46 @@ test "a missing class, or a child who has left, is refused" {
   expect screen.words().contains("Ann has left") and screen.year() == year
 }
 
+test "a fixed child's class can't be typed over until they're freed" {
+  var screen = Driver.new(two_classes("Ann:A Bo:A Cy:A Di:B Ann!Bo"))
+  screen.press("!{down}!{up}")
+  year = two_classes("Ann:A:fixed Bo:A:fixed Cy:A Di:B Ann!Bo")
+  screen.press(each("b", backspace))
+  expect screen.year() == year and screen.selection() == "Ann A! clash"
+  expect screen.messages().starts_with("Ann is fixed in A. Press ! to free them.")
+  screen.press("a")
+  expect screen.year() == year and screen.selection() == "Bo A! clash"
+
+  // She leaves, and that's undone.
+  screen.press("{up}\r\t\t\t{right}{right}\r")
+  expect screen.selection() == "Ann left" and not screen.year().child(1).is_fixed
+  screen.press("u")
+  expect screen.year() == year
+  screen.press("!b")
+  expect screen.year() == two_classes("Ann:B Bo:A:fixed Cy:A Di:B Ann!Bo")
+}
+
+test "fixing shows in the child's row, outlasts an edit, and can be undone" {
+  year = year_of("Ann:A Bo:B:kept")
+  var screen = Driver.new(year)
+  screen.press("!")
+  expect screen.selection() == "Ann A! fixed" and screen.shows("Ann is fixed in A.")
+  screen.press("{down}!")
+  expect screen.selection() == "Bo B! kept"
+  screen.press("\r\t\t\t{left}\r")
+  expect screen.selection() == "Bo B! fixed"
+  screen.press("uuu")
+  expect screen.year() == year
+}
+
+test "a child with no class can't be fixed" {
+  var screen = Driver.new(each(year_of("Bo"), after_leaving(year_of("Bo"), "Bo")))
+  screen.press("!")
+  expect screen.shows("Bo has no class, and can't be fixed.")
+  screen.press("u")
+  expect screen.shows("There's nothing to undo.")
+}
+
 test "in order of class, typing goes on to the child who was next" {
   var screen = Driver.new(year_of("Ann:B Bo Cy Di"))
   screen.press("o" + up + up + up + "ca")
@@ -144,6 +184,14 @@ test "? explains the keys, and keys do nothing else until it's closed" {
     and screen.year() == year_of("Ann")
   screen.press("\ra")
   expect screen.year() == year_of("Ann:A")
+}
+
+test "the help scrolls to its end on the smallest screen" {
+  var screen = Driver.new(year_of("Ann"))
+  screen.press("?")
+  expect screen.shows("! Fix the child in their class, or free them.")
+  screen.press(down.repeat(10))
+  expect screen.shows("Alone How many have none") and screen.shows("Esc close")
 }
 
 test "a wide screen names each child's requested friends" {

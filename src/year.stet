@@ -34,6 +34,8 @@ pub data Child {
   class: Letter? = none,
   // Those whom this child has asked to be with. They needn't have asked in return.
   friends: List<Id> = [],
+  // They've been promised their class, so nothing moves them until they're freed.
+  is_fixed: Bool = false,
 }
 
 pub type Year {
@@ -47,6 +49,11 @@ pub type Year {
   // A child has room for just one class. It's a class that exists, and they haven't left.
   claim every _, child in @children {
     if child.class is some(letter) { @classes.has(letter) and child.details.status != :left }
+  }
+
+  // Only a child with a class can be fixed.
+  claim every _, child in @children {
+    if child.is_fixed { child.class is not none }
   }
 
   // Requests and separations are between two different children who are on record.
@@ -77,9 +84,17 @@ pub type Year {
     every id: Id { @class_of(id) == (old self).class_of(id) }
   }
 
+  // Only `set_fixed` fixes a child. They stay fixed in that class until it frees them, they leave,
+  // their class is removed or their record is deleted.
+  claim every method except [set_fixed, remove_class, set_details, delete] {
+    every id: Id { @fixed_class(id) == (old self).fixed_class(id) }
+  }
+
 pub Year is Json { is_saved = true }
 
-pub type Refusal = no_such_class(Letter) | has_left
+pub type Refusal = no_such_class(Letter) | has_left | fixed_in(Letter)
+
+pub data HasNoClass {}
 
 pub spec fn asks_for(year: Year, id: Id, friend: Id) -> Bool {
   year.children.get(id) is some(child) and child.friends.has(friend)
@@ -118,6 +133,12 @@ pub fn Year.child(self, id: Id) -> read Child {
 
 pub fn Year.class_of(self, id: Id) -> Letter? { try @children.get(id).map(child => child.class) }
 
+// Returns none if the child isn't fixed.
+pub fn Year.fixed_class(self, id: Id) -> Letter? {
+  child = try @children.get(id)
+  if child.is_fixed { child.class } else { none }
+}
+
 pub fn Year.letters(self) -> List<Letter> {
   claim is_permutation(result, @classes.keys())
 
@@ -133,12 +154,21 @@ pub fn Year.kept_apart_from(self, id: Id) -> List<Id> {
 
 pub fn Child.is_unplaced(self) -> Bool { @class is none and @details.status != :left }
 
+// Whether a suggestion or a draft may take the child out of their class. A place was kept in a
+// particular class on purpose, so it stays there.
+pub fn Child.is_movable(self) -> Bool { @details.status == :enrolled and not @is_fixed }
+
+fn Child.give_up_place(edit self) {
+  @class = none
+  @is_fixed = false
+}
+
 pub fn Year.set_title(edit self, title: Str) { @title = title }
 
 // Adds the class, or renames it if it's already there.
 pub fn Year.set_class(edit self, letter: Letter, name: Str) { @classes[letter] = name }
 
-// The class's children become unplaced.
+// The class's children become unplaced, even those who were fixed.
 pub fn Year.remove_class(edit self, letter: Letter) {
   claim every id: Id {
     @children.has(id) == (old @children).has(id)
@@ -146,8 +176,12 @@ pub fn Year.remove_class(edit self, letter: Letter) {
         == if (old self).class_of(id) == letter { none } else { (old self).class_of(id) }
   }
 
+  claim every id: Id {
+    if (old self).class_of(id) != letter { @fixed_class(id) == (old self).fixed_class(id) }
+  }
+
   for _, edit child in @children {
-    if child.class == letter { child.class = none }
+    if child.class == letter { child.give_up_place() }
   }
 
   _ = @classes.swap_remove(letter)
@@ -172,21 +206,23 @@ pub fn Year.set_details(edit self, id: Id, details: Details) {
   require @children.has(id)
   claim @children[id].details == details
   claim @class_of(id) == if details.status == :left { none } else { (old self).class_of(id) }
+  claim @fixed_class(id) == if details.status == :left { none } else { (old self).fixed_class(id) }
   claim every other: Id {
     if other != id { @children.get(other) == (old @children).get(other) }
   }
 
   edit child = @children[id]
   child.details = details
-  if details.status == :left { child.class = none }
+  if details.status == :left { child.give_up_place() }
 }
 
 // Puts a child in a class, or with none makes them unplaced.
 pub fn Year.place(edit self, id: Id, class: Letter?) {
   require @children.has(id)
   claim fails
-    == (class is some(letter)
-      and (not (old @classes).has(letter) or (old @children)[id].details.status == :left))
+    == (((old @children)[id].is_fixed and class != (old @children)[id].class)
+      or (class is some(letter)
+        and (not (old @classes).has(letter) or (old @children)[id].details.status == :left)))
   claim if succeeds {
     @children.get(id) == Child { ..(old @children)[id], class }
   } else {
@@ -198,12 +234,31 @@ pub fn Year.place(edit self, id: Id, class: Letter?) {
     if other != id { @children.get(other) == (old @children).get(other) }
   }
 
+  if @fixed_class(id) is some(letter) and class != letter { fail Refusal.fixed_in(letter) }
   if class is some(letter) {
     if not @classes.has(letter) { fail Refusal.no_such_class(letter) }
     if @children[id].details.status == :left { fail Refusal.has_left }
   }
 
   @children[id].class = class
+}
+
+// Fixes a child in their class, or frees them.
+pub fn Year.set_fixed(edit self, id: Id, is_fixed: Bool) {
+  require @children.has(id)
+  claim fails == (is_fixed and (old @children)[id].class is none)
+  claim if succeeds {
+    @children.get(id) == Child { ..(old @children)[id], is_fixed }
+  } else {
+    identical(self, old self)
+  }
+
+  claim every other: Id {
+    if other != id { @children.get(other) == (old @children).get(other) }
+  }
+
+  if is_fixed and @children[id].class is none { fail HasNoClass {} }
+  @children[id].is_fixed = is_fixed
 }
 
 pub fn Year.set_request(edit self, id: Id, friend: Id, is_wanted: Bool) {
@@ -239,6 +294,7 @@ pub fn Year.delete(edit self, id: Id) {
     if other != id {
       @children.has(other) == (old @children).has(other)
         and @class_of(other) == (old self).class_of(other)
+        and @fixed_class(other) == (old self).fixed_class(other)
     }
   }
 

@@ -77,3 +77,17 @@ test "deleting a child keeps everyone else's requests and separations" {
   year.delete(id_of(year, "Cy"))
   expect year == year_of("Ann:A Bo:A Ann>Bo Bo!Ann")
 }
+
+test "a fixed child can't be moved or unplaced" {
+  var year = year_of("Ann:A:fixed")
+  expect year.place(1, each<Letter?>('B', 'Z', none)) fails :fixed_in('A')
+  year.place(1, 'A')
+  expect year == year_of("Ann:A:fixed")
+}
+
+test "removing a class frees its children, and no others" {
+  var year = year_of("Ann:A:fixed Bo:B:fixed")
+  year.remove_class('A')
+  year.set_class('A', "")
+  expect year == year_of("Ann Bo:B:fixed")
+}
