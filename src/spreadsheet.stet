@@ -8,6 +8,7 @@ import ./year {
 
 const columns = [
   "name", "current class", "class", "status", "support", "friends", "apart", "note", "gender",
+  "fixed",
 ]
 
 pub data Mistake { line: Size, message: Text }
@@ -158,7 +159,19 @@ fn add_row(edit year: Year, row: Row) -> Id {
 
   id = year.add(details)
   class = cell(row, "class")
-  if class.is_empty() { return id }
+  if not class.is_empty() { place(edit year, id, class, line) }
+
+  is_fixed = read_yes_or_no(cell(row, "fixed"))
+    else fail Mistake { line, message: "Fixed must be yes, no or blank" }
+  year.set_fixed(id, is_fixed) catch _ {
+    fail Mistake { line, message: "a child with no class can't be fixed" }
+  }
+
+  id
+}
+
+// Adds the class too, if it's new.
+fn place(edit year: Year, id: Id, class: Str, line: Size) {
   letter = read_letter(class) else fail Mistake { line, message: "the class must be one letter" }
   if not year.classes.has(letter) { year.set_class(letter, "") }
   year.place(id, letter) catch refusal {
@@ -167,8 +180,6 @@ fn add_row(edit year: Year, row: Row) -> Id {
       :no_such_class(_) | :fixed_in(_) => panic("the class is there, and the child is new")
     }
   }
-
-  id
 }
 
 fn read_status(text: Str) -> Status? {
@@ -185,6 +196,14 @@ fn read_gender(text: Str) -> Gender? {
     "" => :blank
     "girl" | "f" | "female" => :girl
     "boy" | "m" | "male" => :boy
+    else => none
+  }
+}
+
+fn read_yes_or_no(text: Str) -> Bool? {
+  match text.lower_ascii() {
+    "yes" => true
+    "no" | "" => false
     else => none
   }
 }

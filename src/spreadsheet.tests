@@ -64,6 +64,19 @@ test "any other gender is a mistake" {
     == "3: the gender must be girl, F, female, boy, M, male or blank"
 }
 
+test "a child can be imported as fixed, but only in a class" {
+  start = "Name,Class,Gender,Fixed\nAnn,A,f,yes\nBo,,Boy,no\n"
+  expect with_children(year_of(""), start) == year_of("Ann:A:girl:fixed Bo::boy")
+  expect with_children(year_of(""), "Name,Class,Fixed\nAnn,A,YES\nBo,B,\n")
+    == year_of("Ann:A:fixed Bo:B")
+
+  // `refusal` has an Ann already.
+  others = start.replace("Ann", "Di")
+  expect refusal(others + "Cy,,M,yes\n") == "4: a child with no class can't be fixed"
+  expect refusal(others + "Cy,A,X,\n").starts_with("4: the gender must be")
+  expect refusal(others + "Cy,A,M,y\n") == "4: Fixed must be yes, no or blank"
+}
+
 test "a damaged file never causes a panic" (position: u8, replacement: Text) {
   text = "Name,Class,Status,Support,Friends,Apart\nBo,A,,high,Cy;Ann,\nCy,B,expected,,,Ann\n"
   at = position % text.size
@@ -84,10 +97,11 @@ test "a list of names that can't be read exactly is refused, and not cut short" 
 
 // Writes each separation in both children's rows.
 fn csv_of(year: Year) -> Text {
-  var text = "Gender,Note,Apart,Friends,Support,Status,Class,Current class,Name\n"
+  var text = "Fixed,Gender,Note,Apart,Friends,Support,Status,Class,Current class,Name\n"
   for id, child in year.children {
     Details { name, current_class, status, support, note, gender } = child.details
     class = if child.class is some(letter) { "{letter}" } else { "" }
+    text.add(if child.is_fixed { "yes," } else { "no," })
     text.add(if gender == :blank { "," } else { "{gender.name}," })
     text.add("{note},{listed(year, year.kept_apart_from(id))},{listed(year, child.friends)},")
     text.add("{support.label},{status.name},{class},{current_class},{name}\n")
@@ -105,7 +119,7 @@ fn pairs(year: Year) -> List<(Int, Int)> {
 test "a year group that's written as a spreadsheet is imported with nothing lost or added" (
   sketch: Sketch,
 ) {
-  year = sketch.year()
+  year = sketch.year_with_promises()
   imported = with_children(year_of(""), csv_of(year))
   expect imported.children == year.children and pairs(imported) == pairs(year)
 }
@@ -133,7 +147,7 @@ data EmptyColumn { position: u8, heading: u8, cell: u8 }
 // Returns the rows of cells, heading first, with an empty row at the end.
 fn padded(year: Year, extras: [EmptyColumn]) -> List<List<Text>> {
   var rows =
-    (csv_of(year) + ",,,,,,,,").lines().map(line => line.split(',').map(each => Text(each)))
+    (csv_of(year) + ",,,,,,,,,").lines().map(line => line.split(',').map(each => Text(each)))
   for extra in extras {
     for at, edit row in rows {
       blank = blanks[(if at == 0 { extra.heading } else { extra.cell }) % blanks.size]
