@@ -1,0 +1,82 @@
+// A slow model of a draft's limits and its ranking, from the ticket's words. It goes by the records
+// alone, and counts everything afresh.
+import ./year { Child, Id, Year }
+
+// Returns the status of each requested friend who's in the child's class.
+fn friends_there(year: Year, id: Id) -> List<Text> {
+  child = year.children[id]
+  there = child.friends.filter(friend => is_together(year, id, friend))
+  there.map(friend => Text(year.children[friend].details.status.name))
+}
+
+fn is_together(year: Year, a: Id, b: Id) -> Bool {
+  year.children[a].class is not none and year.children[a].class == year.children[b].class
+}
+
+pub fn unplaced(year: Year) -> List<Id> {
+  year.children.keys().filter(id => {
+    year.children[id].class is none and year.children[id].details.status != :left
+  })
+}
+
+pub fn alone(year: Year) -> List<Id> {
+  year.children.keys().filter(id => {
+    child = year.children[id]
+    child.class is not none and child.friends.size > 0 and friends_there(year, id).is_empty()
+  })
+}
+
+pub fn waiting(year: Year) -> List<Id> {
+  year.children.keys().filter(id => {
+    friends_there(year, id).has("expected") and not friends_there(year, id).has("enrolled")
+  })
+}
+
+fn five_counts(children: [Child]) -> [Int; 5] {
+  [
+    children.size,
+    children.count(child => child.details.support.label != "none"),
+    children.count(child => child.details.support.label == "high"),
+    children.count(child => child.details.gender.name == "girl"),
+    children.count(child => child.details.gender.name == "boy"),
+  ]
+}
+
+fn unevenness(year: Year) -> Int {
+  children = year.children.values()
+  counts =
+    year.letters().map(letter => five_counts(children.filter(child => child.class == letter)))
+  var total = 0
+  for at, one in counts {
+    for other in counts[..at] {
+      for measure in 0..5 { total += max((one[measure] - other[measure]).abs() - 1, 0) }
+    }
+  }
+
+  total
+}
+
+// Of two drafts, the better has the lower list.
+pub fn rank(before: Year, after: Year) -> List<Int> {
+  [
+    unplaced(after).size,
+    after.separations.count(((a, b)) => is_together(after, a, b)),
+    unevenness(after),
+    alone(after).size,
+    waiting(after).size,
+    before.children.count((id, child) => {
+      child.class is not none and after.children[id].class != child.class
+    }),
+  ]
+}
+
+pub fn does_harm(before: Year, after: Year) -> Bool {
+  before.separations.any(((a, b)) => is_together(after, a, b) and not is_together(before, a, b))
+    or before.children.any((id, child) => {
+      had = friends_there(before, id)
+      has = friends_there(after, id)
+      (child.class is not none and after.children[id].class is none)
+        or (had.size > 0 and has.is_empty())
+        or (had.has("enrolled") and not has.has("enrolled"))
+    })
+}
