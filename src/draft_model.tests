@@ -1,6 +1,6 @@
 // A slow model of a draft's limits and its ranking, from the ticket's words. It goes by the records
 // alone, and counts everything afresh.
-import ./year { Child, Id, Year }
+import ./year { Child, Id, Letter, Year }
 
 // Returns the status of each requested friend who's in the child's class.
 fn friends_there(year: Year, id: Id) -> List<Text> {
@@ -79,4 +79,30 @@ pub fn does_harm(before: Year, after: Year) -> Bool {
         or (had.size > 0 and has.is_empty())
         or (had.has("enrolled") and not has.has("enrolled"))
     })
+}
+
+pub fn may_move(before: Year, id: Id, is_redraft: Bool) -> Bool {
+  child = before.children[id]
+  unplaced(before).has(id)
+    or (is_redraft and child.details.status == :enrolled and not child.is_fixed)
+}
+
+// Returns each year group that's one move or one exchange from `after`, within a draft's limits.
+pub fn neighbors(before: Year, after: Year, is_redraft: Bool) -> List<Year> {
+  free = before.children.keys().filter(id => may_move(before, id, is_redraft))
+  var all = List<Year>()
+  for at, id in free {
+    for letter in before.letters() { all.push(placed(after, id, letter)) }
+    for other in free[..at] {
+      half = placed(after, id, after.children[other].class)
+      all.push(placed(half, other, after.children[id].class))
+    }
+  }
+
+  all.filter(year => not does_harm(before, year))
+}
+
+fn placed(take year: Year, id: Id, class: Letter?) -> Year {
+  year.place(id, class) catch _ { panic("that child is free to move") }
+  year
 }

@@ -1,0 +1,56 @@
+// Searches for a good draft. Nothing here is proved, so src/drafts.stet checks what it finds.
+import ./seating { Seating }
+import ./year { Id, Letter, Year }
+
+// Returns the new class of each child who should move. Only those who are `free` may.
+pub fn best_moves(year: Year, free: Set<Id>) -> Map<Id, Letter> {
+  var seating = Seating.new(year)
+  movers = List
+    .filled_by(seating.pupils.size, at => Size(at))
+    .filter(at => free.has(seating.pupils[at].id))
+  settle(edit seating, movers)
+
+  var moves = Map<Id, Letter>()
+  for child, pupil in seating.pupils {
+    if seating.classes[child] is some(class) and class != pupil.home {
+      moves[pupil.id] = seating.letters[class]
+    }
+  }
+
+  moves
+}
+
+// Makes each move and exchange that improves the score, until none does.
+fn settle(edit seating: Seating, movers: [Size]) {
+  loop {
+    start = seating.score
+    for child in movers {
+      for class in 0..seating.letters.size { try_move(edit seating, child, class) }
+    }
+
+    for at, child in movers {
+      for partner in movers[..at] { try_exchange(edit seating, child, partner) }
+    }
+
+    if seating.score == start { return }
+  }
+}
+
+fn try_move(edit seating: Seating, child: Size, to: Size) {
+  before = seating.score
+  from = seating.classes[child]
+  seating.move(child, to)
+  if seating.score >= before { seating.move(child, from) }
+}
+
+fn try_exchange(edit seating: Seating, child: Size, partner: Size) {
+  before = seating.score
+  exchange(edit seating, child, partner)
+  if seating.score >= before { exchange(edit seating, child, partner) }
+}
+
+fn exchange(edit seating: Seating, child: Size, partner: Size) {
+  from = seating.classes[child]
+  seating.move(child, seating.classes[partner])
+  seating.move(partner, from)
+}

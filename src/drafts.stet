@@ -1,0 +1,72 @@
+// Drafts the classes. A search proposes the moves, and they have to pass a proved check of the
+// whole year group before they're shown.
+import ./draft_search
+import ./friendships { does_no_harm, is_harmless }
+import ./year { Child, Id, Letter, Year, asks_for, must_be_apart, same_requests }
+
+pub table Kind   | title: Str           | explanation: Str {
+  place_unplaced | "Place the unplaced" | "Finds classes for unplaced children, and moves nobody else."
+  redraft        | "Redraft"            | "Does that, and may also move any enrolled child who isn't fixed."
+}
+
+// The new class of each child whom a draft places or moves.
+pub type Moves = Map<Id, Letter>
+
+spec fn is_free_to_move(child: Child, kind: Kind) -> Bool {
+  child.details.status != :left
+    and not child.is_fixed
+    and (child.class is none or (kind == :redraft and child.details.status == :enrolled))
+}
+
+// Each move is a real one, of a child whom this kind of draft may move.
+pub spec fn are_allowed(year: Year, kind: Kind, moves: Moves) -> Bool {
+  every id, to in moves {
+    year.children.get(id) is some(child) and is_free_to_move(child, kind) and child.class != to
+  }
+}
+
+// Returns no moves if it finds nothing better than the classes as they stand.
+pub fn draft(year: Year, kind: Kind) -> Moves {
+  claim are_allowed(year, kind, result) and is_harmless(year, drafted(year, result))
+
+  free = year.children.keys().filter(id => kind.may_move(year.child(id)))
+  moves = draft_search.best_moves(year, Set.of(free))
+  if not is_within_limits(year, kind, moves) { panic("the search keeps to a draft's limits") }
+  moves
+}
+
+fn Kind.may_move(self, child: Child) -> Bool {
+  claim result == is_free_to_move(child, self)
+
+  child.is_unplaced() or (self == :redraft and child.is_movable())
+}
+
+pub fn is_within_limits(year: Year, kind: Kind, moves: Moves) -> Bool {
+  claim result == (are_allowed(year, kind, moves) and is_harmless(year, drafted(year, moves)))
+
+  moves.all((id, to) => {
+    year.children.get(id) is some(child) and kind.may_move(child) and child.class != to
+  }) and does_no_harm(year, drafted(year, moves))
+}
+
+// Returns the year group as it would be after the moves.
+pub fn drafted(year: Year, moves: Moves) -> Year {
+  claim every id, to in moves {
+    result.children.get(id) == Child { ..year.children[id], class: to }
+  }
+
+  // Nothing else changes.
+  claim every id: Id {
+    if not moves.has(id) { result.children.get(id) == year.children.get(id) }
+  }
+
+  claim result.separations == year.separations and same_requests(year, result)
+  claim result.title == year.title and identical(result.classes, year.classes)
+
+  var after = year
+  for id, to in moves {
+    after.place(id, to) catch _ { panic("a draft's moves are possible in this year group") }
+  }
+
+  after
+}
