@@ -1,4 +1,5 @@
 // Searches for a good draft. Nothing here is proved, so src/drafts.stet checks what it finds.
+import ./annealing
 import ./seating { Seating }
 import ./year { Id, Letter, Year }
 
@@ -8,7 +9,11 @@ pub fn best_moves(year: Year, free: Set<Id>) -> Map<Id, Letter> {
   movers = List
     .filled_by(seating.pupils.size, at => Size(at))
     .filter(at => free.has(seating.pupils[at].id))
-  settle(edit seating, movers)
+
+  // A redraft goes on from just placing the unplaced, so it's never the worse of the two.
+  unplaced = movers.filter(child => seating.classes[child] is none)
+  if unplaced != movers { improve(edit seating, unplaced) }
+  improve(edit seating, movers)
 
   var moves = Map<Id, Letter>()
   for child, pupil in seating.pupils {
@@ -18,6 +23,11 @@ pub fn best_moves(year: Year, free: Set<Id>) -> Map<Id, Letter> {
   }
 
   moves
+}
+
+fn improve(edit seating: Seating, movers: [Size]) {
+  annealing.improve(edit seating, movers)
+  settle(edit seating, movers)
 }
 
 // Makes each move and exchange that improves the score, until none does.

@@ -1,5 +1,6 @@
+import ./concerns
 import ./draft_model { does_harm, may_move, neighbors, rank }
-import ./samples { Sketch, after_leaving, two_classes, year_of }
+import ./samples { Sketch, after_leaving, full_year, moved, two_classes, year_of }
 
 fn described(year: Year, kind: Kind) -> Text {
   draft(year, kind).map((id, to) => "{year.child(id).details.name} to {to}").join(", ")
@@ -26,6 +27,65 @@ test "a waiting child is given an enrolled friend, but a kept place isn't moved 
   expect described(year, :place_unplaced) == ""
   expect described(year, :redraft) == "Ann to B, Ed to A"
   expect described(samples.fixed(year, "Ann"), :redraft) == ""
+}
+
+test "a redraft makes room beside a friend, moving as few as it can" {
+  year = two_classes("Ann:A Bo:A Cy:B Di:B Flo:B Ed Ed>Cy")
+  expect described(year, :redraft) is "Di to A, Ed to B" | "Flo to A, Ed to B"
+  expect concerns.unresolved(drafted(year, draft(year, :redraft))).is_empty()
+}
+
+test "a redraft clears a class for a child whom none could take" {
+  year = after_leaving(two_classes("Ann:A Bo:B:fixed Cy Di::kept Ed Cy!Ann Cy!Bo Di>Bo"), "Ed")
+  expect described(year, :redraft) == "Ann to B, Cy to A, Di to A"
+}
+
+test "a child moves together with their only friend, or not at all" {
+  start = "Ann:A:fixed Bo:A Cy:A Di:A Ann>Bo Cy>Di"
+  expect described(two_classes(start), :redraft) == "Cy to B, Di to B"
+  expect described(two_classes("{start} Bo>Cy"), :redraft) == ""
+}
+
+test "a whole ring of friends can move together" {
+  rings = ["Kid", "Pal"].map(ring => {
+    children = List.filled_by(12, n => "{ring}{n}:A")
+    (children + List.filled_by(12, n => "{ring}{n}>{ring}{(n + 1) % 12}")).join(" ")
+  })
+
+  year = two_classes(rings.join(" "))
+  expect rank(year, drafted(year, draft(year, :redraft))) == [0, 0, 0, 0, 0, 12]
+}
+
+test "150 unplaced children are drafted with no concerns, the same way each time" {
+  set_time_limit(120s)
+  year = full_year()
+  kind = each(Kind.all)
+  moves = draft(year, kind)
+  after = drafted(year, moves)
+  expect concerns.unresolved(after).is_empty() and draft(after, :redraft).is_empty()
+  expect draft(year, kind) == moves
+}
+
+test "a redraft of 150 children who were dealt out leaves no concerns" {
+  set_time_limit(120s)
+  var year = full_year()
+  for n in 0..150 { year = moved(year, "Child{n}", Char("ABCDEF"[n % 6])) }
+  expect concerns.unresolved(drafted(year, draft(year, :redraft))).is_empty()
+}
+
+test "the order in which things were entered doesn't change a draft" (sketch: Sketch, kind: Kind) {
+  set_time_limit(120s)
+  var other = copy sketch
+  other.requests.reverse()
+  other.separations.reverse()
+  expect draft(other.year(), kind) == draft(sketch.year(), kind)
+}
+
+test "a redraft is never worse than placing the unplaced" (sketch: Sketch) {
+  set_time_limit(120s)
+  year = sketch.year_with_promises()
+  ranks = Kind.all.map(kind => rank(year, drafted(year, draft(year, kind))))
+  expect ranks[1] <= ranks[0]
 }
 
 test "there's nothing to draft with no children, or no classes" {

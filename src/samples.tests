@@ -60,6 +60,24 @@ pub fn after_leaving(take year: Year, name: Str) -> Year {
   year
 }
 
+// Six classes and 150 unplaced children, for whom there's a draft with no concerns.
+pub fn full_year() -> Year {
+  var year = year_of("")
+  for letter in "DEF".chars { year.set_class(letter, "") }
+  ids = List.filled_by(150, n => year.add(Details {
+    name: "Child{n}",
+    gender: if n % 2 == 0 { :girl } else { :boy },
+    support: if n % 13 == 0 { :high } else if n % 10 is 1 | 6 { :moderate } else { :no_support },
+  }))
+
+  for n, id in ids {
+    for friend in [n + 6, 7 * n + 2, 11 * n + 4] { year.set_request(id, ids[friend % 150], true) }
+    if n % 10 == 0 { year.set_separation(id, ids[n + 1], true) }
+  }
+
+  year
+}
+
 // A few children who often name each other, for tests that generate year groups.
 pub type Seat = Int where 0 <= it < 9
 

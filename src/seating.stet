@@ -7,6 +7,9 @@ import ./balance { Measure, counts_toward }
 import ./friendships { are_together }
 import ./year { Id, Letter, Year }
 
+// A move takes about as long as looking at this many requests, before it looks at any.
+const effort_per_move = 10
+
 // Lower is better, and each count outranks all of those below it.
 pub data Score {
   // What a draft must never do: join a pair, take away a last friend or unplace a child.
@@ -21,7 +24,7 @@ pub data Score {
 
 pub Score is Ordered
 
-data Rival { child: Size, was_together: Bool }
+pub data Rival { child: Size, was_together: Bool }
 
 pub data Pupil {
   id: Id,
@@ -48,6 +51,8 @@ pub type Seating {
   pub readonly pupils: List<Pupil>,
   pub readonly classes: List<Size?>,
   pub readonly score: Score = Score {},
+  // How much work the moves have taken so far, which unlike a clock is the same on every run.
+  pub readonly effort: Int = 0,
   spreads: List<Spread>,
 }
 
@@ -96,6 +101,7 @@ fn pupils_of(year: Year, letters: [Letter]) -> List<Pupil> {
     pupils[positions[b]].rivals.push(Rival { child: positions[a], was_together })
   }
 
+  for edit pupil in pupils { pupil.rivals.sort_by(rival => rival.child) }
   pupils
 }
 
@@ -103,6 +109,8 @@ fn pupils_of(year: Year, letters: [Letter]) -> List<Pupil> {
 pub fn Seating.move(edit self, child: Size, to: Size?) {
   from = @classes[child]
   if from == to { return }
+  pupil = @pupils[child]
+  @effort += effort_per_move + pupil.friends.size + pupil.asked_for_by.size + pupil.rivals.size
   @tally(child, -1)
   if from is some(class) { @count_in(child, class, -1) }
   @classes[child] = to
@@ -155,9 +163,12 @@ fn Seating.tally(edit self, child: Size, sign: Int) {
 
   if pupil.friends.is_empty() or pupil.has.enrolled > 0 { return }
   if pupil.has.friends > 0 { @score.waiting += sign } else { @score.alone += sign }
-  if pupil.had.enrolled > 0 or (pupil.had.friends > 0 and pupil.has.friends == 0) {
-    @score.harms += sign
-  }
+  if pupil.has_lost_company() { @score.harms += sign }
+}
+
+// They had a requested friend, or one who's enrolled, and now have none.
+pub fn Pupil.has_lost_company(self) -> Bool {
+  (@had.friends > 0 and @has.friends == 0) or (@had.enrolled > 0 and @has.enrolled == 0)
 }
 
 fn Spread.new(class_count: Size, child_count: Size) -> Spread {

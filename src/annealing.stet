@@ -1,0 +1,163 @@
+// Finds improvements that take many moves, by simulated annealing. It tries changes at random, and
+// keeps some that make things worse, fewer and fewer as each round goes on.
+import random { Rng }
+import ./seating { Score, Seating }
+
+// How far along the cooling each round starts, from 0 for the hottest. The early, cool ones find
+// drafts that move few children, and the last brings back those who needn't have moved.
+const round_starts = [0.6, 0.3, 0.0, 0.0, 0.5]
+const stages_per_round = 100
+
+// The effort for each stage, which adds up to about a second for 150 children. It grows with the
+// square of their number up to there, and in step with it beyond.
+fn stage_effort(child_count: Size) -> Int { 8 * child_count * min(child_count + 10, 160) }
+
+// Choosing a change takes some effort too, even if it moves nobody.
+const effort_per_try = 5
+
+// The most children that one change may move.
+const longest_chain = 24
+
+// What one more of each count costs. Lower weights let more changes through.
+data Weights { unevenness: F64, alone: F64, waiting: F64, moved: F64 }
+
+// Balance comes first, but it's loose at the start so that friends can pass each other.
+const hottest = Weights { unevenness: 0.5, alone: 1.5, waiting: 0.7, moved: 0.1 }
+const coldest = Weights { unevenness: 14.0, alone: 8.0, waiting: 5.0, moved: 2.0 }
+
+type Search {
+  seating: Seating,
+  movers: [Size],
+  is_mover: List<Bool>,
+  // The seed is fixed, so the same year group always gives the same draft.
+  rng: Rng = random.new(0),
+  // Each child whom the change on trial has moved, and where from.
+  chain: List<(Size, Size?)> = [],
+}
+
+// Leaves the seating as the best that it has seen, having moved only the `movers`.
+pub fn improve(edit seating: Seating, movers: [Size]) {
+  if movers.is_empty() or seating.letters.is_empty() { return }
+  var is_mover = List.filled(seating.pupils.size, false)
+  for child in movers { is_mover[child] = true }
+
+  var search = Search { seating, movers, is_mover }
+  for start in round_starts {
+    for stage in 0..stages_per_round {
+      if seating.score == Score {} { return }
+      weights = weights_at(start + (1.0 - start) * F64(stage) / F64(stages_per_round))
+      search.run_stage(weights, edit seating)
+    }
+
+    search.seating = seating
+  }
+}
+
+fn weights_at(progress: F64) -> Weights {
+  Weights {
+    unevenness: between(hottest.unevenness, coldest.unevenness, progress),
+    alone: between(hottest.alone, coldest.alone, progress),
+    waiting: between(hottest.waiting, coldest.waiting, progress),
+    moved: between(hottest.moved, coldest.moved, progress),
+  }
+}
+
+fn between(first: F64, last: F64, progress: F64) -> F64 { first * (last / first).pow(progress) }
+
+fn Weights.cost(self, score: Score) -> F64 {
+  @unevenness * F64(score.unevenness)
+    + @alone * F64(score.alone)
+    + @waiting * F64(score.waiting)
+    + @moved * F64(score.moved)
+}
+
+fn Search.run_stage(edit self, weights: Weights, edit best: Seating) {
+  var limit = @seating.effort + stage_effort(@movers.size)
+  while @seating.effort < limit {
+    limit -= effort_per_try
+    before = @seating.score
+    if not @make_change() or not @is_worth_keeping(before, weights) {
+      while @chain.pop() is some((child, from)) { @seating.move(child, from) }
+    } else if @seating.score < best.score {
+      for child in @movers { best.move(child, @seating.classes[child]) }
+    }
+  }
+}
+
+fn Search.is_worth_keeping(edit self, before: Score, weights: Weights) -> Bool {
+  after = @seating.score
+  was = (before.harms, before.unplaced, before.together)
+  now = (after.harms, after.unplaced, after.together)
+  if now != was { return now < was }
+  @rng.float() < (weights.cost(before) - weights.cost(after)).exp()
+}
+
+// Moves a child, and usually another the opposite way. Returns false if it can't be done.
+fn Search.make_change(edit self) -> Bool {
+  @chain.clear()
+  child = @any_mover()
+  from = @seating.classes[child]
+  to = @class_to_try(child)
+  if to == from { return false }
+  partner = if @rng.below(4) > 0 { @any_mover_in(to) } else { none }
+  @send(child, to) and (if partner is some(other) { @send(other, from) } else { true })
+}
+
+fn Search.any_mover(edit self) -> Size { @movers[@rng.below(@movers.size)] }
+
+fn Search.any_class(edit self) -> Size { @rng.below(@seating.letters.size) }
+
+// It soon gives up, since the class may have nobody who can move.
+fn Search.any_mover_in(edit self, class: Size) -> Size? {
+  for _ in 0..3 * @seating.letters.size {
+    child = @any_mover()
+    if @seating.classes[child] == class { return child }
+  }
+
+  none
+}
+
+// A friend's class is the likeliest to help.
+fn Search.class_to_try(edit self, child: Size) -> Size {
+  pupil = @seating.pupils[child]
+  wanted = match @rng.below(10) {
+    0..=4 if @rng.choice(pupil.friends) is some(friend) => @seating.classes[friend]
+    5 => pupil.home
+    else => none
+  }
+
+  wanted else @any_class()
+}
+
+// Moves a child, and then whoever else has to move so that it does no harm.
+fn Search.send(edit self, child: Size, to: Size?) -> Bool {
+  from = @seating.classes[child]
+  if from == to { return true }
+  if not @is_mover[child] or @chain.size == longest_chain { return false }
+  @chain.push((child, from))
+  @seating.move(child, to)
+  @seating.score.harms == 0
+    or (to is not none and @bring_friends(child, from, to) and @send_rivals_away(child, from, to))
+}
+
+fn Search.bring_friends(edit self, child: Size, from: Size?, to: Size?) -> Bool {
+  for at in 0..@seating.pupils[child].asked_for_by.size {
+    asker = @seating.pupils[child].asked_for_by[at]
+    is_left_behind = @seating.classes[asker] == from and @seating.pupils[asker].has_lost_company()
+    if is_left_behind and not @send(asker, to) { return false }
+  }
+
+  if not @seating.pupils[child].has_lost_company() { return true }
+  left_behind = @seating.pupils[child].friends.filter(friend => @seating.classes[friend] == from)
+  @rng.choice(left_behind) is some(friend) and @send(friend, to)
+}
+
+fn Search.send_rivals_away(edit self, child: Size, from: Size?, to: Size?) -> Bool {
+  for at in 0..@seating.pupils[child].rivals.size {
+    rival = @seating.pupils[child].rivals[at]
+    is_joined = @seating.classes[rival.child] == to and not rival.was_together
+    if is_joined and not @send(rival.child, from else @any_class()) { return false }
+  }
+
+  true
+}
