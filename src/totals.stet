@@ -9,11 +9,15 @@ import ./year { Letter, Year }
 const heading = "  Size Kept Lang High Girl Boy Alone"
 
 pub fn show(year: Year) {
-  uneven = Measure.all.filter(measure => balance.is_uneven(year, measure))
   ui.column(width: :fixed(heading.size), () => {
-    ui.label(heading, style: strong)
-    for letter in year.letters() { ui.styled_text(row(year, letter, uneven), wraps: false) }
+    for line in lines(year) { ui.styled_text(line, wraps: false) }
   })
+}
+
+pub fn lines(year: Year) -> List<List<Run>> {
+  uneven = Measure.all.filter(measure => balance.is_uneven(year, measure))
+  titles: List<Run> = [Run { text: heading, style: strong }]
+  [titles] + year.letters().map(letter => row(year, letter, uneven))
 }
 
 fn row(year: Year, letter: Letter, uneven: [Measure]) -> List<Run> {

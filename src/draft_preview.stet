@@ -1,0 +1,66 @@
+// What a draft would do, for the registrar to read before anything changes.
+import extra/tui { Run }
+import ./drafts { Moves, drafted }
+import ./friendships { awaits_friend, broken_separations, lacks_friend }
+import ./names { label, label_with_class, name_of, sort_key, whereabouts }
+import ./styles { strong }
+import ./totals
+import ./year { Id, Year }
+
+pub type Line = List<Run>
+
+pub fn lines(before: Year, moves: Moves) -> List<Line> {
+  after = drafted(before, moves)
+  comparison(before, after)
+    + [plain_line(""), heading("Classes with the draft")]
+    + totals.lines(after)
+    + section("Would stay unplaced", unplaced(after), after, id => label(after, id))
+    + section("Would be alone", alone(after), after, id => label_with_class(after, id))
+    + section("Would be waiting", waiting(after), after, id => label_with_class(after, id))
+    + section("Would be placed or moved", moves.keys(), after, id => move_text(before, after, id))
+}
+
+fn unplaced(year: Year) -> List<Id> {
+  year.children.keys().filter(id => year.child(id).is_unplaced())
+}
+
+fn alone(year: Year) -> List<Id> { year.children.keys().filter(id => lacks_friend(year, id)) }
+
+fn waiting(year: Year) -> List<Id> { year.children.keys().filter(id => awaits_friend(year, id)) }
+
+fn move_text(before: Year, after: Year, id: Id) -> Text {
+  "{label(before, id)}: {whereabouts(before, id)} → {whereabouts(after, id)}"
+}
+
+fn comparison(before: Year, after: Year) -> List<Line> {
+  [
+    heading(columns("", "Now", "Draft")),
+    compared("Unplaced", unplaced(before).size, unplaced(after).size),
+    compared("Alone, with no requested friend", alone(before).size, alone(after).size),
+    compared("Waiting for a friend to arrive", waiting(before).size, waiting(after).size),
+    compared(
+      "Pairs together who must be separated",
+      broken_separations(before).size,
+      broken_separations(after).size,
+    ),
+  ]
+}
+
+fn compared(title: Str, now: Size, with_draft: Size) -> Line {
+  plain_line(columns(title, "{now}", "{with_draft}"))
+}
+
+fn columns(title: Str, now: Str, with_draft: Str) -> Text {
+  title.pad_end(36) + now.pad_start(7) + with_draft.pad_start(7)
+}
+
+// The children come in order of name. If there are none, the title is left out too.
+fn section(title: Str, ids: [Id], year: Year, text: fn(Id) -> Text) -> List<Line> {
+  if ids.is_empty() { return [] }
+  in_order = ids.sorted_by(id => sort_key(name_of(year.child(id).details)))
+  [plain_line(""), heading("{title}: {ids.size}")] + in_order.map(id => plain_line(text(id)))
+}
+
+fn heading(text: Str) -> Line { [Run { text, style: strong }] }
+
+fn plain_line(text: Str) -> Line { [Run { text }] }
