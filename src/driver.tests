@@ -2,6 +2,8 @@
 import extra/term_ui as ui
 import extra/tui { Frame }
 import ./app { App }
+import ./draft_dialog
+import ./drafts
 import ./view
 import ./year { Year }
 
@@ -27,6 +29,15 @@ pub fn Driver.frame(edit self) -> Frame {
 
 pub fn Driver.press(edit self, keys: Str) {
   @session.send_keys(keys)
+  _ = @frame()
+}
+
+// Chooses the draft, and does the work that src/drafter.stet would.
+pub fn Driver.draft(edit self, kind: drafts.Kind) {
+  @press("t{down.repeat(Int(kind))}\r")
+  expect @screen.dialog is :draft(:working(chosen)) and chosen == kind
+  year = @screen.app.year
+  @screen.dialog = :draft(draft_dialog.finished(year, kind, drafts.draft(year, kind)))
   _ = @frame()
 }
 

@@ -15,12 +15,12 @@ const placing_keys = [
 ]
 
 const other_keys = [
+  ("t", "draft"),
   ("s", "swaps"),
   ("v", "concerns"),
   ("p", "print"),
   ("m", "classes"),
   ("/", "find"),
-  ("o", "order"),
   ("u", "undo"),
   ("?", "help"),
   ("q", "quit"),
@@ -34,6 +34,10 @@ const explanations = [
   ("r  x", "Add a friend request, or a separation."),
   ("Ctrl-R", "In the list for r or x, remove the one that's highlighted."),
   ("n  +", "Add a child, or keep a place for one who arrives later."),
+  (
+    "t",
+    "Draft the classes. Place the unplaced moves nobody else. Redraft may also move any enrolled child who isn't fixed. You see it first, and then Enter takes it, or Esc changes nothing.",
+  ),
   ("s  v", "See suggested swaps, or the unresolved concerns."),
   ("p", "Write the lists for parents and the sheet for staff."),
   ("m", "Set the title, and add, name or remove classes."),

@@ -7,10 +7,12 @@ import io
 import json
 import screen_io { ScreenIo }
 import system
+import tasks
 import terminal
 import zone
 import extra/term_ui as ui
 import ./app { App }
+import ./drafter { Drafter }
 import ./folder
 import ./spreadsheet
 import ./view
@@ -80,17 +82,23 @@ fn print_sheets(path: Path, edit app: App) {
   app.report_printed()
 }
 
+fn run_view(path: Path, edit state: State) -> ui.Ending {
+  options = ui.Options { redraw_on: drafter.changed }
+  ui.run(edit state, options, (edit next, edit provider) => with ui.View = edit provider {
+    drafter.attend_to(edit next.screen)
+    view.show(edit next.screen)
+    autosave(path, edit next)
+    if replace(edit next.screen.wants_printing, false) { print_sheets(path, edit next.screen.app) }
+  })
+}
+
 fn run_table(path: Path, year: Year) -> ui.Ending {
   app = App.new(year)
   var state = State { saved: app.year, screen: view.Screen { app } }
   (ending, received) = terminal.full_screen(time_to_stop, screen => with ScreenIo = screen.io() {
-    ui.run(edit state, (edit draft, edit provider) => with ui.View = edit provider {
-      view.show(edit draft.screen)
-      autosave(path, edit draft)
-      if replace(edit draft.screen.wants_printing, false) {
-        print_sheets(path, edit draft.screen.app)
-      }
-    })
+    with Drafter = drafter.Desk {} {
+      tasks.cancel_when(() => run_view(path, edit state), drafter.run)
+    }
   }) catch e {
     fail Failure { message: "can't use the terminal: {e}" }
   }

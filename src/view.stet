@@ -4,6 +4,7 @@ import extra/tui { Run, Style }
 import ./app { App }
 import ./child_form { Form }
 import ./class_form
+import ./draft_dialog
 import ./friendships { are_together, lacks_friend }
 import ./help
 import ./messages
@@ -31,6 +32,7 @@ pub type Dialog =
   | picker(Picker)
   | classes(class_form.Form)
   | swaps(SwapList)
+  | draft(draft_dialog.Stage)
   | concerns(Size)
   | help
 
@@ -51,6 +53,7 @@ fn show_dialog(edit app: App, edit dialog: Dialog) -> Bool {
   match edit dialog {
     :child(form) => child_form.show(edit app, edit form)
     :swaps(list) => swap_list.show(edit app, edit list)
+    :draft(stage) => draft_dialog.show(edit app, edit stage)
     :concerns(row) => concern_list(edit app, edit row)
     :help => help.show()
     :picker(search) => picker.show(edit app, edit search)
@@ -209,6 +212,7 @@ fn commands(edit app: App, edit dialog: Dialog?, edit wants_printing: Bool) {
   if ui.is_pressed(:char('+')) { app.add(Details { name: "", status: :expected }) }
 
   if ui.is_pressed(:char('s')) { dialog = :swaps(SwapList(app.year)) }
+  if ui.is_pressed(:char('t')) { dialog = :draft(:choosing(0)) }
   if ui.is_pressed(:char('v')) { dialog = :concerns(0) }
   if ui.is_pressed(:char('p')) { wants_printing = true }
   if ui.is_pressed(:char('m')) { dialog = :classes(class_form.Form(app.year)) }

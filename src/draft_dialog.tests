@@ -1,0 +1,100 @@
+import ./driver { Driver, down, escape }
+import ./names
+import ./samples { Sketch, after_leaving, full_year, two_classes }
+
+fn has_nothing_to_undo(edit screen: Driver) -> Bool {
+  screen.press("u")
+  screen.shows("There's nothing to undo.")
+}
+
+test "t offers two drafts, and then says that it's working until Esc" {
+  year = two_classes("Ann")
+  var screen = Driver.new(year)
+  expect screen.shows("t draft")
+  screen.press("t")
+  expect screen.selection().starts_with("Place the unplaced")
+  screen.press("{down}\r\ra")
+  expect screen.shows("Redraft: working…")
+  screen.press(escape)
+  expect screen.screen.dialog is none and screen.year() == year
+}
+
+test "Esc changes nothing" {
+  year = two_classes("Ann:A Bo:A Cy:B Di:B Ed Ed>Cy")
+  var screen = Driver.new(year)
+  screen.draft(:place_unplaced)
+  expect screen.shows("Would be placed or moved: 1 Ed: unplaced → B") and screen.year() == year
+  screen.press(escape)
+  expect screen.year() == year and has_nothing_to_undo(edit screen)
+}
+
+test "a draft names a child whom it would leave alone, and taking it warns" {
+  var screen = Driver.new(two_classes("Ann:A Bo:A Cy:B Di:B Flo:B Ed Ed>Cy"))
+  screen.draft(:place_unplaced)
+  expect screen.shows("Would be alone: 1 Ed (A) Would be placed or moved: 1 Ed: unplaced → A")
+  screen.press("\r")
+  expect screen.messages()
+    .starts_with("The draft placed 1 child and moved 0. Now without a requested friend: Ed.")
+}
+
+test "a draft names a child who would stay unplaced, but not one who has left" {
+  year = after_leaving(two_classes("Ann:A Bo:B Cy Di::kept Ed Cy!Ann Cy!Bo Di>Bo"), "Ed")
+  var screen = Driver.new(year)
+  screen.draft(:place_unplaced)
+  expect screen.shows("Would stay unplaced: 1 Cy Would be placed or moved: 1 Di: unplaced → B")
+  expect not screen.shows("Ed")
+}
+
+test "one u undoes all of a draft's moves" {
+  year = two_classes("Ann:A:fixed Bo:A Cy:A Di:A Ann>Bo Cy>Di")
+  var screen = Driver.new(year)
+  screen.draft(:redraft)
+  screen.press("\r")
+  expect screen.year() == two_classes("Ann:A:fixed Bo:A Cy:B Di:B Ann>Bo Cy>Di")
+  screen.press("u")
+  expect screen.year() == year and has_nothing_to_undo(edit screen)
+}
+
+test "if a draft finds nothing better, there's nothing to take" {
+  var screen = Driver.new(two_classes("Ann:A:fixed Bo:A Cy:A Di:A Ann>Bo Cy>Di Bo>Cy"))
+  screen.draft(:redraft)
+  expect screen.shows("found nothing better")
+  screen.press("\r")
+  expect has_nothing_to_undo(edit screen)
+}
+
+test "each move in a draft for 150 can be scrolled to, and is just what Enter makes" {
+  set_time_limit(120s)
+  var screen = Driver.new(full_year()), seen = Set<Text>()
+  screen.draft(:place_unplaced)
+  for _ in 0..10 {
+    lines =
+      screen.frame().text().lines().map(line => Text(line.replace("│", "").replace("┃", "").trim()))
+    seen.extend(lines.filter(line => line.contains("→")))
+    screen.press("\x1b[6~")
+  }
+
+  screen.press("\r")
+  year = screen.year()
+  expect seen == Set.of(year.children.map((id, child) => {
+    "{child.details.name}: unplaced → {names.whereabouts(year, id)}"
+  }))
+
+  expect screen.shows("0 unplaced 0 concerns")
+  screen.press("u")
+  expect screen.year() == full_year()
+  screen.draft(:place_unplaced)
+  screen.press("\r")
+  expect screen.year() == year
+}
+
+test "any draft is one change" (sketch: Sketch, kind: Kind) {
+  set_time_limit(120s)
+  year = sketch.year_with_promises()
+  var screen = Driver.new(year)
+  screen.draft(kind)
+  screen.press("\r")
+  expect screen.year() == drafted(year, drafts.draft(year, kind))
+  screen.press("u")
+  expect screen.year() == year and has_nothing_to_undo(edit screen)
+}
