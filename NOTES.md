@@ -43,6 +43,8 @@ None.
   friend. There's no warning if they had no friend in their class just before the change.
 - A warning stays until the next message replaces it. The list of swaps repeats every message,
   along with any failure to save, since that list can cover them. Undo there reaches earlier edits too.
+- A warning that would take nearly half of the screen, as after undoing a large redraft, is cut to three
+  rows and points to the concerns, which name everyone.
 - Those whom a warning named stay flagged at the foot of the table until the harm is mended, `w` is
   pressed or the session ends. Each kind of harm has a count and two rows of names, the latest first.
   A flag for waiting counts as mended once the child is no longer waiting, for whatever reason.

@@ -98,3 +98,26 @@ test "any draft is one change" (sketch: Sketch, kind: Kind) {
   screen.press("u")
   expect screen.year() == year and has_nothing_to_undo(edit screen)
 }
+
+test "undoing a large redraft hides neither the table nor a failure to save" {
+  set_time_limit(120s)
+  askers = List.filled_by(60, n => "Abdulrahman-Al-Maktoum{n + 10}")
+  var screen = Driver.new(
+    two_classes(List.filled_by(60, n => "Pal{n}:B {askers[n]}:A {askers[n]}>Pal{n}").join(" "))
+  )
+  screen.draft(:redraft)
+  screen.press("\ru")
+  screen.screen.app.report_save_failure("the disk is full")
+  expect screen.shows("Now without a requested friend: {askers[0]}") and screen.shows("NOT SAVED")
+  expect screen.shows("The concerns (v) name them all.") and screen.shows("60 to find a friend for")
+  expect screen.selection().ends_with("A 0 of 1")
+
+  // A larger screen has room for every name.
+  screen.session.resize((120, 50))
+  expect screen.shows(askers.join(", ")) and not screen.shows("name them all")
+
+  screen.session.resize((80, 24))
+  screen.press("s")
+  expect screen.shows("Undone: The draft") and screen.shows("NOT SAVED")
+  expect screen.selection().starts_with("Swap")
+}

@@ -4,7 +4,19 @@ import extra/term_ui as ui
 import ./app { App }
 import ./styles { alarm, done }
 
-pub fn show(app: App) {
+// Of the screen. That's about eleven of 24 rows.
+const longest_warning_percent = 45
+
+// `room` is how many cells the screen has. Undoing a draft can leave a hundred children without a
+// friend, and naming them all here would push the table and any failure to save out of sight.
+pub fn show(app: App, room: Int = 80 * 24) {
   if not app.notice.is_warning { ui.text(app.notice.text, style: done) }
-  for alert in app.alerts() { ui.text(alert, style: alarm) }
+  for alert in app.alerts() {
+    if alert == app.notice.text and alert.char_count() > room * longest_warning_percent / 100 {
+      ui.column(height: :at_most(3), () => ui.text(alert, style: alarm))
+      ui.text("That's too many to show. The concerns (v) name them all.", style: alarm)
+    } else {
+      ui.text(alert, style: alarm)
+    }
+  }
 }

@@ -41,7 +41,7 @@ pub data Screen { app: App, dialog: Dialog? = none, wants_printing: Bool = false
 
 // This runs again after every key, so the state changes only inside a handler.
 pub fn show(edit screen: Screen) {
-  overview(edit screen.app)
+  ui.with_size((columns, rows) => overview(edit screen.app, columns * rows))
   commands(edit screen.app, edit screen.dialog, edit screen.wants_printing)
   if edit screen.dialog is some(dialog) and show_dialog(edit screen.app, edit dialog) {
     screen.dialog = none
@@ -86,7 +86,7 @@ fn concern_list(edit app: App, edit selected: Size) -> Bool {
   is_done
 }
 
-fn overview(edit app: App) {
+fn overview(edit app: App, room: Int) {
   heading(app)
   ui.separator()
   ui.row(height: :fill, gap: 1, () => {
@@ -97,7 +97,7 @@ fn overview(edit app: App) {
 
   ui.separator()
   if app.selected() is some(id) { child_details(app.year, id) }
-  messages.show(app)
+  messages.show(app, room)
   for line in app.flags.lines(app.year) {
     ui.column(height: :at_most(2), () => ui.text(line, style: attention))
   }
