@@ -9,8 +9,8 @@ const round_starts = [0.6, 0.3, 0.0, 0.0, 0.5]
 const stages_per_round = 100
 
 // The effort for each stage, which adds up to about a second for 150 children. It grows with the
-// square of their number up to there, and in step with it beyond.
-fn stage_effort(child_count: Size) -> Int { 8 * child_count * min(child_count + 10, 160) }
+// square of their number up to there, and then in step with it, to about five seconds.
+fn stage_effort(child_count: Size) -> Int { 8 * min(child_count, 700) * min(child_count + 10, 160) }
 
 // Choosing a change takes some effort too, even if it moves nobody.
 const effort_per_try = 5

@@ -275,6 +275,14 @@ test "a draft that's canceled is never shown in place of the next" with scenario
   })
 }
 
+test "Ctrl-C quits while a draft is being made, and nothing has changed" with scenarios {
+  with_saved(json.encode(year_of("Ann Bo")), () => {
+    table = open_table()
+    table.type_text("t\r\x03")
+    expect table.wait_for_exit(5s) == 130 and saved() == year_of("Ann Bo")
+  })
+}
+
 test "a failure to print is reported" with scenarios {
   with_saved(json.encode(year_of("Ann:A")), () => {
     table = open_table()

@@ -14,18 +14,21 @@ import /src/year { Year }
 const child_count = 1040
 const letters = "ABCDEFGHIJKLMNOPQRSTUVWXYZ"
 
+// Esc is sent in kitty's form, since a plain one would join with the next key to make Alt.
+const escape = "\x1b[27u"
+
 fn name(number: Int) -> Text { "Child {(number % child_count).zero_pad(4)}" }
 
 // The classes are uneven and most children lack a friend, so there's a great deal to suggest. The
 // first child is unplaced.
 fn children_csv() -> Text {
-  var text = "Name,Class,Support,Friends,Apart,Note\n"
+  var text = "Name,Class,Support,Friends,Apart,Note,Gender\n"
   for n in 0..child_count {
     class = if n == 0 { "" } else { "{Char(letters[n % 31 % 26])}" }
     support = ["high", "some", "", "", "", "", ""][n % 7]
     friends = "{name(n + 1)};{name(n + 7)};{name(n + 100)}"
     apart = if n % 50 == 1 { name(n + 31) } else { "" }
-    text.add("{name(n)},{class},{support},{friends},{apart},Private {n}\n")
+    text.add("{name(n)},{class},{support},{friends},{apart},Private {n},{["F", "M"][n % 11 % 2]}\n")
   }
 
   text
@@ -36,6 +39,7 @@ fn press(terminal: net.Conn, edit screen: tui.Pane, keys: Str, text: Str) {
   terminal.add(keys.bytes)
   started = Clock.monotonic()
   while not screen.frame(0).text().contains(text) {
+    if Clock.monotonic() - started > 30s { panic("it took over 30 seconds to show {text}") }
     output = tasks.limit_waits(30s, () => terminal.next()) catch _ { none }
     _ = screen.push(output else panic("it didn't show {text}, but {screen.frame(0).text()}"))
   }
@@ -67,9 +71,15 @@ fn main() {
   press(terminal, edit screen, "r\x12", "Child 0001 no longer asks")
   press(terminal, edit screen, "s", "separates 2 pairs")
   press(terminal, edit screen, "u", "Undone")
+  press(terminal, edit screen, "{escape}/0002\r!", "Child 0002 is fixed in C.")
 
-  // Esc is sent in kitty's form, since a plain one would join with the q to make Alt-Q.
-  terminal.add("\x1b[27uq".bytes)
+  // One redraft is canceled, and the next is taken and undone.
+  press(terminal, edit screen, "t\x1b[B\r", "Redraft: working")
+  press(terminal, edit screen, "{escape}/0000\r\x7f", "Child 0000 is unplaced.")
+  press(terminal, edit screen, "t\x1b[B\r", "Classes with the draft")
+  press(terminal, edit screen, "\r", "The draft placed 1 child and moved")
+  press(terminal, edit screen, "u", "Undone: The draft")
+  terminal.add("q".bytes)
 
   // Read to the end, since it can't end while the terminal's buffer is full.
   while tasks.limit_waits(10s, () => terminal.next()) is not none {}
