@@ -1,7 +1,7 @@
 // What a draft would do, for the registrar to read before anything changes.
 import extra/tui { Run }
 import ./drafts { Moves, drafted }
-import ./friendships { awaits_friend, broken_separations, lacks_friend }
+import ./friendships { awaits_friend, broken_separations, is_friendless, is_waiting, lacks_friend }
 import ./names { label, label_with_class, name_of, sort_key, whereabouts }
 import ./styles { strong }
 import ./totals
@@ -10,23 +10,52 @@ import ./year { Id, Year }
 pub type Line = List<Run>
 
 pub fn lines(before: Year, moves: Moves) -> List<Line> {
+  spec draft = drafted(before, moves)
+  claim every id, _ in moves { result.has(plain_line(move_text(before, draft, id))) }
+  claim every line in left_wanting(draft) { result.has(line) }
+
   after = drafted(before, moves)
   comparison(before, after)
     + [plain_line(""), heading("Classes with the draft")]
     + totals.lines(after)
-    + section("Would stay unplaced", unplaced(after), after, id => label(after, id))
-    + section("Would be alone", alone(after), after, id => label_with_class(after, id))
-    + section("Would be waiting", waiting(after), after, id => label_with_class(after, id))
+    + left_wanting(after)
     + section("Would be placed or moved", moves.keys(), after, id => move_text(before, after, id))
 }
 
+fn left_wanting(year: Year) -> List<Line> {
+  claim every id, child in year.children {
+    if child.class is none and child.details.status != :left {
+      result.has(plain_line(label(year, id)))
+    }
+  }
+
+  claim every id in alone(year) { result.has(plain_line(label_with_class(year, id))) }
+  claim every id in waiting(year) { result.has(plain_line(label_with_class(year, id))) }
+
+  section("Would stay unplaced", unplaced(year), year, id => label(year, id))
+    + section("Would be alone", alone(year), year, id => label_with_class(year, id))
+    + section("Would be waiting", waiting(year), year, id => label_with_class(year, id))
+}
+
 fn unplaced(year: Year) -> List<Id> {
+  claim every id, child in year.children {
+    result.has(id) == (child.class is none and child.details.status != :left)
+  }
+
   year.children.keys().filter(id => year.child(id).is_unplaced())
 }
 
-fn alone(year: Year) -> List<Id> { year.children.keys().filter(id => lacks_friend(year, id)) }
+fn alone(year: Year) -> List<Id> {
+  claim every id: Id { result.has(id) == is_friendless(year, id) }
 
-fn waiting(year: Year) -> List<Id> { year.children.keys().filter(id => awaits_friend(year, id)) }
+  year.children.keys().filter(id => lacks_friend(year, id))
+}
+
+fn waiting(year: Year) -> List<Id> {
+  claim every id: Id { result.has(id) == is_waiting(year, id) }
+
+  year.children.keys().filter(id => awaits_friend(year, id))
+}
 
 fn move_text(before: Year, after: Year, id: Id) -> Text {
   "{label(before, id)}: {whereabouts(before, id)} → {whereabouts(after, id)}"
@@ -56,6 +85,8 @@ fn columns(title: Str, now: Str, with_draft: Str) -> Text {
 
 // The children come in order of name. If there are none, the title is left out too.
 fn section(title: Str, ids: [Id], year: Year, text: fn(Id) -> Text) -> List<Line> {
+  claim every id in ids { result.has(plain_line(text(id))) }
+
   if ids.is_empty() { return [] }
   in_order = ids.sorted_by(id => sort_key(name_of(year.child(id).details)))
   [plain_line(""), heading("{title}: {ids.size}")] + in_order.map(id => plain_line(text(id)))

@@ -13,9 +13,11 @@ pub table Kind   | title: Str           | explanation: Str {
 pub type Moves = Map<Id, Letter>
 
 spec fn is_free_to_move(child: Child, kind: Kind) -> Bool {
-  child.details.status != :left
-    and not child.is_fixed
-    and (child.class is none or (kind == :redraft and child.details.status == :enrolled))
+  if child.class is none {
+    child.details.status != :left
+  } else {
+    kind == :redraft and child.details.status == :enrolled and not child.is_fixed
+  }
 }
 
 // Each move is a real one, of a child whom this kind of draft may move.
@@ -35,10 +37,45 @@ pub fn draft(year: Year, kind: Kind) -> Moves {
   moves
 }
 
+// The promises that a draft keeps, in the ticket's words, and without the rule that `draft` checks.
+pub proof fn no_draft_breaks_a_promise(year: Year, kind: Kind, id: Id) {
+  require year.children.has(id)
+
+  spec child = year.children[id]
+  spec stays = child.is_fixed
+    or child.details.status == :left
+    or (child.class is not none and (child.details.status == :expected or kind == :place_unplaced))
+  claim if drafted(year, draft(year, kind)) returns after {
+    (if stays { after.class_of(id) == child.class })
+      and (if child.class is not none { after.class_of(id) is not none })
+  }
+}
+
+pub proof fn no_draft_harms(year: Year, kind: Kind, a: Id, b: Id) {
+  require year.children.has(a)
+
+  spec was_together = year.class_of(a) is not none and year.class_of(a) == year.class_of(b)
+  claim if drafted(year, draft(year, kind)) returns after {
+    is_together = after.class_of(a) is not none and after.class_of(a) == after.class_of(b)
+    (if must_be_apart(year, a, b) and not was_together { not is_together })
+      and (if year.children[a].friends == [b] and was_together { is_together })
+  }
+
+  // That holds even if no expected family ever comes.
+  claim if drafted(year, draft(year, kind)) returns after {
+    if asks_for(year, a, b) and was_together and year.children[b].details.status == :enrolled {
+      any friend in after.children[a].friends {
+        after.class_of(friend) == after.class_of(a)
+          and after.children[friend].details.status == :enrolled
+      }
+    }
+  }
+}
+
 fn Kind.may_move(self, child: Child) -> Bool {
   claim result == is_free_to_move(child, self)
 
-  child.is_unplaced() or (self == :redraft and child.is_movable())
+  if child.class is none { child.is_unplaced() } else { self == :redraft and child.is_movable() }
 }
 
 pub fn is_within_limits(year: Year, kind: Kind, moves: Moves) -> Bool {

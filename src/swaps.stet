@@ -101,6 +101,11 @@ pub proof fn no_suggestion_harms(year: Year, at_most: Size, at: Size, a: Id, b: 
   claim if year.children[a].friends == [b] and was_together { is_together }
 }
 
+pub proof fn no_suggestion_moves_a_fixed_child(year: Year, at_most: Size, at: Size, id: Id) {
+  require at < suggest(year, at_most).size, year.children.has(id), year.children[id].is_fixed
+  claim swapped(year, suggest(year, at_most)[at].swap).class_of(id) == year.class_of(id)
+}
+
 // Even if no expected family ever comes, a suggestion has left nobody without a friend.
 pub proof fn no_suggestion_counts_on_an_arrival(year: Year, at_most: Size, at: Size, a: Id, b: Id) {
   require at < suggest(year, at_most).size, asks_for(year, a, b)

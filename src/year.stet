@@ -309,6 +309,14 @@ pub fn Year.delete(edit self, id: Id) {
   }
 
   for _, edit child in @children { child.friends = child.friends.filter(friend => friend != id) }
+  prove every other: Id { @children.has(other) == (old @children).has(other) }
+  prove every other, child in @children {
+    child == Child {
+      ..(old @children)[other],
+      friends: (old @children)[other].friends.filter(friend => friend != id),
+    }
+  }
+
   @separations.retain(pair => pair.0 != id and pair.1 != id)
   @children.retain((other, _) => other != id)
 }
