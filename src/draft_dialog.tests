@@ -63,6 +63,14 @@ test "if a draft finds nothing better, there's nothing to take" {
   expect has_nothing_to_undo(edit screen)
 }
 
+test "a draft that fails says so, and there's nothing to take" {
+  var screen = Driver.new(two_classes("Ann"))
+  screen.screen.dialog = :draft(:failed("out of memory"))
+  expect screen.shows("The draft failed, and nothing has changed: out of memory")
+  screen.press("\r")
+  expect has_nothing_to_undo(edit screen)
+}
+
 test "each move in a draft for 150 can be scrolled to, and is just what Enter makes" {
   set_time_limit(120s)
   var screen = Driver.new(full_year()), seen = Set<Text>()

@@ -36,7 +36,7 @@ pub type Dialog =
   | concerns(Size)
   | help
 
-// The view uses no files, so it leaves printing to main.
+// The view uses no files and never waits, so it leaves printing to main, and making drafts too.
 pub data Screen { app: App, dialog: Dialog? = none, wants_printing: Bool = false }
 
 // This runs again after every key, so the state changes only inside a handler.
