@@ -24,11 +24,19 @@ None.
 13. A draft never unplaces anyone, or places a child who has left. *Place the unplaced* moves nobody
     who has a class.
 14. Taking a draft makes just the moves that it showed, and one `u` undoes them all.
+15. No draft or suggestion makes a class overfull, or makes an overfull class larger. A class is
+    *overfull* when its size, kept places included, is above the year group's limit.
+16. Every overfull class is among the concerns and on the staff sheet.
 
 ## Other rules
 - A new folder starts with classes A and B. There can be 26, one for each letter.
 - The registrar may make any move herself, even one that breaks a separation, unless the child is
   fixed. She's warned, and it stays among the concerns.
+- The limit is written in the digits 0 to 9, with no sign. While it's refused, nothing else in its
+  form is saved either.
+- A change warns about each class that it leaves further over the limit, even if the change is to the
+  limit itself. A class that's still overfull, but no more so, isn't named again. An import doesn't warn.
+- Overfull classes come first among the concerns.
 - Anyone with a class can be fixed, even a kept place. `!` stays on the row. Typing a fixed child's own
   class goes on to the next child as usual.
 - A request goes one way, and a separation both ways. A child who asked for nobody is never a concern
@@ -48,6 +56,7 @@ None.
 - Those whom a warning named stay flagged at the foot of the table until the harm is mended, `w` is
   pressed or the session ends. Each kind of harm has a count and two rows of names, the latest first.
   A flag for waiting counts as mended once the child is no longer waiting, for whatever reason.
+  A class is flagged in the same way, until it's no longer overfull.
 - A suggestion exchanges two children, or moves one, since an exchange can't even out sizes. It never
   moves a kept place, and never places an unplaced child.
 - A suggestion never widens the gap between its two classes in any of the five counts. It has to
@@ -65,7 +74,12 @@ None.
 - A draft's limits, and whom it counts as moved, go by the classes as they stand before it. So a pair
   who are already together may stay together, in any class.
 - No move of one child, or exchange of two, within a draft's limits improves it. That includes
-  exchanging a child whom it places for one whom it leaves unplaced.
+  exchanging a child whom it places for one whom it leaves unplaced, and giving that place to a child
+  from an overfull class.
+- A class stays overfull if *Redraft* could only bring it down by breaking a rule above, such as by
+  unplacing a child.
+- A draft that would place and move nobody, as when every class is full, says that it found nothing
+  better, and has no preview.
 - Keys that are typed while a draft is being made never take it.
 - A child who leaves gives up their place, and stays on record with the requests that name them.
   Deleting a record erases those requests and its separations too.
