@@ -1,20 +1,26 @@
-// The dialog for the year group's title and its classes.
+// The dialog for the year group's title, its classes and their largest size.
 import extra/term_ui as ui
 import ./app { App }
 import ./names { tidy }
-import ./styles { muted }
-import ./year { Letter, Year, same_requests }
+import ./styles { alarm, muted }
+import ./year { Letter, Limit, Year, same_requests }
 
 // Nothing changes until the form is saved, and then it's one step to undo.
-pub data Form { title: Text, classes: List<(Letter, Text)> }
+pub data Form { title: Text, classes: List<(Letter, Text)>, limit: Text, is_refused: Bool = false }
+
+data NotALimit {}
 
 pub fn Form.new(year: Year) -> Form {
-  Form { title: year.title, classes: year.letters().map(letter => (letter, year.classes[letter])) }
+  Form {
+    title: year.title,
+    classes: year.letters().map(letter => (letter, year.classes[letter])),
+    limit: if year.limit is some(limit) { "{limit}" } else { "" },
+  }
 }
 
 // Returns true when the dialog should close.
 pub fn show(edit app: App, edit form: Form) -> Bool {
-  var is_entered = false, is_canceled = false
+  var is_entered = false, is_done = false
   ui.dialog("classes", "Classes", width: :fixed(66), () => {
     ui.row(() => {
       ui.label("Title", style: muted, width: :fixed(7))
@@ -29,16 +35,53 @@ pub fn show(edit app: App, edit form: Form) -> Bool {
       })
     }
 
+    if limit_row(edit form) { is_entered = true }
+    if is_entered and save(edit app, edit form) { is_done = true }
+
     ui.label("Parents see the title and the classes' names.", style: muted)
     ui.label("Tab next field   Enter save   Esc cancel", style: muted)
-    if ui.is_pressed(:escape) { is_canceled = true }
+    if ui.is_pressed(:escape) { is_done = true }
   })
 
-  if is_entered {
-    app.change(form.applied_to(app.year), "The classes are updated.")
+  is_done
+}
+
+// Returns false if the limit is refused.
+fn save(edit app: App, edit form: Form) -> Bool {
+  limit = parse_limit(form.limit) catch _ {
+    form.is_refused = true
+    ui.focus("limit")
+    return false
   }
 
-  is_entered or is_canceled
+  app.change(form.applied_to(app.year, limit), "The classes are updated.")
+  true
+}
+
+// Returns none for a blank.
+fn parse_limit(typed: Str) -> Limit? {
+  digits = tidy(typed)
+  if digits.is_empty() { return none }
+  number = digits.parse_digits(10) else fail NotALimit {}
+  limit = Limit.of(number) else fail NotALimit {}
+  limit
+}
+
+// Returns true when Enter is pressed in it. A refusal goes on the same row, since many classes can
+// push the next one off the screen.
+fn limit_row(edit form: Form) -> Bool {
+  var is_entered = false
+  ui.row(gap: 1, () => {
+    ui.label("Largest class", style: muted)
+    is_entered = ui.text_input("limit", edit form.limit, width: :fixed(5))
+    if form.is_refused {
+      ui.label("Type a whole number, 1 to 999, or nothing.", style: alarm)
+    } else {
+      ui.label("Blank for no limit", style: muted)
+    }
+  })
+
+  is_entered
 }
 
 // Returns true when Enter is pressed in a name.
@@ -66,10 +109,12 @@ fn Form.free_letter(self) -> Letter? {
 
 fn Form.has(self, letter: Char) -> Bool { @classes.any(((each, _)) => each == letter) }
 
-fn Form.applied_to(self, take year: Year) -> Year {
+fn Form.applied_to(self, take year: Year, limit: Limit?) -> Year {
   claim same_requests(old year, result) and result.separations == (old year).separations
+  claim result.limit == limit
 
   year.set_title(tidy(@title))
+  year.set_limit(limit)
   for letter in year.letters() {
     if not @has(letter) { year.remove_class(letter) }
   }

@@ -1,7 +1,5 @@
-import ./driver { Driver, escape }
-import ./samples { year_of }
-
-const back_tab = "\x1b[Z"
+import ./driver { Driver, back_tab, escape, limit_keys }
+import ./samples { limited, year_of }
 
 test "the title and a class are renamed" {
   var screen = Driver.new(year_of("Ann:A"))
@@ -12,7 +10,7 @@ test "the title and a class are renamed" {
 
 test "classes are added up to Z, and those after L take a capital" {
   var screen = Driver.new(year_of("Ann"))
-  screen.press("m{back_tab}{"\r".repeat(23)}\r")
+  screen.press("m{back_tab}{back_tab}{"\r".repeat(23)}\r")
   expect screen.year().letters().size == 26 and screen.screen.dialog is none
   screen.press("Q")
   expect screen.year().class_of(1) == 'Q'
@@ -29,4 +27,48 @@ test "Esc keeps the classes as they were" {
   var screen = Driver.new(year_of("Ann:A"))
   screen.press("m\t\t\r{escape}")
   expect screen.year() == year_of("Ann:A") and screen.screen.dialog is none
+}
+
+test "the largest class is any whole number from 1 to 999" {
+  for limit in 1..=999 { expect parse_limit("{limit}") == limit }
+  expect parse_limit(" 024 ") == 24 and parse_limit(each("", "  ")) is none
+  expect Year.starting().limit is none
+}
+
+test "any other limit is refused with a reason, and the form stays open" {
+  year = year_of("Ann:A")
+  var screen = Driver.new(year)
+  screen.press(limit_keys(each("0", "1000", "2.5", "two", "-2", "+2", "2 4", "9".repeat(30))))
+  expect screen.shows("Type a whole number, 1 to 999, or nothing.")
+  expect screen.screen.dialog is :classes(_) and screen.year() == year
+  screen.press(escape)
+  expect screen.has_nothing_to_undo()
+}
+
+test "a refusal is in sight however many classes there are, and the limit can be mended" {
+  var year = year_of("")
+  for letter in "DEFGHIJKLMNOPQRSTUVWXYZ".chars { year.set_class(letter, "") }
+  var screen = Driver.new(year)
+  screen.press("m{back_tab}0")
+  screen.press("\t, 2027")
+  screen.press("\r")
+  expect screen.shows("Largest class 0 Type a whole number") and screen.year() == year
+  screen.press("{driver.backspace}24\r")
+  expect screen.year().limit == 24 and screen.year().title == "Year 4, 2027"
+}
+
+test "the limit is undone along with the rest of the form, and a blank removes it" {
+  year = limited(year_of("Ann:A"), 24)
+  var screen = Driver.new(year)
+  screen.press("m")
+  expect screen.shows("Largest class 24")
+  screen.press("\r")
+  expect screen.has_nothing_to_undo()
+
+  screen.press("m, 2027{back_tab}0\r")
+  expect screen.year().limit == 240 and screen.year().title == "Year 4, 2027"
+  screen.press("u")
+  expect screen.year() == year
+  screen.press(limit_keys(""))
+  expect screen.year() == year_of("Ann:A")
 }

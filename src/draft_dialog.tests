@@ -2,11 +2,6 @@ import ./driver { Driver, down, escape }
 import ./names
 import ./samples { Sketch, after_leaving, full_year, two_classes }
 
-fn has_nothing_to_undo(edit screen: Driver) -> Bool {
-  screen.press("u")
-  screen.shows("There's nothing to undo.")
-}
-
 test "t offers two drafts, and then says that it's working until Esc" {
   year = two_classes("Ann")
   var screen = Driver.new(year)
@@ -25,7 +20,7 @@ test "Esc changes nothing" {
   screen.draft(:place_unplaced)
   expect screen.shows("Would be placed or moved: 1 Ed: unplaced → B") and screen.year() == year
   screen.press(escape)
-  expect screen.year() == year and has_nothing_to_undo(edit screen)
+  expect screen.year() == year and screen.has_nothing_to_undo()
 }
 
 test "a draft names a child whom it would leave alone, and taking it warns" {
@@ -52,7 +47,7 @@ test "one u undoes all of a draft's moves" {
   screen.press("\r")
   expect screen.year() == two_classes("Ann:A:fixed Bo:A Cy:B Di:B Ann>Bo Cy>Di")
   screen.press("u")
-  expect screen.year() == year and has_nothing_to_undo(edit screen)
+  expect screen.year() == year and screen.has_nothing_to_undo()
 }
 
 test "if a draft finds nothing better, there's nothing to take" {
@@ -60,7 +55,7 @@ test "if a draft finds nothing better, there's nothing to take" {
   screen.draft(:redraft)
   expect screen.shows("found nothing better")
   screen.press("\r")
-  expect has_nothing_to_undo(edit screen)
+  expect screen.has_nothing_to_undo()
 }
 
 test "a draft that fails says so, and there's nothing to take" {
@@ -68,7 +63,7 @@ test "a draft that fails says so, and there's nothing to take" {
   screen.screen.dialog = :draft(:failed("out of memory"))
   expect screen.shows("The draft failed, and nothing has changed: out of memory")
   screen.press("\r")
-  expect has_nothing_to_undo(edit screen)
+  expect screen.has_nothing_to_undo()
 }
 
 test "each move in a draft for 150 can be scrolled to, and is just what Enter makes" {
@@ -104,7 +99,7 @@ test "any draft is one change" (sketch: Sketch, kind: Kind) {
   screen.press("\r")
   expect screen.year() == drafted(year, drafts.draft(year, kind))
   screen.press("u")
-  expect screen.year() == year and has_nothing_to_undo(edit screen)
+  expect screen.year() == year and screen.has_nothing_to_undo()
 }
 
 test "undoing a large redraft hides neither the table nor a failure to save" {

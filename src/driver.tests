@@ -12,7 +12,9 @@ pub const down = "\x1b[B"
 pub const right = "\x1b[C"
 pub const left = "\x1b[D"
 pub const backspace = "\x7f"
+pub const back_tab = "\x1b[Z"
 pub const ctrl_r = "\x12"
+pub const ctrl_u = "\x15"
 pub const escape = "\x1b"
 
 pub data Driver { screen: view.Screen, session: ui.Session }
@@ -30,6 +32,14 @@ pub fn Driver.frame(edit self) -> Frame {
 pub fn Driver.press(edit self, keys: Str) {
   @session.send_keys(keys)
   _ = @frame()
+}
+
+// Types over what the form has for the largest class, and presses Enter.
+pub fn limit_keys(typed: Str) -> Text { "m{back_tab}{ctrl_u}{typed}\r" }
+
+pub fn Driver.has_nothing_to_undo(edit self) -> Bool {
+  @press("u")
+  @shows("There's nothing to undo.")
 }
 
 // Chooses the draft, and does the work that src/drafter.stet would.

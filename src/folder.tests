@@ -2,8 +2,8 @@
 import extra/tui
 import server/scenarios { HostProcess, becomes_true, read_file, run_command, start_command }
 import ./main
-import ./samples { Sketch, moved, year_of }
-import ./year { Details }
+import ./samples { Sketch, limited, moved, year_of }
+import ./year { Details, Limit }
 
 fn with_saved(contents: Str, scene: fn()) {
   scenarios.run(main.main, autostart: false, files: [("y4/year.json", contents)], scene)
@@ -29,8 +29,8 @@ fn press(process: HostProcess, keys: Str, expected: Str) {
   expect becomes_true(5s, () => screen(process).contains(expected))
 }
 
-test "a year group reads back as it was saved" (sketch: Sketch) {
-  year = sketch.year_with_promises()
+test "a year group reads back as it was saved" (sketch: Sketch, limit: Limit?) {
+  year = limited(sketch.year_with_promises(), limit)
   expect json.decode_saved<Year>(json.pretty(json.encode(year))) == year
 }
 
@@ -41,7 +41,7 @@ test "any text reads back as it was saved" (details: Details, title: Text, class
   expect json.decode_saved<Year>(json.pretty(json.encode(year))) == year
 }
 
-test "a folder that was saved before there were genders or fixed children still opens" {
+test "a folder that was saved before there were genders, fixed children or limits still opens" {
   old_file = """
     \{"title":"Year 4","classes":[["A",""],["B",""],["C",""]],"children":[[1,\{"details":
     \{"name":"Ann","current_class":"","status":"enrolled","support":"high","note":""},
@@ -175,6 +175,7 @@ test "a file that's damaged, or that breaks a rule, is left alone" with scenario
     good.replace(`"class":"A"`, `"class":"Z"`),
     good.replace(`"is_fixed":false`, `"is_fixed":true`),
     good.replace(`"friends":[2]`, `"friends":[3]`),
+    json.encode(limited(year_of(""), 999)).replace("999", "0"),
   )
   with_saved(damaged, () => {
     result = run_command("y4")

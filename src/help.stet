@@ -40,7 +40,7 @@ const explanations = [
   ),
   ("s  v", "See suggested swaps, or the unresolved concerns."),
   ("p", "Write the lists for parents and the sheet for staff."),
-  ("m", "Set the title, and add, name or remove classes."),
+  ("m", "Set the title and largest class, and add, name or remove classes."),
   ("/  o", "Find a child, or change the table's order."),
   ("u  q", "Undo, or quit. Each change is saved as you make it."),
   ("w", "Clear the names that warnings left. They're still concerns."),

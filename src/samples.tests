@@ -1,5 +1,5 @@
 // Year groups for tests.
-import ./year { Details, Gender, Id, Letter, Status, Support, Year }
+import ./year { Details, Gender, Id, Letter, Limit, Status, Support, Year }
 
 // Builds a year group with classes A, B and C from words such as "Ann:A", or "Bo" for a child who
 // is unplaced. "Cy:B:high" needs high support, "Di:C:kept" arrives later, "Ed::boy" is an
@@ -52,6 +52,11 @@ pub fn moved(take year: Year, name: Str, class: Letter?) -> Year {
 
 pub fn fixed(take year: Year, name: Str) -> Year {
   year.set_fixed(id_of(year, name), true) catch _ { panic("{name} has no class") }
+  year
+}
+
+pub fn limited(take year: Year, limit: Limit?) -> Year {
+  year.set_limit(limit)
   year
 }
 

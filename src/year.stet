@@ -7,6 +7,9 @@ pub type Letter = Char where 'A' <= it <= 'Z'
 
 pub type Id = Int where it >= 1
 
+// The most children that a class should have.
+pub type Limit = Int where 1 <= it <= 999
+
 // How much language support a child needs.
 pub table Support | label: Str {
   no_support      | "none"
@@ -45,6 +48,8 @@ pub type Year {
   pub readonly children: Map<Id, Child> = Map(),
   // Pairs of children who must be in different classes.
   pub readonly separations: List<(Id, Id)> = [],
+  // It's the same for every class, and the registrar may go over it.
+  pub readonly limit: Limit? = none,
 }
   // A child has room for just one class. It's a class that exists, and they haven't left.
   claim every _, child in @children {
@@ -89,6 +94,8 @@ pub type Year {
   claim every method except [set_fixed, remove_class, set_details, delete] {
     every id: Id { @fixed_class(id) == (old self).fixed_class(id) }
   }
+
+  claim every method except [set_limit] { @limit == old @limit }
 
 pub Year is Json { is_saved = true }
 
@@ -164,6 +171,8 @@ fn Child.give_up_place(edit self) {
 }
 
 pub fn Year.set_title(edit self, title: Str) { @title = title }
+
+pub fn Year.set_limit(edit self, limit: Limit?) { @limit = limit }
 
 // Adds the class, or renames it if it's already there.
 pub fn Year.set_class(edit self, letter: Letter, name: Str) { @classes[letter] = name }
