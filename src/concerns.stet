@@ -1,14 +1,16 @@
 // What's still unresolved, and what a change has just made worse, in words for staff.
 import ./balance { Measure }
+import ./crowding { class_size, is_overfull, overfull_classes }
 import ./friendships {
   awaits_friend, broken_separations, has_lost_last_friend, is_friendless, is_left_waiting,
   is_waiting, lacks_friend, left_waiting, left_without_friend, share_a_class,
 }
 import ./names { label, label_with_class, whereabouts }
-import ./year { Id, Year }
+import ./year { Id, Letter, Limit, Year }
 
 // The most urgent kind comes first.
 pub table Kind | heading: Str {
+  overfull     | "Overfull classes"
   together     | "Must be separated"
   unplaced     | "Not placed"
   no_friend    | "No requested friend"
@@ -16,10 +18,11 @@ pub table Kind | heading: Str {
   uneven       | "Uneven classes"
 }
 
-pub data Concern { kind: Kind, text: Text, about: List<Id> = [] }
+pub data Concern { kind: Kind, text: Text, about: List<Id> = [], class: Letter? = none }
 
 spec fn is_real(year: Year, concern: Concern) -> Bool {
   match concern.kind {
+    :overfull => concern.class is some(letter) and is_overfull(year, letter)
     :together =>
       concern.about is [a, b] and year.separations.has((a, b)) and share_a_class(year, a, b)
     :unplaced => concern.about is [id]
@@ -33,6 +36,12 @@ spec fn is_real(year: Year, concern: Concern) -> Bool {
 }
 
 pub fn unresolved(year: Year) -> List<Concern> {
+  claim every letter: Letter {
+    if is_overfull(year, letter) {
+      any concern in result { concern.kind == :overfull and concern.class == letter }
+    }
+  }
+
   claim every id, child in year.children {
     if child.class is none and child.details.status != :left {
       any concern in result { concern.kind == :unplaced and concern.about == [id] }
@@ -62,11 +71,24 @@ pub fn unresolved(year: Year) -> List<Concern> {
   claim every concern in result { is_real(year, concern) }
 
   ids = year.children.keys()
-  broken_separations(year).map(((a, b)) => together(year, a, b))
+  overfull_classes(year).map(letter => overfull(year, letter))
+    + broken_separations(year).map(((a, b)) => together(year, a, b))
     + ids.filter(id => year.child(id).is_unplaced()).map(id => unplaced(year, id))
     + ids.filter(id => lacks_friend(year, id)).map(id => unmet(year, id, :no_friend))
     + ids.filter(id => awaits_friend(year, id)).map(id => unmet(year, id, :waiting))
     + Measure.all.filter(each => balance.is_uneven(year, each)).map(each => uneven(year, each))
+}
+
+fn overfull(year: Year, letter: Letter) -> Concern {
+  claim result.kind == :overfull and result.class == letter
+  claim result.text.starts_with("{letter} has {class_size(year, letter)}")
+
+  text = "{letter} has {class_size(year, letter)}, and the limit is {limit_of(year)}."
+  Concern { kind: :overfull, text, class: letter }
+}
+
+fn limit_of(year: Year) -> Limit {
+  year.limit else panic("no class is overfull without a limit")
 }
 
 fn together(year: Year, a: Id, b: Id) -> Concern {

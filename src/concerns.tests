@@ -1,4 +1,4 @@
-import ./samples { Sketch, after_leaving, id_of, moved, year_of }
+import ./samples { Sketch, SmallLimit, after_leaving, id_of, limited, moved, year_of }
 import ./year { Details }
 
 fn texts(year: Year) -> List<Text> { unresolved(year).map(concern => concern.text) }
@@ -19,6 +19,13 @@ test "a waiting child comes after those with no friend, whatever their own statu
     "Friend not here yet: Ann (A) asked for Bo (B), Di (A).",
     "Uneven classes: By size, A has 2, B has 2, C has 0.",
   ]
+}
+
+test "each overfull class is one concern, and kept places count" {
+  year = after_leaving(year_of("Ann:A Bo:A Cy:A:kept Di:B Ed:B Flo:B Gus:C Hal:C Ivy:C Jo"), "Flo")
+  expect texts(limited(year, 2))
+    == ["A has 3, and the limit is 2.", "C has 3, and the limit is 2.", "Jo has no class."]
+  expect texts(limited(year, each<Limit?>(3, none))) == ["Jo has no class."]
 }
 
 test "a settled year group has no concerns" {
@@ -47,8 +54,11 @@ test "a warning names only the harm that's new" {
 }
 
 // The claims leave out uneven classes, and allow a concern to be listed twice.
-test "there are as many concerns of each kind as a plain count finds" (sketch: Sketch) {
-  year = sketch.year()
+test "there are as many concerns of each kind as a plain count finds" (
+  sketch: Sketch,
+  limit: SmallLimit?,
+) {
+  year = limited(sketch.year(), limit)
   children = year.children.values()
   placed = children.filter(child => child.class is not none)
   together = year.separations.count(((a, b)) => {
@@ -76,7 +86,11 @@ test "there are as many concerns of each kind as a plain count finds" (sketch: S
     counts.any(one => counts.any(other => one > other + 1))
   })
 
+  overfull = "ABC".char_list().count(letter => {
+    limit is some(most) and placed.count(child => child.class == letter) > most
+  })
+
   found = unresolved(year)
   expect Kind.all.map(kind => found.count(concern => concern.kind == kind))
-    == [together, unplaced, alone, waiting, uneven]
+    == [overfull, together, unplaced, alone, waiting, uneven]
 }

@@ -205,6 +205,15 @@ test "an import adds everybody or nobody" with scenarios {
   })
 }
 
+test "an import may overfill a class, which is then a concern" with scenarios {
+  with_saved(json.encode(limited(year_of("Ann:A"), 1)), () => {
+    scenarios.write_file("new.csv", "Name,Class\nBo,A\n")
+    expect run_command("y4 --import new.csv").stdout == "Added 1 child.\n"
+    expect saved() == limited(year_of("Ann:A Bo:A"), 1)
+    press(open_table(), "v", "A has 2, and the limit is 1.")
+  })
+}
+
 test "a refusal says how to write each namesake, even one with no current class" with scenarios {
   with_saved(json.encode(year_of("")), () => {
     start = "Name,Current class,Apart\nMohammed Ali,3A,\nMohammed Ali,,\nOmar,,"

@@ -60,8 +60,8 @@ spec fn look_alike(a: Child, b: Child) -> Bool {
     and a.class == b.class
 }
 
-// However friendship choices, separations, support needs, notes, genders and who is fixed change,
-// the lists stay the same.
+// However friendship choices, separations, support needs, notes, genders, who is fixed and the
+// limit change, the lists stay the same.
 pub proof fn nothing_private_shows(a: Year, b: Year, today: time.Date) {
   require a.title == b.title, identical(a.classes, b.classes), a.children.size == b.children.size
   require every at in 0..a.children.size {

@@ -1,4 +1,4 @@
-import ./samples { Sketch, after_leaving, year_of }
+import ./samples { Sketch, after_leaving, limited, year_of }
 import ./year { Details }
 
 fn printed(year: Year) -> Text { document(year, time.date(Moment.epoch())).text() }
@@ -27,6 +27,11 @@ test "choices, support needs, notes and kept places leave no trace" {
 test "genders and who is fixed leave no trace" {
   expect printed(year_of("Ann:A:girl:fixed Bea:A:girl Cal:B:boy:fixed Dan:B:boy"))
     == printed(year_of("Ann:A Bea:A Cal:B Dan:B"))
+}
+
+test "the limit leaves no trace, even on an overfull class" {
+  year = year_of("Ann:A Bo:A Cy:B Di:B Ed:A")
+  expect printed(limited(year, 2)) == printed(year)
 }
 
 test "a name can't add markup" { expect names_by_page(year_of("<b&:A"))[0] == ["&lt;b&amp;"] }

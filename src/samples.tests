@@ -86,6 +86,9 @@ pub fn full_year() -> Year {
 // A few children who often name each other, for tests that generate year groups.
 pub type Seat = Int where 0 <= it < 9
 
+// A limit that so few children can reach.
+pub type SmallLimit = Int where 1 <= it <= 5
+
 pub data Sketch {
   children: [(Slot, Support, Seat); 9],
   requests: List<(Seat, Seat)>,

@@ -1,4 +1,4 @@
-import ./samples { Sketch, two_classes, year_of }
+import ./samples { Sketch, SmallLimit, limited, two_classes, year_of }
 import ./year { Details }
 
 fn printed(year: Year) -> Text { document(year, time.date(Moment.epoch())).text() }
@@ -28,13 +28,19 @@ test "uneven girls and boys are two concerns, and the totals have both" {
   expect sheet.contains("<th>Girls<th>Boys</tr>\n<tr><td>A <td>2<td>0<td>0<td>0<td>2<td>0</tr>")
 }
 
+test "an overfull class is on the sheet, with its size and the limit" {
+  sheet = printed(limited(two_classes("Ann:A Bo:A Cy:B Di:B Ed:A"), 2))
+  expect sheet.contains("1 unresolved concern,")
+  expect sheet.contains("<h2>Overfull classes</h2>\n<ul><li>A has 3, and the limit is 2.</li>")
+}
+
 test "a settled year group's sheet says so" {
   sheet = printed(year_of("Ann:A Bo:A Cy:B Di:C Ann>Bo"))
   expect sheet.contains("0 unresolved concerns") and not sheet.contains("<h2>")
 }
 
-test "each concern is printed once, under its own heading" (sketch: Sketch) {
-  year = sketch.year()
+test "each concern is printed once, under its own heading" (sketch: Sketch, limit: SmallLimit?) {
+  year = limited(sketch.year(), limit)
   sections = printed(year).split_text("<h2>").list()
   all = concerns.unresolved(year)
   for kind in Kind.all {
