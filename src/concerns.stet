@@ -1,6 +1,6 @@
 // What's still unresolved, and what a change has just made worse, in words for staff.
 import ./balance { Measure }
-import ./crowding { class_size, is_overfull, overfull_classes }
+import ./crowding { class_size, further_over, is_further_over, is_overfull, overfull_classes }
 import ./friendships {
   awaits_friend, broken_separations, has_lost_last_friend, is_friendless, is_left_waiting,
   is_waiting, lacks_friend, left_waiting, left_without_friend, share_a_class,
@@ -81,11 +81,13 @@ pub fn unresolved(year: Year) -> List<Concern> {
 
 fn overfull(year: Year, letter: Letter) -> Concern {
   claim result.kind == :overfull and result.class == letter
-  claim result.text.starts_with("{letter} has {class_size(year, letter)}")
+  claim result.text.starts_with(headcount(year, letter))
 
-  text = "{letter} has {class_size(year, letter)}, and the limit is {limit_of(year)}."
+  text = "{headcount(year, letter)}, and the limit is {limit_of(year)}."
   Concern { kind: :overfull, text, class: letter }
 }
+
+fn headcount(year: Year, letter: Letter) -> Text { "{letter} has {class_size(year, letter)}" }
 
 fn limit_of(year: Year) -> Limit {
   year.limit else panic("no class is overfull without a limit")
@@ -124,6 +126,14 @@ fn uneven(year: Year, measure: Measure) -> Concern {
 
 // Returns a sentence for each kind of harm that a change has done.
 pub fn warnings(before: Year, after: Year) -> List<Text> {
+  claim every letter: Letter {
+    if is_further_over(before, after, letter) {
+      any sentence in result {
+        sentence.starts_with("Now overfull") and sentence.contains(headcount(after, letter))
+      }
+    }
+  }
+
   claim every id: Id {
     if has_lost_last_friend(before, after, id) {
       any sentence in result {
@@ -150,9 +160,13 @@ pub fn warnings(before: Year, after: Year) -> List<Text> {
     }
   }
 
+  var sentences = List<Text>()
+  overfilled = further_over(before, after)
+  if not overfilled.is_empty() { sentences.push(overfull_warning(after, overfilled)) }
+
   known = broken_separations(before)
   joined = broken_separations(after).filter(pair => not known.has(pair))
-  var sentences = joined.map(((a, b)) => joined_warning(after, a, b))
+  sentences += joined.map(((a, b)) => joined_warning(after, a, b))
 
   alone = left_without_friend(before, after)
   if not alone.is_empty() { sentences.push(alone_warning(after, alone)) }
@@ -170,6 +184,14 @@ pub fn warnings(before: Year, after: Year) -> List<Text> {
   }
 
   sentences
+}
+
+fn overfull_warning(year: Year, letters: [Letter]) -> Text {
+  claim result.starts_with("Now overfull")
+  claim every letter in letters { result.contains(headcount(year, letter)) }
+
+  sizes = letters.map(letter => headcount(year, letter)).join(", ")
+  "Now overfull: {sizes}. The limit is {limit_of(year)}."
 }
 
 fn joined_warning(year: Year, a: Id, b: Id) -> Text {

@@ -12,6 +12,16 @@ pub spec fn is_overfull(year: Year, letter: Letter) -> Bool {
   year.classes.has(letter) and year.limit is some(limit) and size_of(year, letter) > limit
 }
 
+// The class is overfull, and either it wasn't before, or it was by less.
+pub spec fn is_further_over(before: Year, after: Year, letter: Letter) -> Bool {
+  after.classes.has(letter)
+    and after.limit is some(limit)
+    and size_of(after, letter) > limit
+    and (if before.limit is some(was) {
+      size_of(after, letter) - limit > size_of(before, letter) - was
+    })
+}
+
 pub fn class_size(year: Year, letter: Letter) -> Size {
   claim result == size_of(year, letter)
 
@@ -21,6 +31,16 @@ pub fn class_size(year: Year, letter: Letter) -> Size {
 pub fn overfull_classes(year: Year) -> List<Letter> {
   claim every letter: Letter { result.has(letter) == is_overfull(year, letter) }
 
-  limit = year.limit else return []
-  year.letters().filter(letter => class_size(year, letter) > limit)
+  year.letters().filter(letter => places_over(year, letter) > 0)
+}
+
+pub fn further_over(before: Year, after: Year) -> List<Letter> {
+  claim every letter: Letter { result.has(letter) == is_further_over(before, after, letter) }
+
+  after.letters().filter(letter => places_over(after, letter) > places_over(before, letter))
+}
+
+fn places_over(year: Year, letter: Letter) -> Size {
+  limit = year.limit else return 0
+  max(class_size(year, letter) - limit, 0)
 }

@@ -1,14 +1,20 @@
 // Those whom a warning has named, for as long as the harm lasts. Classes are typed straight down
 // the column, so the warning itself can be replaced before it's read, or even drawn.
+import ./crowding { further_over, is_further_over, is_overfull, overfull_classes }
 import ./friendships {
   awaits_friend, broken_separations, has_lost_last_friend, is_friendless, is_left_waiting,
   is_waiting, lacks_friend, left_waiting, left_without_friend, share_a_class,
 }
 import ./names { label }
-import ./year { Id, Year }
+import ./year { Id, Letter, Year }
 
-// The latest come first, since there may not be room to name them all.
-pub data Flags { alone: List<Id> = [], waiting: List<Id> = [], joined: List<(Id, Id)> = [] }
+// The latest children come first, since there may not be room to name them all.
+pub data Flags {
+  alone: List<Id> = [],
+  waiting: List<Id> = [],
+  joined: List<(Id, Id)> = [],
+  overfull: List<Letter> = [],
+}
 
 spec fn is_in_breach(year: Year, pair: (Id, Id)) -> Bool {
   year.separations.has(pair) and share_a_class(year, pair.0, pair.1)
@@ -33,12 +39,19 @@ pub spec fn Flags.follow(self, earlier: Flags, before: Year, after: Year) -> Boo
         @joined.has(pair)
       }
     })
+    and (every letter: Letter {
+      if is_overfull(after, letter)
+          and (earlier.overfull.has(letter) or is_further_over(before, after, letter)) {
+        @overfull.has(letter)
+      }
+    })
 }
 
 pub spec fn Flags.are_true_of(self, year: Year) -> Bool {
   (every id in @alone { is_friendless(year, id) })
     and (every id in @waiting { is_waiting(year, id) })
     and (every pair in @joined { is_in_breach(year, pair) })
+    and (every letter in @overfull { is_overfull(year, letter) })
 }
 
 pub fn Flags.update(edit self, before: Year, after: Year) {
@@ -52,6 +65,9 @@ pub fn Flags.update(edit self, before: Year, after: Year) {
   broken = broken_separations(after)
   newly_joined = broken.filter(pair => not was_broken.has(pair))
   @joined = newly_joined + @joined.filter(pair => broken.has(pair))
+
+  overfilled = further_over(before, after)
+  @overfull = overfull_classes(after).filter(each => overfilled.has(each) or @overfull.has(each))
 }
 
 // Returns a line for each kind of harm that's flagged. Its count comes before the names.
@@ -70,6 +86,11 @@ pub fn Flags.lines(self, year: Year) -> List<Text> {
     lines.push(
       "{@waiting.size} waiting for a friend to arrive (w clears): {names.labels(year, @waiting)}"
     )
+  }
+
+  if not @overfull.is_empty() {
+    letters = @overfull.map(letter => "{letter}").join(", ")
+    lines.push("{@overfull.size} overfull (w clears): {letters}")
   }
 
   lines

@@ -1,8 +1,9 @@
 // These tests run the real main on a simulated machine, where they can kill it or fill its disk.
 import extra/tui
 import server/scenarios { HostProcess, becomes_true, read_file, run_command, start_command }
+import ./driver { limit_keys }
 import ./main
-import ./samples { Sketch, limited, moved, year_of }
+import ./samples { Sketch, limited, moved, two_classes, year_of }
 import ./year { Details, Limit }
 
 fn with_saved(contents: Str, scene: fn()) {
@@ -103,6 +104,22 @@ test "a child is still fixed after quitting and opening again" with scenarios {
     table.type_text("!q")
     expect table.wait_for_exit(5s) == 0
     press(open_table(), "b", "Ann is fixed in A. Press ! to free them.")
+  })
+}
+
+test "the limit is still there after quitting and opening again" with scenarios {
+  with_saved(json.encode(two_classes("Ann:A Bo:A Kim:A:kept Cy:B Di:B")), () => {
+    warning = "Now overfull: A has 3. The limit is 2."
+    first = open_table()
+    press(first, limit_keys("2"), warning)
+    first.type_text("q")
+    expect first.wait_for_exit(5s) == 0
+
+    second = open_table()
+    press(second, "v", "A has 3, and the limit is 2.")
+    press(second, "\r{limit_keys("")}", "0 concerns")
+    press(second, "u", "Undone: The classes are updated. {warning}")
+    expect saved()?.limit == 2
   })
 }
 

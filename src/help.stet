@@ -49,6 +49,10 @@ const explanations = [
   ("clash", "They're with a child whom they must be separated from."),
   ("fixed, !", "Nothing moves them. Leaving, or removing the class, frees them."),
   ("Friends", "How many of those they asked for are in their class."),
+  (
+    "Overfull",
+    "The class's size, kept places included, is above the largest class that m sets. You can overfill one, and are warned.",
+  ),
   ("Size, Kept", "The class's places, and how many of them are kept."),
   ("Lang, High", "How many need language support, and how many need a lot."),
   ("Girl, Boy", "How many are girls and boys. Enter sets a child's gender."),

@@ -190,7 +190,9 @@ test "the help scrolls to its end on the smallest screen" {
   var screen = Driver.new(year_of("Ann"))
   screen.press("?")
   expect screen.shows("! Fix the child in their class, or free them.")
+  expect screen.shows("m Set the title and largest class")
   screen.press(down.repeat(10))
+  expect screen.shows("Overfull The class's size")
   expect screen.shows("Alone How many have none") and screen.shows("Esc close")
 }
 
