@@ -22,6 +22,11 @@ pub spec fn is_further_over(before: Year, after: Year, letter: Letter) -> Bool {
     })
 }
 
+// What drafts and suggestions promise.
+pub spec fn overfills_no_class(before: Year, after: Year) -> Bool {
+  every letter, _ in after.classes { not is_further_over(before, after, letter) }
+}
+
 pub fn class_size(year: Year, letter: Letter) -> Size {
   claim result == size_of(year, letter)
 
@@ -38,6 +43,12 @@ pub fn further_over(before: Year, after: Year) -> List<Letter> {
   claim every letter: Letter { result.has(letter) == is_further_over(before, after, letter) }
 
   after.letters().filter(letter => places_over(after, letter) > places_over(before, letter))
+}
+
+pub fn keeps_to_limit(before: Year, after: Year) -> Bool {
+  claim result == overfills_no_class(before, after)
+
+  further_over(before, after).is_empty()
 }
 
 fn places_over(year: Year, letter: Letter) -> Size {

@@ -2,6 +2,7 @@
 import extra/term_ui as ui
 import ./app { App }
 import ./balance { Measure }
+import ./crowding { keeps_to_limit, overfills_no_class }
 import ./friendships { does_no_harm, is_harmless }
 import ./messages
 import ./names { label, label_with_class }
@@ -66,9 +67,13 @@ pub fn show(edit app: App, edit list: SwapList) -> Bool {
 fn make(edit app: App, swap: Swap) {
   claim app.year.value == swapped((old app).year, swap)
   claim is_harmless((old app).year, app.year)
+  claim overfills_no_class((old app).year, app.year)
 
   after = swapped(app.year, swap)
-  if not does_no_harm(app.year, after) { panic("the offers are made again after each change") }
+  if not does_no_harm(app.year, after) or not keeps_to_limit(app.year, after) {
+    panic("the offers are made again after each change")
+  }
+
   app.change(after, outcome(app.year, swap))
 }
 

@@ -1,7 +1,7 @@
 import ./concerns { Concern }
 import ./driver { Driver, down }
 import ./friendships { does_no_harm }
-import ./samples { Sketch, two_classes, year_of }
+import ./samples { Sketch, limited, two_classes, year_of }
 
 test "an offer says what it improves, and Enter makes it" {
   var screen =
@@ -138,4 +138,21 @@ test "no offer moves a fixed child, even to separate a pair" {
   expect offers_for("Ann:A:girl:fixed Bea:A:girl Cal:B:boy:fixed Dan:B:boy")
     == ["Swap Bea (A) with Dan (B)"]
   expect offers_for("Ann:A:fixed Bo:A Cy:A Di:A Ann>Bo Cy>Di").is_empty()
+}
+
+test "no offer moves a child into a class that has no room" {
+  year = two_classes("Ann:A Bo:A Cy:A Di:A Ed:B Flo:B")
+  offers = ["Ann", "Bo", "Cy", "Di"].map(name => "Move {name} (A) to B")
+  expect Driver.new(year).offers() == offers and Driver.new(limited(year, 3)).offers() == offers
+  expect Driver.new(limited(year, 2)).offers().is_empty()
+  expect Driver.new(limited(two_classes("Ann:A Bo:A Cy:A Ed:B:kept"), 1)).offers().is_empty()
+}
+
+test "an exchange is offered between classes that are full, or overfull" {
+  year = two_classes("Ann:A:girl Bea:A:girl Cal:B:boy Dan:B:boy")
+  var screen = Driver.new(limited(year, 2))
+  expect screen.offers() == ["Swap Ann (A) with Cal (B)", "Swap Bea (A) with Dan (B)"]
+  expect Driver.new(limited(year, 1)).offers() == screen.offers()
+  screen.press("s{each("", down)}\r")
+  expect screen.screen.app.concerns.is_empty()
 }

@@ -1,6 +1,7 @@
 // Suggests swaps that improve the balance. A quick search proposes them, and each one has to pass a
 // proved check of the whole year group before it's offered.
 import ./balance { Measure, counts_toward }
+import ./crowding { keeps_to_limit, overfills_no_class, size_of }
 import ./friendships { are_together, does_no_harm, is_harmless }
 import ./year { Child, Id, Letter, Year, asks_for, must_be_apart, same_requests }
 
@@ -62,6 +63,7 @@ pub fn swapped(year: Year, swap: Swap) -> Year {
 
   claim result.separations == year.separations and same_requests(year, result)
   claim result.title == year.title and identical(result.classes, year.classes)
+  claim result.limit == year.limit
 
   var after = year
   after.place(swap.child, swap.to) catch _ { panic("a swap is possible in this year group") }
@@ -75,6 +77,7 @@ pub fn swapped(year: Year, swap: Swap) -> Year {
 // Returns the best swaps, with no child in more than one. Each is meant to be made by itself.
 pub fn suggest(year: Year, at_most: Size) -> List<Suggestion> {
   claim every suggestion in result { is_harmless(year, swapped(year, suggestion.swap)) }
+  claim every suggestion in result { overfills_no_class(year, swapped(year, suggestion.swap)) }
   claim every suggestion in result { is_possible(year, suggestion.swap) }
 
   var chosen = List<Suggestion>(), involved = Set<Id>()
@@ -82,7 +85,8 @@ pub fn suggest(year: Year, at_most: Size) -> List<Suggestion> {
     if chosen.size >= at_most { break }
     movers = suggestion.swap.movers()
     if movers.any(id => involved.has(id)) { continue }
-    if not does_no_harm(year, swapped(year, suggestion.swap)) { continue }
+    after = swapped(year, suggestion.swap)
+    if not does_no_harm(year, after) or not keeps_to_limit(year, after) { continue }
     involved.extend(movers)
     chosen.push(suggestion)
   }
@@ -104,6 +108,14 @@ pub proof fn no_suggestion_harms(year: Year, at_most: Size, at: Size, a: Id, b: 
 pub proof fn no_suggestion_moves_a_fixed_child(year: Year, at_most: Size, at: Size, id: Id) {
   require at < suggest(year, at_most).size, year.children.has(id), year.children[id].is_fixed
   claim swapped(year, suggest(year, at_most)[at].swap).class_of(id) == year.class_of(id)
+}
+
+// A class that a suggestion makes larger is within the limit afterward.
+pub proof fn no_suggestion_overfills(year: Year, at_most: Size, at: Size, letter: Letter) {
+  require at < suggest(year, at_most).size, year.classes.has(letter)
+
+  spec size = size_of(swapped(year, suggest(year, at_most)[at].swap), letter)
+  claim if year.limit is some(limit) and size > size_of(year, letter) { size <= limit }
 }
 
 // Even if no expected family ever comes, a suggestion has left nobody without a friend.
@@ -173,6 +185,7 @@ fn Index.new(year: Year) -> Index {
 
 // Returns none if the swap makes anything worse, or nothing better.
 fn Index.benefit(self, year: Year, swap: Swap) -> Benefit? {
+  if swap.partner is none and not @has_room(year, swap.to) { return none }
   benefit = Benefit {
     gap_closed: try @gap_closed(year, swap),
     pairs_separated: try @pairs_separated(year, swap),
@@ -180,6 +193,11 @@ fn Index.benefit(self, year: Year, swap: Swap) -> Benefit? {
   }
 
   if benefit == Benefit {} { none } else { benefit }
+}
+
+fn Index.has_room(self, year: Year, letter: Letter) -> Bool {
+  limit = year.limit else return true
+  @counts[(letter, :places)] < limit
 }
 
 // Returns none if the two classes end up further apart on any measure.

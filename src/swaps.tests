@@ -1,4 +1,4 @@
-import ./samples { Sketch, year_of }
+import ./samples { Sketch, SmallLimit, limited, year_of }
 
 fn offered(words: Str) -> List<Text> {
   year = year_of(words)
@@ -80,6 +80,11 @@ fn model_improves(before: Year, after: Year) -> Bool {
   now != was and every at in 0..was.size { now[at] <= was[at] }
 }
 
+fn model_has_room(year: Year, letter: Letter) -> Bool {
+  limit = year.limit else return true
+  year.children.values().count(child => child.class == letter) < limit
+}
+
 fn model_swaps(year: Year) -> Set<Swap> {
   var all = List<Swap>()
   for child, first in year.children {
@@ -95,12 +100,13 @@ fn model_swaps(year: Year) -> Set<Swap> {
   Set.of(all.filter(swap => {
     swap.movers().all(id => year.children[id].details.status == :enrolled)
       and not swap.movers().any(id => year.children[id].is_fixed)
+      and (swap.partner is not none or model_has_room(year, swap.to))
       and model_improves(year, swapped(year, swap))
   }))
 }
 
-test "the search finds just the swaps that a slow model does" (sketch: Sketch) {
-  year = each(sketch.year(), sketch.year_with_promises())
+test "the search finds just the swaps that a slow model does" (sketch: Sketch, limit: SmallLimit) {
+  year = limited(each(sketch.year(), sketch.year_with_promises()), each<SmallLimit?>(none, limit))
   expected = model_swaps(year)
   expect Set.of(candidates(year).map(each => each.swap)) == expected
   expect suggest(year, 9).is_empty() == expected.is_empty()
