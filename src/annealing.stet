@@ -86,8 +86,8 @@ fn Search.run_stage(edit self, weights: Weights, edit best: Seating) {
 
 fn Search.is_worth_keeping(edit self, before: Score, weights: Weights) -> Bool {
   after = @seating.score
-  was = (before.harms, before.unplaced, before.together)
-  now = (after.harms, after.unplaced, after.together)
+  was = (before.harms, before.overfilled, before.over_limit, before.unplaced, before.together)
+  now = (after.harms, after.overfilled, after.over_limit, after.unplaced, after.together)
   if now != was { return now < was }
   @rng.float() < (weights.cost(before) - weights.cost(after)).exp()
 }

@@ -1,6 +1,7 @@
 // The dialog that offers drafts. Making one takes seconds, so it leaves that to src/drafter.stet.
 import extra/term_ui as ui
 import ./app { App }
+import ./crowding { overfills_no_class }
 import ./draft_preview { Line }
 import ./drafts { Kind, Moves, are_allowed, drafted, is_within_limits }
 import ./friendships { is_harmless }
@@ -79,6 +80,7 @@ fn take_draft(edit app: App, preview: Preview) {
   claim app.year.value == drafted((old app).year, preview.moves)
   claim are_allowed((old app).year, preview.kind, preview.moves)
   claim is_harmless((old app).year, app.year)
+  claim overfills_no_class((old app).year, app.year)
 
   if app.year != preview.before or not is_within_limits(app.year, preview.kind, preview.moves) {
     panic("nothing changes while a draft is shown")

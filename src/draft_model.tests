@@ -56,9 +56,19 @@ fn unevenness(year: Year) -> Int {
   total
 }
 
+fn places_over(year: Year, letter: Letter) -> Int {
+  size = year.children.values().count(child => child.class == letter)
+  if year.limit is some(limit) and size > limit { size - limit } else { 0 }
+}
+
+pub fn overfills(before: Year, after: Year) -> Bool {
+  before.letters().any(letter => places_over(after, letter) > places_over(before, letter))
+}
+
 // Of two drafts, the better has the lower list.
 pub fn rank(before: Year, after: Year) -> List<Int> {
   [
+    after.letters().sum(letter => places_over(after, letter)),
     unplaced(after).size,
     after.separations.count(((a, b)) => is_together(after, a, b)),
     unevenness(after),
@@ -88,18 +98,24 @@ pub fn may_move(before: Year, id: Id, is_redraft: Bool) -> Bool {
 }
 
 // Returns each year group that's one move or one exchange from `after`, within a draft's limits.
+// A child may also take the place of another, who is left unplaced.
 pub fn neighbors(before: Year, after: Year, is_redraft: Bool) -> List<Year> {
   free = before.children.keys().filter(id => may_move(before, id, is_redraft))
   var all = List<Year>()
   for at, id in free {
     for letter in before.letters() { all.push(placed(after, id, letter)) }
+    all.push(placed(after, id, none))
+    for other in free {
+      all.push(placed(placed(after, other, none), id, after.children[other].class))
+    }
+
     for other in free[..at] {
       half = placed(after, id, after.children[other].class)
       all.push(placed(half, other, after.children[id].class))
     }
   }
 
-  all.filter(year => not does_harm(before, year))
+  all.filter(year => not does_harm(before, year) and not overfills(before, year))
 }
 
 fn placed(take year: Year, id: Id, class: Letter?) -> Year {

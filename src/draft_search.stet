@@ -36,17 +36,22 @@ fn settle(edit seating: Seating, movers: [Size]) {
     start = seating.score
     for child in movers {
       for class in 0..seating.letters.size { try_move(edit seating, child, class) }
+      if seating.score.over_limit > 0 { try_move(edit seating, child, none) }
     }
 
     for at, child in movers {
       for partner in movers[..at] { try_exchange(edit seating, child, partner) }
     }
 
+    for newcomer in movers.filter(child => seating.pupils[child].home is none) {
+      for child in movers { try_displacing(edit seating, child, newcomer) }
+    }
+
     if seating.score == start { return }
   }
 }
 
-fn try_move(edit seating: Seating, child: Size, to: Size) {
+fn try_move(edit seating: Seating, child: Size, to: Size?) {
   before = seating.score
   from = seating.classes[child]
   seating.move(child, to)
@@ -57,6 +62,19 @@ fn try_exchange(edit seating: Seating, child: Size, partner: Size) {
   before = seating.score
   exchange(edit seating, child, partner)
   if seating.score >= before { exchange(edit seating, child, partner) }
+}
+
+// Gives the place that was found for a newcomer to a child who may be in an overfull class.
+fn try_displacing(edit seating: Seating, child: Size, newcomer: Size) {
+  before = seating.score
+  (from, to) = (seating.classes[child], seating.classes[newcomer])
+  if before.over_limit == 0 or to is none { return }
+  seating.move(newcomer, none)
+  seating.move(child, to)
+  if seating.score >= before {
+    seating.move(child, from)
+    seating.move(newcomer, to)
+  }
 }
 
 fn exchange(edit seating: Seating, child: Size, partner: Size) {

@@ -1,5 +1,6 @@
 // Drafts the classes. A search proposes the moves, and they have to pass a proved check of the
 // whole year group before they're shown.
+import ./crowding { keeps_to_limit, overfills_no_class, size_of }
 import ./draft_search
 import ./friendships { does_no_harm, is_harmless }
 import ./year { Child, Id, Letter, Year, asks_for, must_be_apart, same_requests }
@@ -30,6 +31,7 @@ pub spec fn are_allowed(year: Year, kind: Kind, moves: Moves) -> Bool {
 // Returns no moves if it finds nothing better than the classes as they stand.
 pub fn draft(year: Year, kind: Kind) -> Moves {
   claim are_allowed(year, kind, result) and is_harmless(year, drafted(year, result))
+  claim overfills_no_class(year, drafted(year, result))
 
   free = year.children.keys().filter(id => kind.may_move(year.child(id)))
   moves = draft_search.best_moves(year, Set.of(free))
@@ -72,6 +74,15 @@ pub proof fn no_draft_harms(year: Year, kind: Kind, a: Id, b: Id) {
   }
 }
 
+// A class that a draft makes larger is within the limit afterward.
+pub proof fn no_draft_overfills(year: Year, kind: Kind, letter: Letter) {
+  require year.classes.has(letter)
+  claim if drafted(year, draft(year, kind)) returns after {
+    size = size_of(after, letter)
+    if year.limit is some(limit) and size > size_of(year, letter) { size <= limit }
+  }
+}
+
 fn Kind.may_move(self, child: Child) -> Bool {
   claim result == is_free_to_move(child, self)
 
@@ -79,11 +90,18 @@ fn Kind.may_move(self, child: Child) -> Bool {
 }
 
 pub fn is_within_limits(year: Year, kind: Kind, moves: Moves) -> Bool {
-  claim result == (are_allowed(year, kind, moves) and is_harmless(year, drafted(year, moves)))
+  claim result
+    == (are_allowed(year, kind, moves)
+      and is_harmless(year, drafted(year, moves))
+      and overfills_no_class(year, drafted(year, moves)))
 
-  moves.all((id, to) => {
+  is_allowed = moves.all((id, to) => {
     year.children.get(id) is some(child) and kind.may_move(child) and child.class != to
-  }) and does_no_harm(year, drafted(year, moves))
+  })
+
+  if not is_allowed { return false }
+  after = drafted(year, moves)
+  does_no_harm(year, after) and keeps_to_limit(year, after)
 }
 
 // Returns the year group as it would be after the moves.
@@ -99,6 +117,7 @@ pub fn drafted(year: Year, moves: Moves) -> Year {
 
   claim result.separations == year.separations and same_requests(year, result)
   claim result.title == year.title and identical(result.classes, year.classes)
+  claim result.limit == year.limit
 
   var after = year
   for id, to in moves {

@@ -1,6 +1,8 @@
 import ./concerns
-import ./draft_model { does_harm, may_move, neighbors, rank }
-import ./samples { Sketch, after_leaving, full_year, moved, two_classes, year_of }
+import ./draft_model { does_harm, may_move, neighbors, overfills, rank }
+import ./samples {
+  Sketch, SmallLimit, after_leaving, full_year, limited, moved, two_classes, year_of,
+}
 
 fn described(year: Year, kind: Kind) -> Text {
   draft(year, kind).map((id, to) => "{year.child(id).details.name} to {to}").join(", ")
@@ -53,7 +55,7 @@ test "a whole ring of friends can move together" {
   })
 
   year = two_classes(rings.join(" "))
-  expect rank(year, drafted(year, draft(year, :redraft))) == [0, 0, 0, 0, 0, 12]
+  expect rank(year, drafted(year, draft(year, :redraft))) == [0, 0, 0, 0, 0, 0, 12]
 }
 
 test "150 unplaced children are drafted with no concerns, the same way each time" {
@@ -81,9 +83,9 @@ test "the order in which things were entered doesn't change a draft" (sketch: Sk
   expect draft(other.year(), kind) == draft(sketch.year(), kind)
 }
 
-test "a redraft is never worse than placing the unplaced" (sketch: Sketch) {
+test "a redraft is never worse than placing the unplaced" (sketch: Sketch, limit: SmallLimit) {
   set_time_limit(120s)
-  year = sketch.year_with_promises()
+  year = limited(sketch.year_with_promises(), each<SmallLimit?>(none, limit))
   ranks = Kind.all.map(kind => rank(year, drafted(year, draft(year, kind))))
   expect ranks[1] <= ranks[0]
 }
@@ -94,6 +96,41 @@ test "there's nothing to draft with no children, or no classes" {
   expect described(year, each(Kind.all)) == "Ann to B, Bo to B"
   year.remove_class('B')
   expect described(each(year, year_of("")), each(Kind.all)) == ""
+}
+
+test "a child for whom there's no room stays unplaced" {
+  year = two_classes("Ann:A Bo:A Cy:B Di Ed Di>Cy Ed>Ann")
+  kind = each(Kind.all)
+  expect described(limited(year, 2), kind) == "Di to B"
+  expect described(year, kind) == "Di to B, Ed to A"
+}
+
+test "a redraft brings an overfull class down, even if that leaves a child unplaced" {
+  year = limited(two_classes("Ann:A Bo:A Cy:A Di:B Ed Cy>Di"), 2)
+  expect described(year, :redraft) == "Cy to B"
+  expect described(year, :place_unplaced) == "Ed to B"
+}
+
+test "a class stays overfull if bringing it down would break a promise" {
+  words = each(
+    "Ann:A Bo:A Cy:A Di:B Ed:B",
+    "Ann:A:fixed Bo:A:kept Cy:A Di:B:fixed Cy!Di",
+    "Ann:A Bo:A Cy:A Di:B:kept Ann>Bo Bo>Cy",
+  )
+
+  expect described(limited(two_classes(words), 2), :redraft) == ""
+}
+
+test "a limit that no class can reach doesn't change a draft" (sketch: Sketch, kind: Kind) {
+  set_time_limit(120s)
+  expect draft(limited(sketch.year(), 999), kind) == draft(sketch.year(), kind)
+}
+
+test "the check refuses to overfill a class, or to make an overfull one larger" {
+  year = limited(year_of("Ann:A Bo:A Cy:B:kept Di"), 1)
+  for to in "ABC".chars {
+    expect is_within_limits(year, :redraft, Map.of_pairs([(Id(4), Letter(to))])) == (to == 'C')
+  }
 }
 
 test "the check refuses moves that break any of a draft's limits" {
@@ -111,12 +148,14 @@ test "a draft keeps to its limits, is better than nothing, and no move or exchan
   sketch: Sketch,
   kind: Kind,
   is_close_knit: Bool,
+  limit: SmallLimit,
 ) {
   set_time_limit(120s)
-  before = if is_close_knit { sketch.close_knit_year() } else { sketch.year_with_promises() }
+  year = if is_close_knit { sketch.close_knit_year() } else { sketch.year_with_promises() }
+  before = limited(year, each<SmallLimit?>(none, limit))
   moves = draft(before, kind)
   after = drafted(before, moves)
-  expect not does_harm(before, after)
+  expect not does_harm(before, after) and not overfills(before, after)
   expect moves.all((id, _) => may_move(before, id, kind == :redraft))
   expect moves.is_empty() or rank(before, after) < rank(before, before)
   for other in neighbors(before, after, kind == :redraft) {

@@ -14,6 +14,9 @@ const effort_per_move = 10
 pub data Score {
   // What a draft must never do: join a pair, take away a last friend or unplace a child.
   harms: Int = 0,
+  // Nor may it have a place over the limit that the class didn't have before.
+  overfilled: Int = 0,
+  over_limit: Int = 0,
   unplaced: Int = 0,
   together: Int = 0,
   unevenness: Int = 0,
@@ -54,15 +57,21 @@ pub type Seating {
   // How much work the moves have taken so far, which unlike a clock is the same on every run.
   pub readonly effort: Int = 0,
   spreads: List<Spread>,
+  limit: Size,
+  // The size that each class may reach, which is above the limit only if the class already was.
+  ceilings: List<Size>,
 }
 
 pub fn Seating.new(year: Year) -> Seating {
   letters = year.letters()
   pupils = pupils_of(year, letters)
+  limit = year.limit else pupils.size
   var seating = Seating {
     letters,
     classes: List.filled(pupils.size, none),
     spreads: Measure.all.map(_ => Spread.new(letters.size, pupils.size)),
+    limit,
+    ceilings: letters.map(letter => max(limit, balance.count(year, letter, :places))),
     pupils,
   }
 
@@ -105,6 +114,8 @@ fn pupils_of(year: Year, letters: [Letter]) -> List<Pupil> {
   pupils
 }
 
+fn Seating.size_of(self, class: Size) -> Size { @spreads[Int(Measure.places)].counts[class] }
+
 // Any move is allowed, since the score counts the harm that it does.
 pub fn Seating.move(edit self, child: Size, to: Size?) {
   from = @classes[child]
@@ -120,6 +131,10 @@ pub fn Seating.move(edit self, child: Size, to: Size?) {
 
 // Counts a child into a class if `sign` is 1, and out of it if that's -1.
 fn Seating.count_in(edit self, child: Size, class: Size, sign: Int) {
+  size_with_child = @size_of(class) + max(sign, 0)
+  if size_with_child > @limit { @score.over_limit += sign }
+  if size_with_child > @ceilings[class] { @score.overfilled += sign }
+
   for measure in @pupils[child].measures {
     edit spread = @spreads[Int(measure)]
     @score.unevenness += if sign > 0 { spread.add(class) } else { spread.remove(class) }

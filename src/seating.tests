@@ -1,5 +1,5 @@
 import ./draft_model
-import ./samples { Seat, Sketch, Slot, year_of }
+import ./samples { Seat, Sketch, Slot, SmallLimit, limited, year_of }
 
 test "unevenness is how far every two classes differ beyond one, in all five counts" {
   expect Seating.new(year_of("Ann:A Bo:B")).score == Score {}
@@ -17,8 +17,9 @@ test "all of the children can be in one class" {
 test "whoever moves, the score is what a slow model counts" (
   sketch: Sketch,
   moves: [(Seat, Slot); 8],
+  limit: SmallLimit,
 ) {
-  before = each(sketch.year(), sketch.close_knit_year())
+  before = limited(each(sketch.year(), sketch.close_knit_year()), each<SmallLimit?>(none, limit))
   var year = copy before, seating = Seating.new(before)
   for (seat, slot) in moves {
     id = seating.pupils[seat].id
@@ -26,8 +27,11 @@ test "whoever moves, the score is what a slow model counts" (
     year.place(id, slot.class)
     seating.move(seat, seating.letters.find_where(letter => letter == slot.class))
 
-    Score { harms, unplaced, together, unevenness, alone, waiting, moved } = seating.score
+    Score { harms, overfilled, over_limit, unplaced, together, unevenness, alone, waiting, moved } =
+      seating.score
     expect (harms > 0) == draft_model.does_harm(before, year)
-    expect [unplaced, together, unevenness, alone, waiting, moved] == draft_model.rank(before, year)
+    expect (overfilled > 0) == draft_model.overfills(before, year)
+    expect [over_limit, unplaced, together, unevenness, alone, waiting, moved]
+      == draft_model.rank(before, year)
   }
 }
