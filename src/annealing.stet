@@ -15,7 +15,7 @@ fn stage_effort(child_count: Size) -> Int { 8 * min(child_count, 700) * min(chil
 // Choosing a change takes some effort too, even if it moves nobody.
 const effort_per_try = 5
 
-// The most children that one change may move.
+// The most children that one change may move, apart from newcomers who give up their places.
 const longest_chain = 24
 
 // What one more of each count costs. Lower weights let more changes through.
@@ -29,6 +29,8 @@ type Search {
   seating: Seating,
   movers: [Size],
   is_mover: List<Bool>,
+  // The movers who had no class, and so may be left with none.
+  newcomers: List<Size>,
   // The seed is fixed, so the same year group always gives the same draft.
   rng: Rng = random.new(0),
   // Each child whom the change on trial has moved, and where from.
@@ -41,7 +43,8 @@ pub fn improve(edit seating: Seating, movers: [Size]) {
   var is_mover = List.filled(seating.pupils.size, false)
   for child in movers { is_mover[child] = true }
 
-  var search = Search { seating, movers, is_mover }
+  newcomers = movers.filter(child => seating.pupils[child].home is none)
+  var search = Search { seating, movers, is_mover, newcomers }
   for start in round_starts {
     for stage in 0..stages_per_round {
       if seating.score == Score {} { return }
@@ -76,7 +79,7 @@ fn Search.run_stage(edit self, weights: Weights, edit best: Seating) {
   while @seating.effort < limit {
     limit -= effort_per_try
     before = @seating.score
-    if not @make_change() or not @is_worth_keeping(before, weights) {
+    if not @make_change() or not @make_room(before) or not @is_worth_keeping(before, weights) {
       while @chain.pop() is some((child, from)) { @seating.move(child, from) }
     } else if @seating.score < best.score {
       for child in @movers { best.move(child, @seating.classes[child]) }
@@ -101,6 +104,35 @@ fn Search.make_change(edit self) -> Bool {
   if to == from { return false }
   partner = if @rng.below(4) > 0 { @any_mover_in(to) } else { none }
   @send(child, to) and (if partner is some(other) { @send(other, from) } else { true })
+}
+
+// Takes children out of each class that the change has overfilled. Returns false if it can't.
+fn Search.make_room(edit self, before: Score) -> Bool {
+  while @seating.score.overfilled > 0 {
+    class = @any_class_where(room => room < 0) else panic("the score counts an overfilled class")
+
+    // Bringing an overfull class down matters more than placing a newcomer.
+    is_bringing_down = @seating.score.over_limit - @seating.score.overfilled < before.over_limit
+    if is_bringing_down and @any_newcomer_in(class) is some(newcomer) {
+      @chain.push((newcomer, class))
+      @seating.move(newcomer, none)
+    } else {
+      child = @any_mover_in(class) else return false
+      to = @any_class_where(room => room > 0) else return false
+      if not @send(child, to) { return false }
+    }
+  }
+
+  true
+}
+
+fn Search.any_class_where(edit self, has: fn(Int) -> Bool) -> Size? {
+  classes = List.filled_by(@seating.letters.size, class => Size(class))
+  @rng.choice(classes.filter(class => has(@seating.room_in(class))))
+}
+
+fn Search.any_newcomer_in(edit self, class: Size) -> Size? {
+  @rng.choice(@newcomers.filter(child => @seating.classes[child] == class))
 }
 
 fn Search.any_mover(edit self) -> Size { @movers[@rng.below(@movers.size)] }
@@ -133,7 +165,7 @@ fn Search.class_to_try(edit self, child: Size) -> Size {
 fn Search.send(edit self, child: Size, to: Size?) -> Bool {
   from = @seating.classes[child]
   if from == to { return true }
-  if not @is_mover[child] or @chain.size == longest_chain { return false }
+  if not @is_mover[child] or @chain.size >= longest_chain { return false }
   @chain.push((child, from))
   @seating.move(child, to)
   @seating.score.harms == 0

@@ -48,13 +48,18 @@ test "a child moves together with their only friend, or not at all" {
   expect described(two_classes("{start} Bo>Cy"), :redraft) == ""
 }
 
-test "a whole ring of friends can move together" {
+// Twelve children in each, who all have just the next for a friend, and are all in A.
+fn two_rings() -> Text {
   rings = ["Kid", "Pal"].map(ring => {
     children = List.filled_by(12, n => "{ring}{n}:A")
     (children + List.filled_by(12, n => "{ring}{n}>{ring}{(n + 1) % 12}")).join(" ")
   })
 
-  year = two_classes(rings.join(" "))
+  rings.join(" ")
+}
+
+test "a whole ring of friends can move together" {
+  year = two_classes(two_rings())
   expect rank(year, drafted(year, draft(year, :redraft))) == [0, 0, 0, 0, 0, 0, 12]
 }
 
@@ -109,6 +114,19 @@ test "a redraft brings an overfull class down, even if that leaves a child unpla
   year = limited(two_classes("Ann:A Bo:A Cy:A Di:B Ed Cy>Di"), 2)
   expect described(year, :redraft) == "Cy to B"
   expect described(year, :place_unplaced) == "Ed to B"
+}
+
+test "friends who can only leave an overfull class together come before the unplaced" {
+  year = limited(two_classes("{two_rings()} {List.filled_by(12, n => "New{n}").join(" ")}"), 12)
+  expect rank(year, drafted(year, draft(year, :redraft))) == [0, 12, 0, 0, 0, 0, 12]
+}
+
+test "a redraft spreads four overfull classes over six, with no place to spare" {
+  set_time_limit(120s)
+  var year = limited(full_year(), 20)
+  for n in 0..120 { year = moved(year, "Child{n}", Char("ABCD"[n % 4])) }
+  left = concerns.unresolved(drafted(year, draft(year, :redraft)))
+  expect left.size == 30 and left.all(concern => concern.kind == :unplaced)
 }
 
 test "a class stays overfull if bringing it down would break a promise" {

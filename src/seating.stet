@@ -116,6 +116,9 @@ fn pupils_of(year: Year, letters: [Letter]) -> List<Pupil> {
 
 fn Seating.size_of(self, class: Size) -> Size { @spreads[Int(Measure.places)].counts[class] }
 
+// How many more the class may take. It's negative if the draft has overfilled it.
+pub fn Seating.room_in(self, class: Size) -> Int { @ceilings[class] - @size_of(class) }
+
 // Any move is allowed, since the score counts the harm that it does.
 pub fn Seating.move(edit self, child: Size, to: Size?) {
   from = @classes[child]
