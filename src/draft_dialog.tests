@@ -1,6 +1,7 @@
-import ./driver { Driver, down, escape }
+import ./balance
+import ./driver { Driver, down, escape, limit_keys }
 import ./names
-import ./samples { Sketch, after_leaving, full_year, two_classes }
+import ./samples { Sketch, after_leaving, full_year, limited, two_classes }
 
 test "t offers two drafts, and then says that it's working until Esc" {
   year = two_classes("Ann")
@@ -38,6 +39,53 @@ test "a draft names a child who would stay unplaced, but not one who has left" {
   screen.draft(:place_unplaced)
   expect screen.shows("Would stay unplaced: 1 Cy Would be placed or moved: 1 Di: unplaced → B")
   expect not screen.shows("Ed")
+}
+
+test "a draft names a child for whom there's no room" {
+  var screen = Driver.new(limited(two_classes("Ann:A Bo:A Cy:B Di Ed Di>Cy Ed>Ann"), 2))
+  screen.draft(each(Kind.all))
+  expect screen.shows("Would stay unplaced: 1 Ed Would be placed or moved: 1 Di: unplaced → B")
+}
+
+test "a preview counts the overfull classes, now and with the draft" {
+  var screen = Driver.new(limited(two_classes("Ann:A Bo:A Cy:A Di:B Ed Cy>Di"), 2))
+  screen.draft(:redraft)
+  expect screen.words().contains("Overfull classes 1 0")
+  expect screen.shows("Would stay unplaced: 1 Ed Would be placed or moved: 1 Cy: A → B")
+  screen.press(escape)
+  screen.draft(:place_unplaced)
+  expect screen.words().contains("Overfull classes 1 1")
+  screen.press("\r")
+  expect screen.year().class_of(5) == 'B' and not screen.screen.app.notice.is_warning
+  expect screen.screen.app.concerns[0].text == "A has 3, and the limit is 2."
+}
+
+fn class_sizes(year: Year) -> List<Size> {
+  year.letters().map(letter => balance.count(year, letter, :places))
+}
+
+test "six classes of 24 leave six of 150 unplaced, until the limit is raised" {
+  set_time_limit(120s)
+  children = List.filled_by(75, n => "Girl{n}::girl Boy{n}::boy")
+  var year = limited(two_classes(children.join(" ")), 24)
+  for letter in "CDEF".chars { year.set_class(letter, "") }
+  var screen = Driver.new(year)
+  screen.session.resize((80, 40))
+  screen.draft(each(Kind.all))
+  preview = screen.words().replace("│", "").replace("┃", "").words().list().join(" ")
+  screen.press("\r")
+  left = screen.year().children.filter_map((_, child) => {
+    if child.is_unplaced() { child.details.name } else { none }
+  })
+
+  expect class_sizes(screen.year()) == List.filled(6, 24)
+  expect preview.contains("Would stay unplaced: 6 {left.sorted().join(" ")} Would be placed")
+
+  screen.press(limit_keys("25"))
+  screen.draft(:place_unplaced)
+  screen.press("\r")
+  expect screen.shows("The draft placed 6 children and moved 0.")
+  expect class_sizes(screen.year()) == List.filled(6, 25)
 }
 
 test "one u undoes all of a draft's moves" {

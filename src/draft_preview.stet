@@ -1,5 +1,6 @@
 // What a draft would do, for the registrar to read before anything changes.
 import extra/tui { Run }
+import ./crowding { overfull_classes }
 import ./drafts { Moves, drafted }
 import ./friendships { awaits_friend, broken_separations, is_friendless, is_waiting, lacks_friend }
 import ./names { label, label_with_class, name_of, sort_key, whereabouts }
@@ -64,6 +65,7 @@ fn move_text(before: Year, after: Year, id: Id) -> Text {
 fn comparison(before: Year, after: Year) -> List<Line> {
   [
     heading(columns("", "Now", "Draft")),
+    compared("Overfull classes", overfull_classes(before).size, overfull_classes(after).size),
     compared("Unplaced", unplaced(before).size, unplaced(after).size),
     compared("Alone, with no requested friend", alone(before).size, alone(after).size),
     compared("Waiting for a friend to arrive", waiting(before).size, waiting(after).size),

@@ -11,6 +11,7 @@ test "a preview has the counts, the totals, who would be left wanting, and then 
   moves: Moves = Map.of_pairs([(1, 'B'), (3, 'A'), (4, 'A'), (7, 'A')])
   expect texts(year, moves) == [
     "Now Draft",
+    "Overfull classes 0 0",
     "Unplaced 3 1",
     "Alone, with no requested friend 1 1",
     "Waiting for a friend to arrive 0 1",

@@ -36,7 +36,7 @@ const explanations = [
   ("n  +", "Add a child, or keep a place for one who arrives later."),
   (
     "t",
-    "Draft the classes. Place the unplaced moves nobody else. Redraft may also move any enrolled child who isn't fixed. You see it first, and then Enter takes it, or Esc changes nothing.",
+    "Draft the classes. Place the unplaced moves nobody else. Redraft may also move any enrolled child who isn't fixed, and brings overfull classes down. You see it first, and then Enter takes it, or Esc changes nothing.",
   ),
   ("s  v", "See suggested swaps, or the unresolved concerns."),
   ("p", "Write the lists for parents and the sheet for staff."),
@@ -51,7 +51,7 @@ const explanations = [
   ("Friends", "How many of those they asked for are in their class."),
   (
     "Overfull",
-    "The class's size, kept places included, is above the largest class that m sets. You can overfill one, and are warned.",
+    "The class's size, kept places included, is above the largest class that m sets. You can overfill one, but no draft or swap does.",
   ),
   ("Size, Kept", "The class's places, and how many of them are kept."),
   ("Lang, High", "How many need language support, and how many need a lot."),
