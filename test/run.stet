@@ -79,6 +79,17 @@ fn main() {
   press(terminal, edit screen, "t\x1b[B\r", "Classes with the draft")
   press(terminal, edit screen, "\r", "The draft placed 1 child and moved")
   press(terminal, edit screen, "u", "Undone: The draft")
+
+  // With this limit there's a place for everyone, and none to spare.
+  press(terminal, edit screen, "m\x1b[Z40\r", "5 overfull (w clears): A, B, C, D, E")
+  press(terminal, edit screen, "s", "Suggested swaps")
+  press(
+    terminal,
+    edit screen,
+    "{escape}t\x1b[B\r",
+    "Overfull classes                          5      0",
+  )
+  press(terminal, edit screen, "\r", "The draft placed 1 child and moved")
   terminal.add("q".bytes)
 
   // Read to the end, since it can't end while the terminal's buffer is full.
