@@ -77,3 +77,84 @@ Each of these follows the rules as they're written, but could hurt.
   there's no suggestion and no redraft, since neither class may grow.
 - **Importing nameless kept places twice doubles them,** if no named child is in the file to get it
   refused. They count toward the limit, and an import never warns about that.
+
+## 2027-01-09, second review, of e415e9c
+The code is the same as above, so I left the draft's search alone, and didn't try those bugs again. I ran
+the built program at 80 by 24, and tried Tab and the arrows in both forms, retyping a class, long warnings
+with and without a failed save, and about 40 more odd spreadsheets.
+
+These showed nothing wrong:
+- With no limit, 80 random year groups got the same swaps, drafts and lists for parents as from 938058f,
+  before there was a limit. Their lists and their number of concerns matched a separate count.
+- 60 runs of up to 1,500 random keys, clicks and pastes never panicked, and each left a file that loads.
+- Resizing each dialog down to 1 by 1, removing every class, signals and a closed terminal during a draft,
+  12 imports at once, a file in the oldest layout, and the sheets' date in several time zones.
+
+There's no browser here, so the printed pages are still unseen.
+
+### Bugs, worst first
+**1. A space in text that's typed into a form can remove a class, or delete a child.**
+Import this, and name the teachers: `m`, Tab, `Ms Lee`, Tab, `Mr Khan`, Enter.
+
+    Name,Class,Fixed
+    Ann,A,yes
+    Bo,A,
+    Cy,B,
+
+- Right: A is Ms Lee's and B is Mr Khan's, since the form says "Tab next field". At the least, typing a
+  name removes nothing.
+- Seen: the second Tab stops on A's Remove button, as Down does too, and the space presses it. Class A is
+  gone, Ann and Bo are unplaced, and Ann is no longer fixed. The title is now "Next yearKhan", which `p`
+  prints for parents. The message is "The classes are updated. 2 children are now unplaced."
+
+A child's form does worse, though it takes a slip. Import this, press Enter on Ann, press Tab six times,
+which is two past the note, and type `Nut allergy`.
+
+    Name,Class,Apart
+    Ann,A,Cy
+    Bo,B,
+    Cy,B,
+
+- Right: nothing is deleted unless she means it to be, and she's told if it is.
+- Seen: the space deletes Ann and her separation, and the form closes. The rest is taken as commands, so
+  Bo moves to A, and Cy's list for `r` opens. Both changes are saved. After Esc, the only message is
+  "There's no class E.", with no flag and no concern.
+
+In both cases `u` undoes it, but only if she notices before she quits.
+
+**2. Retyping a class with Backspace can part a child from their friend with no warning.**
+Import this, and on Ann's row press Backspace and then `b`.
+
+    Name,Class,Status,Friends
+    Ann,A,,Bo;Cy
+    Bo,A,,
+    Cy,,expected,
+    Di,B,,
+
+- Right: a warning and a flag that name Ann, as `b` alone gives. Rule 4 in NOTES.md is that "when my move
+  leaves someone without a friend, I'm told who". NOTES.md lets the warning wait on an unplaced friend only
+  for "a child who has never had a friend in their class", and Ann had Bo two keys ago.
+- Seen: "Ann is unplaced.", and then "Ann is in B.", with no warning or flag after either key. She is among
+  the concerns, and her row says "0 of 2".
+
+**3. Undoing a redraft can push every row of the table off the screen.**
+Import what this prints. At 80 by 24, take a *Redraft*, and press `u`.
+
+    awk 'BEGIN { print "Name,Class,Friends"; for (n = 10; n < 48; n++)
+      print "Pupil Long Name " n "," (n % 2 ? "A" : "B") ",Pupil Long Name " (n + 1 - n % 2 * 2) }'
+
+- Right: some children and totals stay in sight, as they do with `n < 50`. NOTES.md says that a warning
+  "that would take nearly half of the screen, as after undoing a large redraft, is cut to three rows".
+- Seen: the warning takes 11 of the 24 rows, and its flag two more. No child's row and no class's totals
+  show, even after moving down or looking at the concerns. `w` brings back two rows. It also happened with
+  60 children who had ordinary names and random requests. Nothing is lost.
+
+### For the owner to decide
+- **A late list with no Current class column can enter a child twice.** Import Ann Lee of 3A into A, and
+  then a file with just `Name,Class` and `Ann Lee,B`. She's on both lists for parents, with no warning or
+  concern. Should a blank current class be enough to make a namesake?
+- **Nothing offers to separate a pair if one is the other's only friend.** Ann asks only for Bo, they must
+  be kept apart, and both are in A. The import accepts that without a word. It's a concern, but `s` and
+  *Redraft* find nothing, and don't say why. Should a request for such a child count?
+- **A line break in Friends or Apart is read as a space.** That's usually refused. But `Omar` and `Ali` on
+  two lines of one cell are taken as Omar Ali, if there is one, and both intended separations are lost.
