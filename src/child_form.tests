@@ -1,5 +1,5 @@
 import ./driver { Driver, escape, left, right }
-import ./samples { after_leaving, year_of }
+import ./samples { after_leaving, two_classes, year_of }
 
 test "a new arrival is added and selected, ready for a class" {
   var screen = Driver.new(year_of("Ann:A Zed:B"))
@@ -55,4 +55,12 @@ test "a gender starts blank, and can be chosen and cleared" {
   expect screen.year() == year_of("Ann::boy")
   screen.press("\r\t\t\t\t\t{left}{left}\r")
   expect screen.year() == year_of("Ann")
+}
+
+test "a note that's typed anywhere in the form deletes nobody, and moves nobody" {
+  year = two_classes("Ann:A Bo:B Cy:B Ann!Cy")
+  var screen = Driver.new(year)
+  screen.press("\r{"\t".repeat(each(0..=10))}Nut allergy\r")
+  expect screen.year().children.map((_, child) => child.class) == ['A', 'B', 'B']
+  expect screen.year().separations == year.separations
 }

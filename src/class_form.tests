@@ -1,5 +1,5 @@
-import ./driver { Driver, back_tab, escape, limit_keys }
-import ./samples { limited, year_of }
+import ./driver { Driver, back_tab, down, escape, limit_keys }
+import ./samples { limited, two_classes, year_of }
 
 test "the title and a class are renamed" {
   var screen = Driver.new(year_of("Ann:A"))
@@ -71,4 +71,22 @@ test "the limit is undone along with the rest of the form, and a blank removes i
   expect screen.year() == year
   screen.press(limit_keys(""))
   expect screen.year() == year_of("Ann:A")
+}
+
+test "Tab and Down go from one class's name to the next" {
+  year = two_classes("Ann:A:fixed Bo:A Cy:B")
+  var screen = Driver.new(year), named = copy year
+  next = each("\t", down)
+  screen.press("m{next}Ms Lee{next}Mr Khan\r")
+  named.set_class('A', "Ms Lee")
+  named.set_class('B', "Mr Khan")
+  expect screen.year() == named
+}
+
+test "a note that's typed anywhere in the form removes no class" {
+  year = two_classes("Ann:A Bo:B Cy:B Ann!Cy")
+  var screen = Driver.new(year)
+  screen.press("m{"\t".repeat(each(0..=10))}Nut allergy\r")
+  expect screen.year().classes.has('A') and screen.year().classes.has('B')
+  expect screen.year().children == year.children and screen.year().separations == year.separations
 }
