@@ -27,6 +27,7 @@ None.
 15. No draft or suggestion makes a class overfull, or makes an overfull class larger. A class is
     *overfull* when its size, kept places included, is above the year group's limit.
 16. Every overfull class is among the concerns and on the staff sheet.
+17. Text that I type into a form never removes a class or deletes a child.
 
 ## Other rules
 - A new folder starts with classes A and B. There can be 26, one for each letter.

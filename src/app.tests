@@ -26,10 +26,10 @@ const keys: List<Text> = [
   "o",
   "u",
   "!",
-  // These reach the far ends of the forms.
-  "\r\t\t\t\t\t\t\r",
+  // These do what single keys would seldom reach.
+  "\r{ctrl_r}",
   "\r\t\t\t{right}\r",
-  "m\t\t\r\r",
+  "m\t{ctrl_r}\r",
   "r\r",
   "x\r",
   "r{ctrl_r}",
@@ -153,7 +153,7 @@ test "however many keys follow, the screen names whoever was harmed and still is
 
 // These also change a child's status, and delete a record.
 const arrival_keys: List<Text> =
-  quick_keys + ["\r\t\t\t{left}\r", "\r\t\t\t{right}\r", "\r\t\t\t\t\t\t\r", "w"]
+  quick_keys + ["\r\t\t\t{left}\r", "\r\t\t\t{right}\r", "\r{ctrl_r}", "w"]
 
 // Returns the status of each requested friend who's in the child's class.
 fn friends_there(year: Year, id: Id) -> List<Text> {

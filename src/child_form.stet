@@ -2,6 +2,7 @@
 import extra/term_ui as ui
 import ./app { App }
 import ./names { label, tidy }
+import ./removal
 import ./styles { alarm, muted }
 import ./year { Details, Gender, Id, Status, Support }
 
@@ -17,7 +18,7 @@ pub fn show(edit app: App, edit form: Form) -> Bool {
     if (ui.is_pressed(:enter) or is_entered) and save(edit app, edit form) { is_done = true }
     if ui.is_pressed(:escape) { is_done = true }
     if form.id is some(id) {
-      ui.row(() => if ui.button("delete", "Delete this record") {
+      ui.row(() => if removal.offer("Delete this record", has_cursor: true) {
         app.delete(id)
         is_done = true
       })

@@ -1,4 +1,4 @@
-import ./driver { Driver, escape, left, right }
+import ./driver { Driver, ctrl_r, escape, left, right }
 import ./samples { after_leaving, two_classes, year_of }
 
 test "a new arrival is added and selected, ready for a class" {
@@ -38,7 +38,9 @@ test "a child who leaves is kept on record, and their friend is warned about" {
 test "deleting a record warns too, and can be undone" {
   year = year_of("Ann:A Bo:A Bo>Ann")
   var screen = Driver.new(year)
-  screen.press("\r\t\t\t\t\t\t\r")
+  screen.press("\r{"\t".repeat(each(0..6))}")
+  expect screen.shows("Delete this record (Ctrl-R)")
+  screen.press(ctrl_r)
   expect screen.words().contains("Ann is deleted. Now without a requested friend: Bo.")
   expect screen.year().children.size == 1
   screen.press("u")
@@ -63,4 +65,13 @@ test "a note that's typed anywhere in the form deletes nobody, and moves nobody"
   screen.press("\r{"\t".repeat(each(0..=10))}Nut allergy\r")
   expect screen.year().children.map((_, child) => child.class) == ['A', 'B', 'B']
   expect screen.year().separations == year.separations
+}
+
+test "a click deletes a record, but only a click on those words" {
+  var screen = Driver.new(year_of("Ann:A Bo:A"))
+  screen.press("\r")
+  screen.click("Delete this record", columns_on: 40)
+  expect screen.year().children.size == 2
+  screen.click("Delete this record")
+  expect screen.year().children.keys() == [2]
 }

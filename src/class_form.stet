@@ -2,6 +2,7 @@
 import extra/term_ui as ui
 import ./app { App }
 import ./names { tidy }
+import ./removal
 import ./styles { alarm, muted }
 import ./year { Letter, Limit, Year, same_requests }
 
@@ -95,7 +96,7 @@ fn class_rows(edit form: Form) -> Bool {
         is_entered = true
       }
 
-      if ui.button("remove {letter}", "Remove") { removed = letter }
+      if removal.offer("Remove", has_cursor: ui.has_focus("name {letter}")) { removed = letter }
     })
   }
 

@@ -1,4 +1,4 @@
-import ./driver { Driver, back_tab, down, escape, limit_keys }
+import ./driver { Driver, back_tab, ctrl_r, down, escape, limit_keys }
 import ./samples { limited, two_classes, year_of }
 
 test "the title and a class are renamed" {
@@ -18,14 +18,14 @@ test "classes are added up to Z, and those after L take a capital" {
 
 test "removing a class warns that its children are unplaced" {
   var screen = Driver.new(year_of("Ann:A Bo:A Cy:B"))
-  screen.press("m\t\t\r\r")
+  screen.press("m\t{ctrl_r}\r")
   expect screen.year().letters() == ['B', 'C']
   expect screen.words().contains("2 children are now unplaced.")
 }
 
 test "Esc keeps the classes as they were" {
   var screen = Driver.new(year_of("Ann:A"))
-  screen.press("m\t\t\r{escape}")
+  screen.press("m\t{ctrl_r}{escape}")
   expect screen.year() == year_of("Ann:A") and screen.screen.dialog is none
 }
 
@@ -81,6 +81,38 @@ test "Tab and Down go from one class's name to the next" {
   named.set_class('A', "Ms Lee")
   named.set_class('B', "Mr Khan")
   expect screen.year() == named
+
+  screen.press("m{next}")
+  expect screen.shows("A Ms Lee Remove (Ctrl-R)")
+  screen.press("{ctrl_r}\r")
+  expect screen.year().letters() == ['B'] and screen.shows("2 unplaced")
+  screen.press("u")
+  expect screen.year() == named
+}
+
+test "they go on through all 26 names, though the form is taller than the screen" {
+  letters = "ABCDEFGHIJKLMNOPQRSTUVWXYZ".char_list()
+  var year = year_of("")
+  for letter in letters { year.set_class(letter, "") }
+  var screen = Driver.new(year)
+  next = each("\t", down)
+  screen.press("m{letters.map(letter => "{next}Ms {letter}").join("")}\r")
+  expect letters.all(letter => screen.year().classes[letter] == "Ms {letter}")
+}
+
+test "Ctrl-R removes just the class that the cursor is on, if it's on one" {
+  var screen = Driver.new(year_of("Ann:A"))
+  (tabs, left) = each((0, "ABC"), (1, "BC"), (2, "AC"), (3, "AB"), (5, "ABC"))
+  screen.press("m{"\t".repeat(tabs)}{ctrl_r}\r")
+  expect screen.year().letters() == left.char_list()
+}
+
+test "a click removes a class, wherever the cursor is" {
+  var screen = Driver.new(year_of("Ann:A"))
+  screen.press("m\t\t")
+  screen.click("Remove")
+  screen.press("\r")
+  expect screen.year().letters() == ['B', 'C']
 }
 
 test "a note that's typed anywhere in the form removes no class" {

@@ -1,4 +1,4 @@
-import ./driver { Driver, backspace, down, escape, limit_keys }
+import ./driver { Driver, backspace, ctrl_r, down, escape, limit_keys }
 import ./samples { Sketch, SmallLimit, limited, two_classes }
 
 fn concerns_of(screen: Driver) -> List<Text> { screen.screen.app.concerns.map(each => each.text) }
@@ -47,7 +47,7 @@ const keys: List<Text> = [
   limit_keys(""),
   limit_keys("1"),
   limit_keys("3"),
-  "m\t\t\r\r",
+  "m\t{ctrl_r}\r",
   "\r\t\t\t{driver.right}{driver.right}\r",
 ]
 

@@ -34,6 +34,14 @@ pub fn Driver.press(edit self, keys: Str) {
   _ = @frame()
 }
 
+// Clicks where the screen first has this text, or some columns to the right of that.
+pub fn Driver.click(edit self, text: Str, columns_on: Size = 0) {
+  lines = @frame().text().lines().map(line => Text(line))
+  row = lines.find_where(line => line.contains(text)) else panic("{text} isn't on the screen")
+  column = lines[row].cut_text(text).0.char_count() + columns_on
+  @press("\x1b[<0;{column + 1};{row + 1}M\x1b[<0;{column + 1};{row + 1}m")
+}
+
 // Types over what the form has for the largest class, and presses Enter.
 pub fn limit_keys(typed: Str) -> Text { "m{back_tab}{ctrl_u}{typed}\r" }
 

@@ -32,7 +32,10 @@ const explanations = [
   ("!", "Fix the child in their class, or free them."),
   ("Enter", "Edit details, or record that a child has arrived or left."),
   ("r  x", "Add a friend request, or a separation."),
-  ("Ctrl-R", "In the list for r or x, remove the one that's highlighted."),
+  (
+    "Ctrl-R",
+    "In the list for r or x, remove the one that's highlighted. In a form, remove the class that the cursor is on, or delete the child.",
+  ),
   ("n  +", "Add a child, or keep a place for one who arrives later."),
   (
     "t",

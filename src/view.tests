@@ -1,4 +1,4 @@
-import ./driver { Driver, backspace, down, escape, left, right, up }
+import ./driver { Driver, backspace, ctrl_r, down, escape, left, right, up }
 import ./samples { Sketch, after_leaving, two_classes, year_of }
 
 test "classes are typed straight down the column, and the totals follow" {
@@ -191,7 +191,7 @@ test "the help scrolls to its end on the smallest screen" {
   screen.press("?")
   expect screen.shows("! Fix the child in their class, or free them.")
   expect screen.shows("m Set the title and largest class")
-  screen.press(down.repeat(10))
+  screen.press(down.repeat(12))
   expect screen.shows("Overfull The class's size")
   expect screen.shows("Alone How many have none") and screen.shows("Esc close")
 }
@@ -285,7 +285,7 @@ test "every kind of flag fits on the smallest screen, with a warning and a failu
 
 test "deleting a child who is flagged drops their flags" {
   var screen = Driver.new(year_of("Ann:A Bo:A Cy:B Ann>Bo Ann!Cy"))
-  screen.press("b{up}\r\t\t\t\t\t\t\r")
+  screen.press("b{up}\r{ctrl_r}")
   expect screen.messages().starts_with("Ann is deleted. a-l")
 }
 
