@@ -1,4 +1,5 @@
 // These tests run the real main on a simulated machine, where they can kill it or fill its disk.
+import io
 import extra/tui
 import server/scenarios { HostProcess, becomes_true, read_file, run_command, start_command }
 import ./driver { limit_keys }
@@ -131,6 +132,44 @@ test "a second window is kept out while the first is open" with scenarios {
     first.type_text("aq")
     expect second.wait_for_exit(5s) == 1 and first.wait_for_exit(5s) == 0
     expect saved() == year_of("Ann:A Bo")
+  })
+}
+
+const changed_elsewhere =
+  "NOT SAVED: the year group was changed elsewhere. Ctrl-C quits without saving."
+
+test "a backup that's copied over the open file is never saved over" with scenarios {
+  with_saved(json.encode(year_of("Ann Bo")), () => {
+    table = open_table()
+    backup = json.encode(year_of("Ann Bo Cy"))
+    scenarios.write_file("y4/year.json", backup)
+    press(table, "b", changed_elsewhere)
+    expect scenarios.consistently(5s, () => screen(table).contains(changed_elsewhere))
+    press(table, "q", "aren't saved yet")
+    table.type_text("\x03")
+    expect table.wait_for_exit(5s) == 1 and read_file("y4/year.json") == backup
+  })
+}
+
+// The copy isn't locked, so another run can open it.
+fn replace_folder_with_copy(old_name: Str) {
+  contents = read_file("y4/year.json") else panic("nothing is saved")
+  scenarios.main_host().run_function(() => io.rename("y4", "./{old_name}") catch e { panic("{e}") })
+  scenarios.write_file("y4/year.json", contents)
+}
+
+test "a child who's added in a second window, on a copy of the folder, isn't lost" with scenarios {
+  with_saved(json.encode(year_of("Ann Bo")), () => {
+    first = open_table()
+    replace_folder_with_copy("old")
+    second = open_table()
+    press(second, "nCy\r", "Cy is added.")
+    press(first, "b", changed_elsewhere)
+    first.type_text("\x03")
+    second.type_text("q")
+    expect first.wait_for_exit(5s) == 1 and second.wait_for_exit(5s) == 0
+    press(open_table(), "", "3 unplaced")
+    expect saved() == year_of("Ann Bo Cy")
   })
 }
 
