@@ -1,5 +1,6 @@
 // These tests run the real main on a simulated machine, where they can kill it or fill its disk.
 import io
+import sim
 import extra/tui
 import server/scenarios { HostProcess, becomes_true, read_file, run_command, start_command }
 import ./driver { limit_keys }
@@ -12,6 +13,8 @@ fn with_saved(contents: Str, scene: fn()) {
 }
 
 fn saved() -> Year? { json.try_decode<Year>(try read_file("y4/year.json")) }
+
+fn saved_text() -> Text { read_file("y4/year.json") else panic("nothing is saved") }
 
 fn open_table() -> HostProcess {
   table = start_command("y4", has_terminal: true)
@@ -153,7 +156,7 @@ test "a backup that's copied over the open file is never saved over" with scenar
 
 // The copy isn't locked, so another run can open it.
 fn replace_folder_with_copy(old_name: Str) {
-  contents = read_file("y4/year.json") else panic("nothing is saved")
+  contents = saved_text()
   scenarios.main_host().run_function(() => io.rename("y4", "./{old_name}") catch e { panic("{e}") })
   scenarios.write_file("y4/year.json", contents)
 }
@@ -170,6 +173,107 @@ test "a child who's added in a second window, on a copy of the folder, isn't los
     expect first.wait_for_exit(5s) == 1 and second.wait_for_exit(5s) == 0
     press(open_table(), "", "3 unplaced")
     expect saved() == year_of("Ann Bo Cy")
+  })
+}
+
+type Upset = move | undo | restore | damage | import_into_copy | put_back | break_last_sync
+
+test "whatever else changes the file, it's left alone, and the table says if it isn't saved" (
+  upsets: [Upset; 6],
+) with scenarios {
+  set_time_limit(120s)
+  with_saved(json.encode(year_of("Ann")), () => {
+    table = open_table()
+    var history: List<Year> = [year_of("Ann")]
+
+    // What the table last read or saved, and what has taken its place, if anything has.
+    var own = json.encode(year_of("Ann")), other: Text? = none
+    for at, upset in upsets {
+      if other is none { own = saved_text() }
+      scenarios.set_disk_fault(:ok)
+      match upset {
+        :move | :break_last_sync => {
+          if upset is :break_last_sync { scenarios.set_disk_fault(:error_after(1), optional: true) }
+          letter = if history[history.size - 1].class_of(1) == 'A' { 'B' } else { 'A' }
+          table.type_text("{letter}")
+          history.push(moved(history[history.size - 1], "Ann", letter))
+        }
+        :undo => {
+          table.type_text("u")
+          history.truncate(max(history.size - 1, 1))
+        }
+        :restore => scenarios.write_file("y4/year.json", json.encode(year_of("Ann Bo")))
+        :damage => scenarios.write_file("y4/year.json", own[..own.size / 2])
+        :import_into_copy => {
+          replace_folder_with_copy("old{at}")
+          scenarios.write_file("new.csv", "Name\nChild{at}\n")
+          _ = run_command("y4 --import new.csv")
+        }
+        :put_back => {
+          scenarios.write_file("y4/year.json", own)
+          other = none
+        }
+      }
+
+      if upset is :restore | :damage | :import_into_copy and saved_text() != own {
+        other = saved_text()
+      }
+
+      scenarios.wait(500ms)
+      if other is not none { expect saved_text() == other }
+      latest = if other is none { saved_text() } else { own }
+      expect json.try_decode<Year>(latest) == history.last() or screen(table).contains("NOT SAVED")
+    }
+
+    // The table never takes its own save, even one that failed, for a change from elsewhere.
+    scenarios.set_disk_fault(:ok)
+    scenarios.wait(5s)
+    if other is not none {
+      expect saved_text() == other
+    } else {
+      expect saved() == history.last() and not screen(table).contains("NOT SAVED")
+    }
+  })
+}
+
+test "if two windows save at the same moment, one is saved and the other says that it isn't"
+    with scenarios {
+  set_time_limit(120s)
+  with_saved(json.encode(year_of("Ann")), () => {
+    first = open_table()
+    replace_folder_with_copy("old")
+    second = open_table()
+    operation = each(1..=30)
+    (_, meanwhile) = sim.pause_at_file_operation(
+      operation,
+      1m,
+      () => type_and_wait(first, "a"),
+      _ => type_and_wait(second, "b"),
+    )
+
+    if operation == 30 { expect meanwhile is none }
+    if meanwhile is none { second.type_text("b") }
+    scenarios.wait(5s)
+    expect screen(first).contains("NOT SAVED") != screen(second).contains("NOT SAVED")
+    expect saved() == year_of(if screen(first).contains("NOT SAVED") { "Ann:B" } else { "Ann:A" })
+  })
+}
+
+fn type_and_wait(process: HostProcess, keys: Str) {
+  process.type_text(keys)
+  scenarios.wait(500ms)
+}
+
+test "an import never saves over a backup that was restored while it was reading" with scenarios {
+  with_saved(json.encode(year_of("Ann")), () => {
+    scenarios.write_file("new.csv", "Name\nBo\n")
+    scenarios.set_disk_fault(:stalled("new.csv"))
+    importer = start_command("y4 --import new.csv")
+    scenarios.wait(1s)
+    scenarios.write_file("y4/year.json", json.encode(year_of("Cy")))
+    scenarios.set_disk_fault(:ok)
+    expect importer.wait_for_exit(5s) == 1 and saved() == year_of("Cy")
+    expect importer.stderr().contains("the year group was changed elsewhere")
   })
 }
 
