@@ -11,7 +11,8 @@ None.
 4. When my move leaves someone without a friend, I'm told who, however quickly I type on.
 5. Lists for parents never include friendship choices, support needs, staff notes, genders or who is
    fixed.
-6. What I've typed is still there tomorrow, or I'm told that it wasn't saved.
+6. What I've typed, in any window, is still there tomorrow, or I'm told that it wasn't saved. No window
+   or import saves over a year group that differs from what it last read or saved. README.md has the limits.
 7. No edit, swap, draft or import drops a request or a separation that it isn't about.
 8. Each enrolled child with a class is on that class's list for parents, once, and on no other.
 9. Every broken separation, and every placed child with none of the friends that they asked for, is
@@ -92,8 +93,8 @@ None.
 - After a failed save, `q` is refused and the save is tried again every two seconds. Once it
   succeeds, every message about the failure goes, without a key. Ctrl-C still quits, with exit code 1
   if the changes are lost.
-- A year group can be open in only one window. Its data and the staff sheet can be read only by the
-  user who saved them.
+- A folder can be open in only one window, though a copy that takes its name can be opened too. Its data
+  and the staff sheet can be read only by the user who saved them.
 - An import only adds children, along with any classes that it names. It refuses an unknown column,
   and a row with more or fewer cells than the heading.
 - If even a name with its current class could mean two children, the import's refusal numbers them, as

@@ -6,7 +6,20 @@ import ./parent_lists
 import ./staff_sheet
 import ./year { Year }
 
-// Keeps other runs out until the result is dropped, since they would save over each other.
+// The table is frozen meanwhile, and a save that gives up is tried again.
+const wait_for_other_save = 1s
+
+// What this run last read or saved, which is all that it may save over. A save that fails may still
+// have reached the file, so that `attempt` counts too.
+pub data LastSeen { year: Frozen<Year>, attempt: Frozen<Year>? = none }
+
+pub data ChangedElsewhere {}
+
+pub ChangedElsewhere is Shown {
+  fn text(self) -> LogLine { "the year group was changed elsewhere" }
+}
+
+// Keeps other runs out until the result is dropped, since only one of them could save.
 pub fn open(folder: Path) -> io.Lock {
   io.make_folders(folder)
   io.lock("{folder}/", wait: 0s)
@@ -18,11 +31,30 @@ pub fn load(folder: Path) -> Year? {
   json.decode_saved<Year>(saved)
 }
 
-// The file holds staff notes, so other users of the computer can't read it.
-pub fn save(folder: Path, year: Year) {
-  claim if succeeds { io.save_private returned _ }
+// The lock doesn't keep out a backup that's restored, or a run on a copy of the folder, so this
+// looks at what it would replace. The file holds staff notes, so other users can't read it.
+pub fn save(folder: Path, year: Frozen<Year>, edit seen: LastSeen) {
+  claim if succeeds { io.update_private returned _ and seen == LastSeen { year } }
+  claim never uses files except [io.update_private]
 
-  io.save_private("{folder}/year.json", json.pretty(json.encode(year)) + "\n")
+  io.update_private("{folder}/year.json", wait: wait_for_other_save, contents => {
+    if contents is some(found) {
+      seen.year = seen.recognize(found) else fail ChangedElsewhere {}
+    }
+
+    seen.attempt = year
+    (json.pretty(json.encode(year.value)) + "\n").into_bytes()
+  })
+
+  seen = LastSeen { year }
+}
+
+// Returns none if the file holds anything else, even something that can't be read.
+fn LastSeen.recognize(self, contents: [u8]) -> Frozen<Year>? {
+  claim if result is some(known) { known == @year or known == @attempt }
+
+  found = json.decode_saved<Year>(contents) catch _ { return none }
+  if found == @year.value { @year } else if found == @attempt?.value { @attempt } else { none }
 }
 
 // The two sheets go in separate folders, so that the wrong one is harder to send.

@@ -176,6 +176,31 @@ test "a child who's added in a second window, on a copy of the folder, isn't los
   })
 }
 
+test "a file that has gone, or that has the same year group in other words, is saved"
+    with scenarios {
+  with_saved(json.encode(year_of("Ann Bo")), () => {
+    table = open_table()
+    press(table, "a", "Ann is in A.")
+    if each(true, false) {
+      scenarios.remove_file("y4/year.json")
+    } else {
+      scenarios.write_file("y4/year.json", json.encode(year_of("Ann:A Bo")))
+    }
+
+    table.type_text("bq")
+    expect table.wait_for_exit(5s) == 0 and saved() == year_of("Ann:A Bo:B")
+  })
+}
+
+test "a new folder's first save leaves alone what has been copied there" with scenarios {
+  scenarios.run(main.main, autostart: false, () => {
+    table = open_table()
+    scenarios.write_file("y4/year.json", json.encode(year_of("Ann")))
+    press(table, "+", changed_elsewhere)
+    expect saved() == year_of("Ann")
+  })
+}
+
 type Upset = move | undo | restore | damage | import_into_copy | put_back | break_last_sync
 
 test "whatever else changes the file, it's left alone, and the table says if it isn't saved" (

@@ -13,7 +13,7 @@ import zone
 import extra/term_ui as ui
 import ./app { App }
 import ./drafter { Drafter }
-import ./folder
+import ./folder { ChangedElsewhere, LastSeen }
 import ./spreadsheet
 import ./view
 import ./year { Year }
@@ -41,12 +41,12 @@ const save_retry_interval = 2s
 
 type Failure { message: LogLine }
 
-// `saved` is what the folder holds, or none if a failed save has left that in doubt.
-type State { screen: view.Screen, saved: Frozen<Year>? }
+// `saved` is the year group that needs no saving, or none after a failed save.
+type State { screen: view.Screen, saved: Frozen<Year>?, seen: LastSeen }
 
 fn save_changes(path: Path, edit state: State) {
   claim state.screen.app.year == old state.screen.app.year
-  claim before folder.save(to, year) { to == path and year == (old state).screen.app.year.value }
+  claim before folder.save(to, year, _) { to == path and year == (old state).screen.app.year }
 
   // A year group only counts as saved once a save of it has succeeded.
   claim if succeeds { state.saved == state.screen.app.year } else { state.saved is none }
@@ -56,7 +56,7 @@ fn save_changes(path: Path, edit state: State) {
 
   if state.saved == state.screen.app.year { return }
   state.saved = none
-  folder.save(path, state.screen.app.year)
+  folder.save(path, state.screen.app.year, edit state.seen)
   state.saved = state.screen.app.year
   state.screen.app.report_saved()
 }
@@ -66,7 +66,12 @@ fn autosave(path: Path, edit state: State) {
   claim state.saved == state.screen.app.year or state.screen.app.save_failure is not none
 
   if state.screen.app.save_failure is none or ui.every("save", save_retry_interval) {
-    save_changes(path, edit state) catch e { state.screen.app.report_save_failure("{e}") }
+    save_changes(path, edit state) catch e {
+      state.screen.app.report_save_failure(match e {
+        io.Error(problem) => "{problem}"
+        ChangedElsewhere(problem) => "{problem}. Ctrl-C quits without saving."
+      })
+    }
   }
 }
 
@@ -94,7 +99,12 @@ fn run_view(path: Path, edit state: State) -> ui.Ending {
 
 fn run_table(path: Path, year: Year) -> ui.Ending {
   app = App.new(year)
-  var state = State { saved: app.year, screen: view.Screen { app } }
+  var state = State {
+    saved: app.year,
+    seen: LastSeen { year: app.year },
+    screen: view.Screen { app },
+  }
+
   (ending, received) = terminal.full_screen(time_to_stop, screen => with ScreenIo = screen.io() {
     with Drafter = drafter.Desk {} {
       tasks.cancel_when(() => run_view(path, edit state), drafter.run)
@@ -145,7 +155,11 @@ fn import_children(path: Path, year: Year, file: Path) {
     }
   }
 
-  folder.save(path, after) catch e { fail Failure { message: "can't save the year group: {e}" } }
+  var seen = LastSeen { year: Frozen.of(year) }
+  folder.save(path, Frozen.of(after), edit seen) catch e {
+    fail Failure { message: "can't save the year group: {e}" }
+  }
+
   Console.print(
     "Added {(after.children.size - year.children.size).with_noun("child", "children")}."
   )

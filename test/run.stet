@@ -3,11 +3,11 @@
 import exec
 import file_details
 import io
+import json
 import net
 import settings
 import tasks
 import extra/tui
-import /src/folder
 import /src/spreadsheet
 import /src/year { Year }
 
@@ -50,7 +50,10 @@ fn press(terminal: net.Conn, edit screen: tui.Pane, keys: Str, text: Str) {
 fn main() {
   program = settings.program("PROGRAM") else panic("PROGRAM isn't set")
   io.make_folders("year4")
-  folder.save("year4", spreadsheet.with_children(Year.starting(), children_csv()))
+  io.save(
+    "year4/year.json",
+    json.encode(spreadsheet.with_children(Year.starting(), children_csv())),
+  )
 
   options = exec.Start {
     input: :terminal,
