@@ -76,6 +76,33 @@ test "Backspace makes a child unplaced" {
   expect screen.selection() == "Ann unplaced"
 }
 
+test "retyping a class warns of a lost friend, as the letter alone would" {
+  var screen = Driver.new(two_classes("Ann:A Bo:A Cy::kept Di:B Ann>Bo Ann>Cy"))
+  screen.press(each("b", "{backspace}b", "{backspace}/Di\ra/Ann\rb"))
+  expect screen.messages().starts_with(
+    "Ann is in B. Now without a requested friend: Ann. 1 to find a friend for (w clears): Ann a-l"
+  )
+}
+
+test "retyping a class warns if it leaves the child waiting" {
+  var screen = Driver.new(two_classes("Ann:A Bo:A Cy:B:kept Di:B Ann>Bo Ann>Cy"))
+  screen.press("{backspace}b")
+  expect screen.messages().starts_with(
+    "Ann is in B. Now only with a friend who hasn't arrived: Ann. 1 waiting for a friend to arrive (w clears): Ann a-l"
+  )
+}
+
+test "there's no warning for going back to a friend, or for a child who began unplaced" {
+  others = "Bo:A Cy::kept Di:B Ann>Bo Ann>Cy"
+  var screen = Driver.new(two_classes("Ann:A {others}"))
+  screen.press("{backspace}a")
+  expect screen.messages().starts_with("Ann is in A. a-l")
+
+  screen = Driver.new(two_classes("Ann {others}"))
+  screen.press(each("b", "{backspace}b"))
+  expect screen.messages().starts_with("Ann is in B. a-l")
+}
+
 test "a missing class, or a child who has left, is refused" {
   year = after_leaving(year_of("Ann:A Bo:A"), "Ann")
   var screen = Driver.new(year)
