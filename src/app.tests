@@ -167,20 +167,50 @@ fn friends_there(year: Year, id: Id) -> List<Text> {
   })
 }
 
+const delete_key = "\x1b[3~"
+
+// A year group, with the friends that children had just before Backspace, until their next class.
+data Stage { year: Year, had: Map<Id, List<Text>> = Map() }
+
+// Returns what `friends_there` does, for the moment that the child's next change is judged against.
+fn Stage.friends_had(self, id: Id) -> List<Text> { @had.get(id) else friends_there(@year, id) }
+
+// Presses the key, follows it in the history, and returns the stage that it started from.
+fn press_and_follow(edit driver: Driver, key: Str, edit history: List<Stage>) -> Stage {
+  before = copy history[history.size - 1]
+  selected = driver.screen.app.selected()
+  driver.press(key)
+  year = driver.year()
+  if year == before.year { return before }
+  if key == "u" {
+    _ = history.pop()
+    return before
+  }
+
+  var had = copy before.had
+  had.retain((id, _) => year.children.has(id) and year.children[id].class is none)
+  if (key == backspace or key == delete_key) and selected is some(id) {
+    had[id] = friends_there(before.year, id)
+  }
+
+  history.push(Stage { year, had })
+  before
+}
+
 test "the screen names just those who were left waiting, for as long as they are" (
   sketch: Sketch,
   choices: [u8; 15],
 ) {
   set_time_limit(120s)
   var driver = Driver.new(sketch.close_knit_year()), flagged = List<Id>()
+  var history: List<Stage> = [Stage { year: driver.year() }]
   for choice in choices {
-    before = driver.year()
     key = arrival_keys[choice % arrival_keys.size]
-    driver.press(key)
+    before = press_and_follow(edit driver, key, edit history)
     year = driver.year()
     waiting = year.children.keys()
       .filter(id => Set.of(friends_there(year, id)) == Set.of([Text("expected")]))
-    newly = waiting.filter(id => friends_there(before, id).has("enrolled"))
+    newly = waiting.filter(id => before.friends_had(id).has("enrolled"))
     flagged = if key == "w" { [] } else { newly + flagged.filter(id => waiting.has(id)) }
 
     words = driver.words()
@@ -188,7 +218,7 @@ test "the screen names just those who were left waiting, for as long as they are
       expect words.contains(
         "Now only with a friend who hasn't arrived: {names.labels(year, newly)}."
       )
-    } else if year != before {
+    } else if year != before.year {
       expect not words.contains("hasn't arrived")
     }
 
@@ -198,4 +228,47 @@ test "the screen names just those who were left waiting, for as long as they are
       expect words.contains("to arrive (w clears): {names.labels(year, flagged)} a-l")
     }
   }
+}
+
+// These also remove a class, and add a child, who may be given a deleted one's id.
+const keys_between: List<Text> = arrival_keys + [backspace, delete_key, "+", "m\t{ctrl_r}\r"]
+
+test "whatever comes between Backspace and a child's next class, just those harmed are named" (
+  sketch: Sketch,
+  choices: [u8; 12],
+) {
+  set_time_limit(120s)
+  var driver = Driver.new(each(sketch.year(), sketch.close_knit_year()))
+  var history: List<Stage> = [Stage { year: driver.year() }]
+
+  // It begins by unplacing two children, and ends by giving everyone a class.
+  typed = choices.map(choice => keys_between[choice % keys_between.size])
+  last_keys = List.filled(9, Text(up)) + List.filled(9, Text("b"))
+  for key in [Text(backspace), down, backspace] + typed + last_keys {
+    before = press_and_follow(edit driver, key, edit history)
+    if driver.screen.dialog is not none { driver.press(escape) }
+    year = driver.year()
+    if year == before.year { continue }
+
+    var alone = List<Id>(), waiting = List<Id>()
+    for id, child in year.children {
+      if child.class is none { continue }
+      had = before.friends_had(id)
+      has = friends_there(year, id)
+      has_lost_chance = has_no_chance(year, id)
+        and not (before.year.children.has(id) and has_no_chance(before.year, id))
+      if has_lost_chance or (had.size > 0 and has.is_empty()) { alone.push(id) }
+      if had.has("enrolled") and has.size > 0 and not has.has("enrolled") { waiting.push(id) }
+    }
+
+    app = driver.screen.app
+    expect named_after(app.notice, "a requested friend: ") == names.labels(year, alone)
+    expect named_after(app.notice, "hasn't arrived: ") == names.labels(year, waiting)
+    expect alone.all(id => app.flags.alone.has(id) == is_alone(year, id))
+    expect waiting.all(id => app.flags.waiting.has(id))
+  }
+}
+
+fn named_after(notice: Notice, words: Str) -> Text {
+  (notice.text.cut_text(words).1 else "").cut('.').0
 }
