@@ -8,7 +8,8 @@ None.
 2. A suggested swap or a draft never joins children who must be separated.
 3. A suggested swap or a draft never takes away anyone's only requested friend, or their only one
    who's enrolled.
-4. When my move leaves someone without a friend, I'm told who, however quickly I type on.
+4. When my move leaves someone without a friend, I'm told who, however quickly I type on, and
+   even if I make it in two steps.
 5. Lists for parents never include friendship choices, support needs, staff notes, genders or who is
    fixed.
 6. What I've typed, in any window, is still there tomorrow, or I'm told that it wasn't saved. No window
@@ -49,8 +50,12 @@ None.
   for are placed or have left. They're among the concerns as soon as they're placed.
 - Removing the request for a child's last friend in their class warns too, even by undo. A child who
   is made unplaced isn't named as having lost a friend, though those they leave behind are.
+- A child who was unplaced by Backspace, or Delete, since the table was opened has their next class judged
+  against the friends that they had just before that, even if a draft gives it to them. Undoing that
+  class means that the one after is judged in the same way.
 - A waiting child doesn't count under Alone. Their concern comes after those with no requested
-  friend. There's no warning if they had no friend in their class just before the change.
+  friend. There's no warning if they had no friend in their class just before the change, or before that
+  Backspace.
 - A warning stays until the next message replaces it. The list of swaps repeats every message,
   along with any failure to save, since that list can cover them. Undo there reaches earlier edits too.
 - A warning that would take nearly half of the screen, as after undoing a large redraft, is cut to three

@@ -2,6 +2,7 @@
 // about the screen or the disk.
 import ./concerns { Concern }
 import ./flags { Flags }
+import ./friendships { Had, Memory, is_with_a_friend, is_with_an_enrolled_friend }
 import ./names { label, name_of, sort_key }
 import ./year { Details, Id, Letter, Year, asks_for, keeps_links, must_be_apart }
 
@@ -17,7 +18,8 @@ pub data Notice { text: Text = "", is_warning: Bool = false, is_about_saving: Bo
 
 spec fn Notice.warns_that(self, sentence: [u8]) -> Bool { @is_warning and @text.contains(sentence) }
 
-type Step { before: Frozen<Year>, selected: Id?, description: Text }
+type Step { before: Frozen<Year>, memory: Frozen<Memory>, selected: Id?, description: Text }
+  claim every id, _ in @memory { is_without_class(@before, id) }
 
 pub type App {
   pub readonly year: Frozen<Year>,
@@ -30,6 +32,7 @@ pub type App {
   pub readonly flags: Flags = Flags {},
   // Why the last change isn't on the disk, if it isn't.
   pub readonly save_failure: Text? = none,
+  memory: Memory = Map(),
   past: List<Step> = [],
 }
   // The table has a row for every child and nobody else, and its concerns are never out of date.
@@ -39,12 +42,24 @@ pub type App {
   // However the year group changes, undo included, the notice has each warning about that change.
   claim every method {
     if @year != old @year {
-      every sentence in concerns.warnings(old @year, @year) { @notice.warns_that(sentence) }
+      every sentence in concerns.warnings(old @year, old @memory, @year) {
+        @notice.warns_that(sentence)
+      }
+    }
+  }
+
+  // What a child had before Backspace is remembered for just as long as they're without a class.
+  claim every id, _ in @memory { is_without_class(@year, id) }
+  claim every method except [undo] {
+    every id, had in old @memory {
+      if is_without_class(@year, id) { @memory.get(id) == had }
     }
   }
 
   // Whoever is harmed stays flagged until the harm is mended, or the registrar clears the flags.
-  claim every method except [clear_flags] { @flags.follow(old @flags, old @year, @year) }
+  claim every method except [clear_flags] {
+    @flags.follow(old @flags, old @year, old @memory, @year)
+  }
   claim @flags.are_true_of(@year)
 
   // A notice that changes aren't saved lasts no longer than the failure does.
@@ -53,6 +68,10 @@ pub type App {
 // There's nothing new to save or to undo.
 spec fn App.is_unchanged_since(self, earlier: App) -> Bool {
   @year == earlier.year and @past == earlier.past
+}
+
+fn is_without_class(year: Year, id: Id) -> Bool {
+  year.children.get(id) is some(child) and child.class is none
 }
 
 pub fn App.new(year: Year) -> App {
@@ -110,10 +129,10 @@ pub fn App.alerts(self) -> List<Text> {
 }
 
 // Says what has been done, and then any harm that it did.
-fn notice_of(before: Year, after: Year, description: Str) -> Notice {
-  claim every sentence in concerns.warnings(before, after) { result.warns_that(sentence) }
+fn notice_of(before: Year, memory: Memory, after: Year, description: Str) -> Notice {
+  claim every sentence in concerns.warnings(before, memory, after) { result.warns_that(sentence) }
 
-  warnings = concerns.warnings(before, after)
+  warnings = concerns.warnings(before, memory, after)
   Notice { text: ([description] + warnings).join(" "), is_warning: not warnings.is_empty() }
 }
 
@@ -123,7 +142,12 @@ pub fn App.change(edit self, after: Year, description: Str) {
 
   if after != @year.value {
     if @past.size == max_undo_steps { _ = @past.remove(0) }
-    @past.push(Step { before: @year, selected: @selected(), description })
+    @past.push(Step {
+      before: @year,
+      memory: Frozen.of(@memory),
+      selected: @selected(),
+      description,
+    })
   }
 
   @show(Frozen.of(after), @selected(), description)
@@ -132,11 +156,20 @@ pub fn App.change(edit self, after: Year, description: Str) {
 pub fn App.undo(edit self) {
   step = @past.pop() else return @warn("There's nothing to undo.")
   @show(step.before, step.selected, "Undone: {step.description}")
+  @memory = step.memory.value
 }
 
 // Places the selected child, and goes on to the one who was next, so that classes can be typed
 // straight down the column.
 pub fn App.place_selected(edit self, class: Letter?) {
+  claim if (old self).selected() is some(unplaced)
+      and (old @year).class_of(unplaced) is not none
+      and @year.class_of(unplaced) is none {
+    @memory.get(unplaced) is some(had)
+      and had.friend == is_with_a_friend(old @year, unplaced)
+      and had.enrolled_friend == is_with_an_enrolled_friend(old @year, unplaced)
+  }
+
   id = @selected() else return
   name = label(@year, id)
   next = @rows.get(@row + 1) else id
@@ -149,10 +182,12 @@ pub fn App.place_selected(edit self, class: Letter?) {
     })
   }
 
+  before = @year
   @change(
     after,
     if class is some(letter) { "{name} is in {letter}." } else { "{name} is unplaced." },
   )
+  if class is none and before.class_of(id) is not none { @memory[id] = Had(before, id) }
   @select(if class is none { id } else { next })
 }
 
@@ -239,8 +274,9 @@ pub fn App.next_order(edit self) {
 }
 
 fn App.show(edit self, year: Frozen<Year>, selected: Id?, description: Str) {
-  @notice = notice_of(@year, year, description)
-  @flags.update(@year, year)
+  @notice = notice_of(@year, @memory, year, description)
+  @flags.update(@year, @memory, year)
+  @memory.retain((id, _) => is_without_class(year, id))
   @year = year
   @rows = sorted_rows(@year, @order)
   @concerns = concerns.unresolved(@year)

@@ -2,7 +2,7 @@
 import ./balance { Measure }
 import ./crowding { class_size, further_over, is_further_over, is_overfull, overfull_classes }
 import ./friendships {
-  awaits_friend, broken_separations, has_lost_last_friend, is_friendless, is_left_waiting,
+  Memory, awaits_friend, broken_separations, has_lost_last_friend, is_friendless, is_left_waiting,
   is_waiting, lacks_friend, left_waiting, left_without_friend, share_a_class,
 }
 import ./names { label, label_with_class, whereabouts }
@@ -125,7 +125,7 @@ fn uneven(year: Year, measure: Measure) -> Concern {
 }
 
 // Returns a sentence for each kind of harm that a change has done.
-pub fn warnings(before: Year, after: Year) -> List<Text> {
+pub fn warnings(before: Year, memory: Memory, after: Year) -> List<Text> {
   claim every letter: Letter {
     if is_further_over(before, after, letter) {
       any sentence in result {
@@ -135,7 +135,7 @@ pub fn warnings(before: Year, after: Year) -> List<Text> {
   }
 
   claim every id: Id {
-    if has_lost_last_friend(before, after, id) {
+    if has_lost_last_friend(before, memory, after, id) {
       any sentence in result {
         sentence.starts_with("Now without a requested friend")
           and sentence.contains(label(after, id))
@@ -144,7 +144,7 @@ pub fn warnings(before: Year, after: Year) -> List<Text> {
   }
 
   claim every id: Id {
-    if is_left_waiting(before, after, id) {
+    if is_left_waiting(before, memory, after, id) {
       any sentence in result {
         sentence.starts_with("Now only with a friend who hasn't arrived")
           and sentence.contains(label(after, id))
@@ -168,10 +168,10 @@ pub fn warnings(before: Year, after: Year) -> List<Text> {
   joined = broken_separations(after).filter(pair => not known.has(pair))
   sentences += joined.map(((a, b)) => joined_warning(after, a, b))
 
-  alone = left_without_friend(before, after)
+  alone = left_without_friend(before, memory, after)
   if not alone.is_empty() { sentences.push(alone_warning(after, alone)) }
 
-  waiting = left_waiting(before, after)
+  waiting = left_waiting(before, memory, after)
   if not waiting.is_empty() { sentences.push(waiting_warning(after, waiting)) }
 
   // Removing a class unplaces all of its children, which may not have been meant.

@@ -2,7 +2,7 @@
 // the column, so the warning itself can be replaced before it's read, or even drawn.
 import ./crowding { further_over, is_further_over, is_overfull, overfull_classes }
 import ./friendships {
-  awaits_friend, broken_separations, has_lost_last_friend, is_friendless, is_left_waiting,
+  Memory, awaits_friend, broken_separations, has_lost_last_friend, is_friendless, is_left_waiting,
   is_waiting, lacks_friend, left_waiting, left_without_friend, share_a_class,
 }
 import ./names { label }
@@ -21,15 +21,16 @@ spec fn is_in_breach(year: Year, pair: (Id, Id)) -> Bool {
 }
 
 // Whoever was flagged, or has just been harmed, is flagged now unless the harm has been mended.
-pub spec fn Flags.follow(self, earlier: Flags, before: Year, after: Year) -> Bool {
+pub spec fn Flags.follow(self, earlier: Flags, before: Year, memory: Memory, after: Year) -> Bool {
   (every id: Id {
     if is_friendless(after, id)
-        and (earlier.alone.has(id) or has_lost_last_friend(before, after, id)) {
+        and (earlier.alone.has(id) or has_lost_last_friend(before, memory, after, id)) {
       @alone.has(id)
     }
   })
     and (every id: Id {
-      if is_waiting(after, id) and (earlier.waiting.has(id) or is_left_waiting(before, after, id)) {
+      if is_waiting(after, id)
+          and (earlier.waiting.has(id) or is_left_waiting(before, memory, after, id)) {
         @waiting.has(id)
       }
     })
@@ -54,12 +55,12 @@ pub spec fn Flags.are_true_of(self, year: Year) -> Bool {
     and (every letter in @overfull { is_overfull(year, letter) })
 }
 
-pub fn Flags.update(edit self, before: Year, after: Year) {
-  claim @follow(old self, before, after) and @are_true_of(after)
+pub fn Flags.update(edit self, before: Year, memory: Memory, after: Year) {
+  claim @follow(old self, before, memory, after) and @are_true_of(after)
 
-  newly_alone = left_without_friend(before, after).filter(id => not @alone.has(id))
+  newly_alone = left_without_friend(before, memory, after).filter(id => not @alone.has(id))
   @alone = (newly_alone + @alone).filter(id => lacks_friend(after, id))
-  @waiting = left_waiting(before, after) + @waiting.filter(id => awaits_friend(after, id))
+  @waiting = left_waiting(before, memory, after) + @waiting.filter(id => awaits_friend(after, id))
 
   was_broken = broken_separations(before)
   broken = broken_separations(after)

@@ -2,6 +2,12 @@
 // them. The spec functions state the rules, and the code below them is proved to agree.
 import ./year { Id, Year }
 
+// Whether a child had a requested friend in their class, and one who's enrolled.
+pub data Had { friend: Bool, enrolled_friend: Bool }
+
+// What each child had just before Backspace unplaced them, until their next class.
+pub type Memory = Map<Id, Had>
+
 pub spec fn share_a_class(year: Year, a: Id, b: Id) -> Bool {
   year.children.get(a) is some(first)
     and year.children.get(b) is some(second)
@@ -36,16 +42,17 @@ pub spec fn is_waiting(year: Year, id: Id) -> Bool {
 }
 
 // The child is still in a class, and had a requested friend with them, but has none now.
-pub spec fn has_lost_last_friend(before: Year, after: Year, id: Id) -> Bool {
+pub spec fn has_lost_last_friend(before: Year, memory: Memory, after: Year, id: Id) -> Bool {
   after.children.get(id) is some(child)
     and child.class is not none
-    and is_with_a_friend(before, id)
+    and (is_with_a_friend(before, id) or (memory.get(id) is some(had) and had.friend))
     and not is_with_a_friend(after, id)
 }
 
 // The child had an enrolled requested friend with them, and is now waiting.
-pub spec fn is_left_waiting(before: Year, after: Year, id: Id) -> Bool {
-  is_with_an_enrolled_friend(before, id) and is_waiting(after, id)
+pub spec fn is_left_waiting(before: Year, memory: Memory, after: Year, id: Id) -> Bool {
+  (is_with_an_enrolled_friend(before, id) or (memory.get(id) is some(had) and had.enrolled_friend))
+    and is_waiting(after, id)
 }
 
 // Nobody who must be separated has been joined, and nobody who had a friend is left with none.
@@ -84,6 +91,13 @@ fn has_enrolled_friend(year: Year, id: Id) -> Bool {
   })
 }
 
+pub fn Had.new(year: Year, id: Id) -> Had {
+  claim result.friend == is_with_a_friend(year, id)
+  claim result.enrolled_friend == is_with_an_enrolled_friend(year, id)
+
+  Had { friend: has_friend(year, id), enrolled_friend: has_enrolled_friend(year, id) }
+}
+
 pub fn does_no_harm(before: Year, after: Year) -> Bool {
   claim result == is_harmless(before, after)
 
@@ -116,24 +130,27 @@ fn is_stranded(year: Year, id: Id) -> Bool {
 
 // Returns the children to warn about after a change: those who have lost their last friend, and
 // those who have lost their last chance of one.
-pub fn left_without_friend(before: Year, after: Year) -> List<Id> {
+pub fn left_without_friend(before: Year, memory: Memory, after: Year) -> List<Id> {
   claim every id: Id {
-    if has_lost_last_friend(before, after, id) { result.has(id) }
+    if has_lost_last_friend(before, memory, after, id) { result.has(id) }
   }
 
   claim every id in result { not is_with_a_friend(after, id) }
 
   after.children.keys().filter(id => {
-    has_lost =
-      after.class_of(id) is not none and has_friend(before, id) and not has_friend(after, id)
+    had_friend = has_friend(before, id) or (memory.get(id) is some(had) and had.friend)
+    has_lost = after.class_of(id) is not none and had_friend and not has_friend(after, id)
     has_lost or (is_stranded(after, id) and not is_stranded(before, id))
   })
 }
 
-pub fn left_waiting(before: Year, after: Year) -> List<Id> {
-  claim every id: Id { result.has(id) == is_left_waiting(before, after, id) }
+pub fn left_waiting(before: Year, memory: Memory, after: Year) -> List<Id> {
+  claim every id: Id { result.has(id) == is_left_waiting(before, memory, after, id) }
 
-  after.children.keys().filter(id => awaits_friend(after, id) and has_enrolled_friend(before, id))
+  after.children.keys().filter(id => {
+    awaits_friend(after, id)
+      and (has_enrolled_friend(before, id) or (memory.get(id) is some(had) and had.enrolled_friend))
+  })
 }
 
 // Returns the pairs who must be separated and are in the same class.

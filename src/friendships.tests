@@ -1,7 +1,7 @@
 import ./samples { after_leaving, id_of, moved, year_of }
 
 fn warned(before: Year, after: Year) -> List<Text> {
-  left_without_friend(before, after).map(id => after.child(id).details.name)
+  left_without_friend(before, Map(), after).map(id => after.child(id).details.name)
 }
 
 test "a move warns about the others whom it leaves alone, and about the child who moved" {

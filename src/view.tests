@@ -103,6 +103,27 @@ test "there's no warning for going back to a friend, or for a child who began un
   expect screen.messages().starts_with("Ann is in B. a-l")
 }
 
+test "a second Backspace, or a class that's undone, doesn't hide the warning" {
+  var screen = Driver.new(two_classes("Ann:A Bo:A Cy::kept Ann>Bo Ann>Cy"))
+  screen.press("{backspace}{each(backspace, "au", "bu", "u{backspace}")}b")
+  expect screen.messages().starts_with("Ann is in B. Now without a requested friend: Ann.")
+}
+
+test "a draft that places the child warns too" {
+  var screen = Driver.new(two_classes("Ann:A Bo:A Cy:A Di::kept Ed:B Ann>Bo Ann>Di Di!Bo Di!Ed"))
+  screen.press(backspace)
+  screen.draft(:place_unplaced)
+  screen.press("\r")
+  expect screen.shows("moved 0. Now without a requested friend: Ann.")
+}
+
+test "a child who is added isn't judged by the friends of one who was deleted" {
+  var screen = Driver.new(two_classes("Bo:A Ann:A Ann>Bo"))
+  screen.press("{backspace}\r{ctrl_r}nCy\rb")
+  expect screen.year().child(2).details.name == "Cy"
+  expect screen.messages().starts_with("Cy is in B. a-l")
+}
+
 test "a missing class, or a child who has left, is refused" {
   year = after_leaving(year_of("Ann:A Bo:A"), "Ann")
   var screen = Driver.new(year)
