@@ -390,6 +390,24 @@ test "an import adds everybody or nobody" with scenarios {
   })
 }
 
+test "a list with no Current class column can't enter a child again" with scenarios {
+  var year = two_classes("")
+  year.place(year.add(Details { name: "Ann Lee", current_class: "3A" }), 'A')
+  with_saved(json.encode(year), () => {
+    scenarios.write_file("new.csv", "Name,Class\nBo,A\nann lee,B\n")
+    result = run_command("y4 --import new.csv")
+    expect result.exit_code == 1 and saved() == year
+    expect result.stderr
+      == "class-lists: nobody was added: line 3: ann lee is already here, as Ann Lee of 3A. If they're different children, add a Current class column.\n"
+
+    scenarios.write_file("new.csv", "Name,Class\nBo,A\n")
+    expect run_command("y4 --import new.csv").stdout == "Added 1 child.\n"
+    scenarios.write_file("new.csv", "Name,Current class,Class\nAnn Lee,,B\n")
+    expect run_command("y4 --import new.csv").stdout == "Added 1 child.\n"
+    expect saved()?.children.map((_, child) => child.details.name) == ["Ann Lee", "Bo", "Ann Lee"]
+  })
+}
+
 test "an import may overfill a class, which is then a concern" with scenarios {
   with_saved(json.encode(limited(year_of("Ann:A"), 1)), () => {
     scenarios.write_file("new.csv", "Name,Class\nBo,A\n")
