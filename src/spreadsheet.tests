@@ -2,8 +2,8 @@ import system
 import ./samples { Sketch, year_of }
 
 // Returns the line and the message with which a file is refused.
-fn refusal(text: Str) -> Text {
-  _ = with_children(year_of("Ann"), text) catch e {
+fn refusal(text: Str, year: Year = year_of("Ann")) -> Text {
+  _ = with_children(year, text) catch e {
     return match e {
       Mistake(mistake) => "{mistake.line}: {mistake.message}"
       csv.ParseError(problem) => "{problem.line}: not CSV"
@@ -222,5 +222,54 @@ test "each spelling that a refusal gives is accepted, and names a different name
     spellings = message.split('"').list().chunks(2).filter_map(pair => pair.get(1))
     named = spellings.flat_map(each => with_children(year, apart_from(each)).kept_apart_from(7))
     expect named == namesakes
+  }
+}
+
+// The ways to write each of a few names. Kept places may all have none.
+const ways_to_write: List<List<Text>> = [
+  ["Ann Lee", "ann lee", " ANN  LEE", "\u{200f}Ann Lee"],
+  ["Élodie", "ÉLODIE", "e\u{301}lodie"],
+  ["Ann", "aNN"],
+  ["Ann Lee of 3A"],
+  ["نور علي"],
+  [""],
+]
+
+data Name { which: u8, how: u8 }
+
+fn Name.person(self) -> Size { @which % ways_to_write.size }
+
+fn Name.written(self) -> Text {
+  ways_to_write[@person()][@how % ways_to_write[@person()].size]
+}
+
+test "with no Current class column, a file is refused just if it names someone who's on record" (
+  on_record: [(Name, Status, Bool); 3],
+  rows: [Name; 3],
+) {
+  var year = year_of("")
+  for at, (name, status, has_class) in on_record {
+    current_class = if has_class { "3{Char("ABC"[at])}" } else { "" }
+    _ = year.add(Details { name: name.written(), status, current_class })
+  }
+
+  listed_once = Map.of(rows, name => (name.person(), name)).values()
+  text = "Status,Name\n" + listed_once.map(name => "expected,{name.written()}\n").join("")
+  repeated = listed_once.find_where(name => {
+    name.written() != "" and on_record.any(each => each.0.person() == name.person())
+  })
+
+  if repeated is some(row) {
+    message = refusal(text, year)
+    expect message.starts_with("{row + 2}: ") and message.ends_with("add a Current class column.")
+    for at, (name, _, has_class) in on_record {
+      if name.person() == listed_once[row].person() {
+        expect message.contains(
+          "{tidy(name.written())} {if has_class { "of 3{Char("ABC"[at])}" } else { "with no" }}"
+        )
+      }
+    }
+  } else {
+    expect with_children(year, text).children.size == on_record.size + listed_once.size
   }
 }
