@@ -36,12 +36,14 @@ pub fn with_children(take year: Year, text: Str) -> Year {
 
   var reader = csv.reader(text, csv.guess_separator(text)), named = List<Named>()
   headings = read_headings(edit reader)
+  on_record = year.children.map((_, child) => child.details).group_by(each => match_key(each.name))
   while reader.next() {
     invariant keeps_the_record(old year, year)
     invariant every each in named { not (old year).children.has(each.id) }
 
     row = read_row(reader, headings)
     if row.cells.all((_, each) => each.is_blank()) { continue }
+    if not headings.has("current class") { refuse_namesake(on_record, row) }
     id = add_row(edit year, row)
     named.push(Named {
       line: row.line,
@@ -134,6 +136,17 @@ fn read_row(reader: csv.Reader, headings: [Text]) -> Row {
 
 // Every column but Name may be left out.
 fn cell(row: Row, column: Str) -> Text { tidy(row.cells.get(column) else "") }
+
+// With no current class to go by, a name that's on record most likely means that same child.
+fn refuse_namesake(on_record: Map<Text, List<Details>>, row: Row) {
+  name = cell(row, "name")
+  key = match_key(name)
+  if key.is_empty() { return }
+  namesakes = on_record.get(key) else return
+  known_as = namesakes.map(details => full_name(details)).join(" or ")
+  advice = "If they're different children, add a Current class column."
+  fail Mistake { line: row.line, message: "{name} is already here, as {known_as}. {advice}" }
+}
 
 fn add_row(edit year: Year, row: Row) -> Id {
   claim if succeeds {
