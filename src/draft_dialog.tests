@@ -1,7 +1,8 @@
 import ./balance
 import ./driver { Driver, down, escape, limit_keys }
 import ./names
-import ./samples { Sketch, after_leaving, full_year, limited, two_classes }
+import ./samples { Sketch, after_leaving, full_year, limited, moved, two_classes }
+import ./year { Details }
 
 test "t offers two drafts, and then says that it's working until Esc" {
   year = two_classes("Ann")
@@ -171,4 +172,20 @@ test "undoing a large redraft hides neither the table nor a failure to save" {
   screen.press("s")
   expect screen.shows("Undone: The draft") and screen.shows("NOT SAVED")
   expect screen.selection().starts_with("Swap")
+}
+
+test "the last seat goes to a child who's here, unless a kept place already has it" {
+  var year = limited(two_classes("Ann:A:fixed Bo:B:fixed Cy:B:fixed Di Di>Bo"), 2)
+  kept = year.add(Details { name: "", status: :expected })
+  kind = each(Kind.all)
+  var screen = Driver.new(year)
+  screen.draft(kind)
+  expect screen.shows("Would stay unplaced: 1 Kept place Would be alone: 1 Di (A)")
+  screen.press("\r")
+  expect screen.year() == moved(year, "Di", 'A')
+
+  year.place(kept, 'A')
+  screen = Driver.new(year)
+  screen.draft(kind)
+  expect screen.shows("found nothing better") and screen.year() == year
 }
