@@ -69,6 +69,7 @@ pub fn overfills(before: Year, after: Year) -> Bool {
 pub fn rank(before: Year, after: Year) -> List<Int> {
   [
     after.letters().sum(letter => places_over(after, letter)),
+    unplaced(after).count(id => after.children[id].details.status == :enrolled),
     unplaced(after).size,
     after.separations.count(((a, b)) => is_together(after, a, b)),
     unevenness(after),
@@ -118,7 +119,7 @@ pub fn neighbors(before: Year, after: Year, is_redraft: Bool) -> List<Year> {
   all.filter(year => not does_harm(before, year) and not overfills(before, year))
 }
 
-fn placed(take year: Year, id: Id, class: Letter?) -> Year {
+pub fn placed(take year: Year, id: Id, class: Letter?) -> Year {
   year.place(id, class) catch _ { panic("that child is free to move") }
   year
 }

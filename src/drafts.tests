@@ -1,8 +1,9 @@
 import ./concerns
-import ./draft_model { does_harm, may_move, neighbors, overfills, rank }
+import ./draft_model { does_harm, may_move, neighbors, overfills, placed, rank, unplaced }
 import ./samples {
   Sketch, SmallLimit, after_leaving, full_year, limited, moved, two_classes, year_of,
 }
+import ./year { Limit }
 
 fn described(year: Year, kind: Kind) -> Text {
   draft(year, kind).map((id, to) => "{year.child(id).details.name} to {to}").join(", ")
@@ -60,7 +61,7 @@ fn two_rings() -> Text {
 
 test "a whole ring of friends can move together" {
   year = two_classes(two_rings())
-  expect rank(year, drafted(year, draft(year, :redraft))) == [0, 0, 0, 0, 0, 0, 12]
+  expect rank(year, drafted(year, draft(year, :redraft))) == [0, 0, 0, 0, 0, 0, 0, 12]
 }
 
 test "150 unplaced children are drafted with no concerns, the same way each time" {
@@ -118,7 +119,7 @@ test "a redraft brings an overfull class down, even if that leaves a child unpla
 
 test "friends who can only leave an overfull class together come before the unplaced" {
   year = limited(two_classes("{two_rings()} {List.filled_by(12, n => "New{n}").join(" ")}"), 12)
-  expect rank(year, drafted(year, draft(year, :redraft))) == [0, 12, 0, 0, 0, 0, 12]
+  expect rank(year, drafted(year, draft(year, :redraft))) == [0, 12, 12, 0, 0, 0, 0, 12]
 }
 
 test "a redraft spreads four overfull classes over six, with no place to spare" {
@@ -178,5 +179,25 @@ test "a draft keeps to its limits, is better than nothing, and no move or exchan
   expect moves.is_empty() or rank(before, after) < rank(before, before)
   for other in neighbors(before, after, kind == :redraft) {
     expect rank(before, other) >= rank(before, after)
+  }
+}
+
+// This is about the harm, and doesn't go by the ranking.
+test "no enrolled child is left out for the sake of places that the draft keeps for others" (
+  sketch: Sketch,
+  kind: Kind,
+) {
+  set_time_limit(120s)
+  before = limited(sketch.year_with_arrivals(), each<Limit?>(1, 2, 3, none))
+  var after = drafted(before, draft(before, kind))
+  for id in unplaced(before) {
+    if before.child(id).details.status == :expected { after = placed(after, id, none) }
+  }
+
+  for id in unplaced(after).filter(id => after.child(id).details.status == :enrolled) {
+    for letter in after.letters() {
+      seated = placed(after, id, letter)
+      expect does_harm(before, seated) or overfills(before, seated)
+    }
   }
 }

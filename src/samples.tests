@@ -139,6 +139,21 @@ pub fn Sketch.year_with_promises(self) -> Year {
   year
 }
 
+// Some five children here are unplaced, and about half of those are only expected. So under a small
+// limit, they compete for the last seats.
+pub fn Sketch.year_with_arrivals(self) -> Year {
+  var year = @year_with_promises()
+  for seat, (_, _, luck) in @children {
+    id = id_of(year, "Child{seat}")
+    if seat % 2 == 1 or year.child(id).is_fixed { continue }
+    status: Status = if (seat / 2 + luck) % 2 == 0 { :expected } else { :enrolled }
+    year.set_details(id, Details { ..year.child(id).details, status })
+    year = moved(year, "Child{seat}", none)
+  }
+
+  year
+}
+
 // Every child here is in A or B, about a third are only expected, and each asks for two more. So a
 // change often leaves someone waiting.
 pub fn Sketch.close_knit_year(self) -> Year {
