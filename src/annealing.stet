@@ -31,10 +31,14 @@ type Search {
   is_mover: List<Bool>,
   // The movers who had no class, and so may be left with none.
   newcomers: List<Size>,
+  // The newcomers who are only expected.
+  kept_places: List<Size>,
   // The seed is fixed, so the same year group always gives the same draft.
   rng: Rng = random.new(0),
   // Each child whom the change on trial has moved, and where from.
   chain: List<(Size, Size?)> = [],
+  // How many of those are kept places that were set aside first.
+  set_aside: Size = 0,
 }
 
 // Leaves the seating as the best that it has seen, having moved only the `movers`.
@@ -44,7 +48,8 @@ pub fn improve(edit seating: Seating, movers: [Size]) {
   for child in movers { is_mover[child] = true }
 
   newcomers = movers.filter(child => seating.pupils[child].home is none)
-  var search = Search { seating, movers, is_mover, newcomers }
+  kept_places = newcomers.filter(child => not seating.pupils[child].is_enrolled)
+  var search = Search { seating, movers, is_mover, newcomers, kept_places }
   for start in round_starts {
     for stage in 0..stages_per_round {
       if seating.score == Score {} { return }
@@ -74,6 +79,11 @@ fn Weights.cost(self, score: Score) -> F64 {
     + @moved * F64(score.moved)
 }
 
+// The counts that outrank all of those with weights, so that the search never lets them get worse.
+fn unweighted(score: Score) -> Score {
+  Score { ..score, unevenness: 0, alone: 0, waiting: 0, moved: 0 }
+}
+
 fn Search.run_stage(edit self, weights: Weights, edit best: Seating) {
   var limit = @seating.effort + stage_effort(@movers.size)
   while @seating.effort < limit {
@@ -89,8 +99,7 @@ fn Search.run_stage(edit self, weights: Weights, edit best: Seating) {
 
 fn Search.is_worth_keeping(edit self, before: Score, weights: Weights) -> Bool {
   after = @seating.score
-  was = (before.harms, before.overfilled, before.over_limit, before.unplaced, before.together)
-  now = (after.harms, after.overfilled, after.over_limit, after.unplaced, after.together)
+  (was, now) = (unweighted(before), unweighted(after))
   if now != was { return now < was }
   @rng.float() < (weights.cost(before) - weights.cost(after)).exp()
 }
@@ -102,8 +111,20 @@ fn Search.make_change(edit self) -> Bool {
   from = @seating.classes[child]
   to = @class_to_try(child)
   if to == from { return false }
+  if from is none and @seating.pupils[child].is_enrolled { @set_kept_places_aside() }
+  @set_aside = @chain.size
   partner = if @rng.below(4) > 0 { @any_mover_in(to) } else { none }
   @send(child, to) and (if partner is some(other) { @send(other, from) } else { true })
+}
+
+// An enrolled child's seat matters more than any number of these, and several may be in the way.
+// Later changes place them again.
+fn Search.set_kept_places_aside(edit self) {
+  for kept in @kept_places {
+    class = @seating.classes[kept] else continue
+    @chain.push((kept, class))
+    @seating.move(kept, none)
+  }
 }
 
 // Takes children out of each class that the change has overfilled. Returns false if it can't.
@@ -165,7 +186,7 @@ fn Search.class_to_try(edit self, child: Size) -> Size {
 fn Search.send(edit self, child: Size, to: Size?) -> Bool {
   from = @seating.classes[child]
   if from == to { return true }
-  if not @is_mover[child] or @chain.size >= longest_chain { return false }
+  if not @is_mover[child] or @chain.size - @set_aside >= longest_chain { return false }
   @chain.push((child, from))
   @seating.move(child, to)
   @seating.score.harms == 0

@@ -111,6 +111,19 @@ test "a child for whom there's no room stays unplaced" {
   expect described(year, kind) == "Di to B, Ed to A"
 }
 
+test "an enrolled child's seat comes before any number of kept places" {
+  kept = List.filled_by(each(2, 30), n => "Kept{n}")
+  rivals = kept.map(name => "{name}::kept Di!{name}").join(" ")
+  var year = two_classes("Di {rivals}")
+  year.remove_class('B')
+  expect described(year, each(Kind.all)) == "Di to A"
+}
+
+test "a redraft moves others to seat an enrolled child, and not a kept place" {
+  year = two_classes("Ann:A:fixed Bo:A Cy:B:fixed Kim::kept Di Di!Cy Kim!Ann")
+  expect described(limited(year, 2), :redraft) == "Bo to B, Di to A"
+}
+
 test "a redraft brings an overfull class down, even if that leaves a child unplaced" {
   year = limited(two_classes("Ann:A Bo:A Cy:A Di:B Ed Cy>Di"), 2)
   expect described(year, :redraft) == "Cy to B"
@@ -197,7 +210,7 @@ test "no enrolled child is left out for the sake of places that the draft keeps 
   for id in unplaced(after).filter(id => after.child(id).details.status == :enrolled) {
     for letter in after.letters() {
       seated = placed(after, id, letter)
-      expect does_harm(before, seated) or overfills(before, seated)
+      expect does_harm(before, seated) or overfills(after, seated)
     }
   }
 }

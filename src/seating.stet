@@ -17,6 +17,7 @@ pub data Score {
   // Nor may it have a place over the limit that the class didn't have before.
   overfilled: Int = 0,
   over_limit: Int = 0,
+  enrolled_unplaced: Int = 0,
   unplaced: Int = 0,
   together: Int = 0,
   unevenness: Int = 0,
@@ -175,6 +176,7 @@ fn Seating.tally(edit self, child: Size, sign: Int) {
   if pupil.home is not none and class != pupil.home { @score.moved += sign }
   if class is none {
     @score.unplaced += sign
+    if pupil.is_enrolled { @score.enrolled_unplaced += sign }
     if pupil.home is not none { @score.harms += sign }
     return
   }

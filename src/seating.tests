@@ -27,11 +27,22 @@ test "whoever moves, the score is what a slow model counts" (
     year.place(id, slot.class)
     seating.move(seat, seating.letters.find_where(letter => letter == slot.class))
 
-    Score { harms, overfilled, over_limit, unplaced, together, unevenness, alone, waiting, moved } =
-      seating.score
+    Score {
+      harms,
+      overfilled,
+      over_limit,
+      enrolled_unplaced,
+      unplaced,
+      together,
+      unevenness,
+      alone,
+      waiting,
+      moved,
+    } = seating.score
+
     expect (harms > 0) == draft_model.does_harm(before, year)
     expect (overfilled > 0) == draft_model.overfills(before, year)
-    expect [over_limit, unplaced, together, unevenness, alone, waiting, moved]
+    expect [over_limit, enrolled_unplaced, unplaced, together, unevenness, alone, waiting, moved]
       == draft_model.rank(before, year)
   }
 }
