@@ -26,12 +26,13 @@ fn Entry.keys(self) -> Text {
 
 test "no text, wherever it's typed in a form, loses a class or a child, or moves anyone" (
   sketch: Sketch,
+  tabs: StepCount,
   entries: [Entry; 3],
 ) {
   set_time_limit(120s)
   before = sketch.year_with_promises()
   var screen = Driver.new(before)
-  screen.press(each("m", "\r", "n") + "\t".repeat(each(0..8)))
+  screen.press(each("m", "\r", "n") + "\t".repeat(tabs))
   for keys in entries.map(entry => entry.keys()) + ["\r"] {
     // Once the form has closed, letters are commands.
     if screen.screen.dialog is none { break }
