@@ -1,7 +1,8 @@
 # Notes
 
 ## Open questions about the spec
-None.
+- If a backup replaces changes that an open window has already saved, and I change nothing more, should
+  `q` tell me? Today it quits as usual, since it has nothing to save and I restored the backup myself.
 
 ## Rules that must always hold
 1. Each child is in exactly one class, or is visibly unplaced.
