@@ -3,9 +3,10 @@ import io
 import sim
 import extra/tui
 import server/scenarios { HostProcess, becomes_true, read_file, run_command, start_command }
+import ./balance
 import ./driver { limit_keys }
 import ./main
-import ./samples { Sketch, limited, moved, two_classes, year_of }
+import ./samples { Sketch, id_of, limited, moved, two_classes, year_of }
 import ./year { Details, Limit }
 
 fn with_saved(contents: Str, scene: fn()) {
@@ -501,5 +502,75 @@ test "a failure to print is reported" with scenarios {
     table = open_table()
     scenarios.set_disk_fault(:full)
     press(table, "p", "Printing failed")
+  })
+}
+
+test "q quits as usual after a backup is restored, and leaves it as it is" with scenarios {
+  backup = json.encode(two_classes("Ann Bo"))
+  with_saved(backup, () => {
+    table = open_table()
+    press(table, "a", "Ann is in A.")
+    scenarios.write_file("y4/year.json", backup)
+    table.type_text("q")
+    expect table.wait_for_exit(5s) == 0 and saved_text() == backup
+  })
+}
+
+test "an import is refused while the table is open, and so is a file that isn't UTF-8"
+    with scenarios {
+  with_saved(json.encode(two_classes("Ann")), () => {
+    table = open_table()
+    scenarios.write_file("new.csv", "Name\nBo\n")
+    while_open = run_command("y4 --import new.csv")
+    expect while_open.exit_code == 1
+      and while_open.stderr == "class-lists: this year group is open in another window\n"
+    table.type_text("q")
+    expect table.wait_for_exit(5s) == 0
+
+    e_acute_in_windows_1252: [u8; 1] = [0xc9]
+    scenarios.write_file("new.csv", concat(["Name\n", e_acute_in_windows_1252, "lodie\n"]))
+    not_utf8 = run_command("y4 --import new.csv")
+    expect not_utf8.exit_code == 1
+      and not_utf8.stderr == "class-lists: save the spreadsheet as CSV UTF-8 first\n"
+    expect saved() == two_classes("Ann")
+  })
+}
+
+test "kept places are on the staff sheet, and one that's unplaced gives no warning" with scenarios {
+  var year = two_classes("Ann:A:girl:high Bo:A:boy:some:kept Cy::kept")
+  year.set_class('A', "Ms Lee")
+  year.set_details(2, Details { ..year.child(2).details, note: "Arrives in October" })
+  with_saved(json.encode(year), () => {
+    table = open_table()
+    press(table, "p", "Ready to print")
+    expect not screen(table).contains("on no list")
+    for_staff = read_file("y4/staff-only/concerns.html") else panic("there's no staff sheet")
+    expect for_staff.contains("<tr><td>A Ms Lee<td>2<td>1<td>2<td>1<td>1<td>1</tr>")
+    expect for_staff.contains(
+      "later arrivals</h2>\n<ul><li>Bo (A)<p><bdi>Arrives in October</bdi></p></li>\n<li>Cy (unplaced)<p><bdi></bdi></p></li>\n</ul>"
+    )
+  })
+}
+
+const example: [u8] = embed "../examples/year4.csv"
+
+test "the example is imported, drafted and printed" with scenarios {
+  set_time_limit(120s)
+  scenarios.run(main.main, autostart: false, files: [("year4.csv", example)], () => {
+    expect run_command("y4 --import year4.csv").stdout == "Added 56 children.\n"
+    table = open_table()
+    press(table, "t\r", "Classes with the draft")
+    press(table, "\r", "The draft placed 2 children and moved 0.")
+    expect screen(table)
+      .words()
+      .list()
+      .join(" ")
+      .contains("moved 0. Now without a requested friend: Amara Okafor, Matteo Rossi.")
+
+    year = saved() else panic("nothing is saved")
+    expect ["Aarav Mehta", "Amara Okafor"].all(name => year.class_of(id_of(year, name)) == 'C')
+    expect year.letters().map(letter => balance.count(year, letter, :places)) == [19, 21, 15]
+    press(table, "p", "Ready to print: for-parents/class-lists.html and staff-only/concerns.html.")
+    expect not screen(table).contains("on no list")
   })
 }

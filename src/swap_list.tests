@@ -156,3 +156,14 @@ test "an exchange is offered between classes that are full, or overfull" {
   screen.press("s{each("", down)}\r")
   expect screen.screen.app.concerns.is_empty()
 }
+
+test "moves that separate a pair are offered before one that only evens the sizes" {
+  var screen = Driver.new(two_classes("Ann:A Bo:A Cy:A Di:B Ann!Bo"))
+  expect screen.offers() == ["Move Ann (A) to B", "Move Bo (A) to B", "Move Cy (A) to B"]
+  screen.press("s")
+  expect screen.selection() == "Move Ann (A) to B separates 1 pair, size 3:1 → 2:2"
+  screen.press(down)
+  expect screen.selection() == "Move Bo (A) to B separates 1 pair, size 3:1 → 2:2"
+  screen.press(down)
+  expect screen.selection() == "Move Cy (A) to B size 3:1 → 2:2"
+}

@@ -1,5 +1,5 @@
 import ./driver { Driver, backspace, ctrl_r, down, escape, left, right, up }
-import ./samples { Sketch, after_leaving, two_classes, year_of }
+import ./samples { Sketch, after_leaving, limited, two_classes, year_of }
 
 test "classes are typed straight down the column, and the totals follow" {
   var screen = Driver.new(year_of("Ann Bo Cy Di Ann>Bo"))
@@ -385,4 +385,40 @@ test "wherever a child is chosen, the screen has all that sets them apart from a
   // Requests, separations and searches all use this list.
   screen.press("x")
   expect screen.selection().replace(" ", "").contains(names.label(year, 1).replace(" ", ""))
+}
+
+test "one move can do all four harms, and one u mends them" {
+  year = limited(
+    two_classes("Ann:A Bo:A Cy:A Di:A:kept Ed:B Flo:B Gus:B Hal:B Bo>Ann Cy>Ann Cy>Di Ann!Ed"),
+    4,
+  )
+  var screen = Driver.new(year)
+  screen.press("b")
+  warning = [
+    "Ann is in B. Now overfull: B has 5. The limit is 4.",
+    "Ann and Ed must be separated, but are both in B.",
+    "Now without a requested friend: Bo.",
+    "Now only with a friend who hasn't arrived: Cy.",
+  ]
+
+  flags = [
+    "1 pair to separate (w clears): Ann and Ed",
+    "1 to find a friend for (w clears): Bo",
+    "1 waiting for a friend to arrive (w clears): Cy",
+    "1 overfull (w clears): B",
+  ]
+
+  expect screen.messages().starts_with("{warning.join(" ")} {flags.join(" ")} a-l")
+  screen.press("u")
+  expect screen.year() == year and screen.messages().starts_with("Undone: Ann is in B. a-l")
+}
+
+test "a child who leaves and comes back after Delete is judged by the friends that they had" {
+  var screen = Driver.new(two_classes("Ann:A Bo:A Cy::kept Ann>Bo Ann>Cy"))
+  screen.press("\x1b[3~\r\t\t\t{right}{right}\r")
+  expect screen.selection().starts_with("Ann left")
+  screen.press("\r\t\t\t{left}{left}\rb")
+  expect screen.messages().starts_with(
+    "Ann is in B. Now without a requested friend: Ann. 1 to find a friend for (w clears): Ann a-l"
+  )
 }
