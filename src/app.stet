@@ -2,7 +2,7 @@
 // about the screen or the disk.
 import ./concerns { Concern }
 import ./flags { Flags }
-import ./friendships { Had, Memory, is_with_a_friend, is_with_an_enrolled_friend }
+import ./friendships { Memory, company, is_with_a_friend, is_with_an_enrolled_friend }
 import ./names { label, name_of, sort_key }
 import ./year { Details, Id, Letter, Year, asks_for, keeps_links, must_be_apart }
 
@@ -166,8 +166,8 @@ pub fn App.place_selected(edit self, class: Letter?) {
       and (old @year).class_of(unplaced) is not none
       and @year.class_of(unplaced) is none {
     @memory.get(unplaced) is some(had)
-      and had.friend == is_with_a_friend(old @year, unplaced)
-      and had.enrolled_friend == is_with_an_enrolled_friend(old @year, unplaced)
+      and (had != :no_friend) == is_with_a_friend(old @year, unplaced)
+      and (had == :enrolled_friend) == is_with_an_enrolled_friend(old @year, unplaced)
   }
 
   id = @selected() else return
@@ -187,7 +187,7 @@ pub fn App.place_selected(edit self, class: Letter?) {
     after,
     if class is some(letter) { "{name} is in {letter}." } else { "{name} is unplaced." },
   )
-  if class is none and before.class_of(id) is not none { @memory[id] = Had(before, id) }
+  if class is none and before.class_of(id) is not none { @memory[id] = company(before, id) }
   @select(if class is none { id } else { next })
 }
 

@@ -2,11 +2,14 @@
 // them. The spec functions state the rules, and the code below them is proved to agree.
 import ./year { Id, Year }
 
-// Whether a child had a requested friend in their class, and one who's enrolled.
-pub data Had { friend: Bool, enrolled_friend: Bool }
+// The best that a child has in their class, among the friends that they asked for. It's in order
+// from worst to best, since a family that's only expected may never come.
+pub type Company = no_friend | expected_friend | enrolled_friend
+
+pub fn Company.is_worse_than(self, other: Company) -> Bool { Int(self) < Int(other) }
 
 // What each child had just before Backspace unplaced them, until their next class.
-pub type Memory = Map<Id, Had>
+pub type Memory = Map<Id, Company>
 
 pub spec fn share_a_class(year: Year, a: Id, b: Id) -> Bool {
   year.children.get(a) is some(first)
@@ -45,13 +48,13 @@ pub spec fn is_waiting(year: Year, id: Id) -> Bool {
 pub spec fn has_lost_last_friend(before: Year, memory: Memory, after: Year, id: Id) -> Bool {
   after.children.get(id) is some(child)
     and child.class is not none
-    and (is_with_a_friend(before, id) or (memory.get(id) is some(had) and had.friend))
+    and (is_with_a_friend(before, id) or (memory.get(id) is some(had) and had != :no_friend))
     and not is_with_a_friend(after, id)
 }
 
 // The child had an enrolled requested friend with them, and is now waiting.
 pub spec fn is_left_waiting(before: Year, memory: Memory, after: Year, id: Id) -> Bool {
-  (is_with_an_enrolled_friend(before, id) or (memory.get(id) is some(had) and had.enrolled_friend))
+  (is_with_an_enrolled_friend(before, id) or memory.get(id) == :enrolled_friend)
     and is_waiting(after, id)
 }
 
@@ -82,30 +85,31 @@ pub fn has_friend(year: Year, id: Id) -> Bool {
   child.friends.any(friend => are_together(year, id, friend))
 }
 
-fn has_enrolled_friend(year: Year, id: Id) -> Bool {
-  claim result == is_with_an_enrolled_friend(year, id)
+pub fn company(year: Year, id: Id) -> Company {
+  claim (result != :no_friend) == is_with_a_friend(year, id)
+  claim (result == :enrolled_friend) == is_with_an_enrolled_friend(year, id)
 
-  child = year.children.get(id) else return false
-  child.friends.any(friend => {
-    are_together(year, id, friend) and year.child(friend).details.status == :enrolled
-  })
+  class = year.class_of(id) else return :no_friend
+  company_among(year, id, friend => year.class_of(friend) == class)
 }
 
-pub fn Had.new(year: Year, id: Id) -> Had {
-  claim result.friend == is_with_a_friend(year, id)
-  claim result.enrolled_friend == is_with_an_enrolled_friend(year, id)
+// Returns the company that the child would have, if these were their classmates.
+pub fn company_among(year: Year, id: Id, is_classmate: fn(Id) -> Bool) -> Company {
+  var best = Company.no_friend
+  for friend in year.child(id).friends {
+    if not is_classmate(friend) { continue }
+    if year.child(friend).details.status == :enrolled { return :enrolled_friend }
+    best = :expected_friend
+  }
 
-  Had { friend: has_friend(year, id), enrolled_friend: has_enrolled_friend(year, id) }
+  best
 }
 
 pub fn does_no_harm(before: Year, after: Year) -> Bool {
   claim result == is_harmless(before, after)
 
   before.separations.all(((a, b)) => are_together(before, a, b) or not are_together(after, a, b))
-    and before.children.all((id, _) => has_friend(after, id) or not has_friend(before, id))
-    and before.children.all((id, _) => {
-      has_enrolled_friend(after, id) or not has_enrolled_friend(before, id)
-    })
+    and before.children.all((id, _) => not company(after, id).is_worse_than(company(before, id)))
 }
 
 // Returns whether the child is in a class with none of the friends that they asked for.
@@ -119,7 +123,7 @@ pub fn lacks_friend(year: Year, id: Id) -> Bool {
 pub fn awaits_friend(year: Year, id: Id) -> Bool {
   claim result == is_waiting(year, id)
 
-  has_friend(year, id) and not has_enrolled_friend(year, id)
+  company(year, id) == :expected_friend
 }
 
 // While a requested friend is still unplaced, it's too early to warn about a child.
@@ -138,7 +142,7 @@ pub fn left_without_friend(before: Year, memory: Memory, after: Year) -> List<Id
   claim every id in result { not is_with_a_friend(after, id) }
 
   after.children.keys().filter(id => {
-    had_friend = has_friend(before, id) or (memory.get(id) is some(had) and had.friend)
+    had_friend = has_friend(before, id) or (memory.get(id) is some(had) and had != :no_friend)
     has_lost = after.class_of(id) is not none and had_friend and not has_friend(after, id)
     has_lost or (is_stranded(after, id) and not is_stranded(before, id))
   })
@@ -149,7 +153,7 @@ pub fn left_waiting(before: Year, memory: Memory, after: Year) -> List<Id> {
 
   after.children.keys().filter(id => {
     awaits_friend(after, id)
-      and (has_enrolled_friend(before, id) or (memory.get(id) is some(had) and had.enrolled_friend))
+      and (company(before, id) == :enrolled_friend or memory.get(id) == :enrolled_friend)
   })
 }
 

@@ -4,7 +4,7 @@
 // Here a child is known by their position in order of id, and a class by its position in order of
 // letter.
 import ./balance { Measure, counts_toward }
-import ./friendships { are_together }
+import ./friendships { Company, are_together }
 import ./year { Id, Letter, Year }
 
 // A move takes about as long as looking at this many requests, before it looks at any.
@@ -39,12 +39,11 @@ pub data Pupil {
   friends: List<Size>,
   asked_for_by: List<Size> = [],
   rivals: List<Rival> = [],
-  had: Company = Company {},
-  has: Company = Company {},
+  // These are counted as children move, so that `company` needn't look through the class.
+  friends_in_class: Int = 0,
+  enrolled_friends_in_class: Int = 0,
+  company_at_home: Company = :no_friend,
 }
-
-// How many requested friends are in a child's class, and how many of those are enrolled.
-pub data Company { friends: Int = 0, enrolled: Int = 0 }
 
 // One measure's count in each class. `at_least[n]` is how many classes have n or more.
 type Spread { counts: List<Size>, at_least: List<Int> }
@@ -82,7 +81,7 @@ pub fn Seating.new(year: Year) -> Seating {
   }
 
   for child, pupil in pupils { seating.move(child, pupil.home) }
-  for edit pupil in seating.pupils { pupil.had = pupil.has }
+  for edit pupil in seating.pupils { pupil.company_at_home = pupil.company() }
   seating
 }
 
@@ -165,8 +164,8 @@ fn Seating.count_in(edit self, child: Size, class: Size, sign: Int) {
 }
 
 fn Seating.count_friend(edit self, asker: Size, friend: Size, sign: Int) {
-  @pupils[asker].has.friends += sign
-  if @pupils[friend].is_enrolled { @pupils[asker].has.enrolled += sign }
+  @pupils[asker].friends_in_class += sign
+  if @pupils[friend].is_enrolled { @pupils[asker].enrolled_friends_in_class += sign }
 }
 
 // Adds the part of the score that's about just this child if `sign` is 1, or takes it off.
@@ -181,15 +180,22 @@ fn Seating.tally(edit self, child: Size, sign: Int) {
     return
   }
 
-  if pupil.friends.is_empty() or pupil.has.enrolled > 0 { return }
-  if pupil.has.friends > 0 { @score.waiting += sign } else { @score.alone += sign }
+  if pupil.friends.is_empty() { return }
+  match pupil.company() {
+    :no_friend => @score.alone += sign
+    :expected_friend => @score.waiting += sign
+    :enrolled_friend => return
+  }
+
   if pupil.has_lost_company() { @score.harms += sign }
 }
 
-// They had a requested friend, or one who's enrolled, and now have none.
-pub fn Pupil.has_lost_company(self) -> Bool {
-  (@had.friends > 0 and @has.friends == 0) or (@had.enrolled > 0 and @has.enrolled == 0)
+fn Pupil.company(self) -> Company {
+  if @enrolled_friends_in_class > 0 { return :enrolled_friend }
+  if @friends_in_class > 0 { :expected_friend } else { :no_friend }
 }
+
+pub fn Pupil.has_lost_company(self) -> Bool { @company().is_worse_than(@company_at_home) }
 
 fn Spread.new(class_count: Size, child_count: Size) -> Spread {
   Spread {

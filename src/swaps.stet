@@ -2,7 +2,7 @@
 // proved check of the whole year group before it's offered.
 import ./balance { Measure, counts_toward }
 import ./crowding { keeps_to_limit, overfills_no_class, size_of }
-import ./friendships { are_together, does_no_harm, is_harmless }
+import ./friendships { are_together, company, company_among, does_no_harm, is_harmless }
 import ./year { Child, Id, Letter, Year, asks_for, must_be_apart, same_requests }
 
 // `child` goes from one class to another, and `partner` goes the opposite way. An exchange can't
@@ -17,9 +17,6 @@ pub data Benefit {
 }
 
 pub data Suggestion { swap: Swap, benefit: Benefit }
-
-// The best that a child has in their class, from worst to best.
-type Company = no_friend | expected_friend | enrolled_friend
 
 // What the search would otherwise work out again for every pair of children.
 type Index {
@@ -241,24 +238,13 @@ fn Index.friends_found(self, year: Year, swap: Swap) -> Int? {
 
   for id in affected {
     class = swap.class_after(year, id) else continue
-    had = company(year, id, friend => are_together(year, id, friend))
-    will_have = company(year, id, friend => swap.class_after(year, friend) == class)
-    if Int(will_have) < Int(had) { return none }
+    had = company(year, id)
+    will_have = company_among(year, id, friend => swap.class_after(year, friend) == class)
+    if will_have.is_worse_than(had) { return none }
     if will_have != had { found += 1 }
   }
 
   found
-}
-
-fn company(year: Year, id: Id, is_classmate: fn(Id) -> Bool) -> Company {
-  var best = Company.no_friend
-  for friend in year.child(id).friends {
-    if not is_classmate(friend) { continue }
-    if year.child(friend).details.status == :enrolled { return :enrolled_friend }
-    best = :expected_friend
-  }
-
-  best
 }
 
 fn Swap.class_after(self, year: Year, id: Id) -> Letter? {
