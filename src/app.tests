@@ -63,7 +63,7 @@ test "whatever is typed, nobody drops out of sight, and undo leads back to the s
     expect (app.selected() is none) == year.children.is_empty()
 
     for id, child in year.children {
-      has_lost = classmates_asked_for(before.year, id) > 0 and classmates_asked_for(year, id) == 0
+      has_lost = classmates_asked_for(before.year(), id) > 0 and classmates_asked_for(year, id) == 0
       if has_lost and child.class is not none {
         expect app.notice.text.cut_text("without a requested friend").1 is some(listed)
           and listed.contains(label(year, id))
@@ -88,7 +88,7 @@ test "undo remembers the latest changes" {
   }
 
   for _ in 0..=max_undo_steps { app.undo() }
-  expect app.year.class_of(1) == 'A' and app.notice.text == "There's nothing to undo."
+  expect app.year().class_of(1) == 'A' and app.notice.text == "There's nothing to undo."
 }
 
 // Keys that replace the message, and leave no dialog open.

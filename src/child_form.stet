@@ -12,7 +12,7 @@ pub data Form { id: Id? = none, details: Details = Details { name: "" }, objecti
 // Returns true when the dialog should close.
 pub fn show(edit app: App, edit form: Form) -> Bool {
   var is_done = false
-  title = if form.id is some(id) { label(app.year, id) } else { "New child" }
+  title = if form.id is some(id) { label(app.year(), id) } else { "New child" }
   ui.dialog("child", title, width: :fixed(66), () => {
     is_entered = fields(edit form.details)
     if (ui.is_pressed(:enter) or is_entered) and save(edit app, edit form) { is_done = true }
@@ -74,7 +74,7 @@ fn save(edit app: App, edit form: Form) -> Bool {
     note: tidy(form.details.note),
   }
 
-  if names.objection(app.year, details, form.id) is some(objection) {
+  if names.objection(app.year(), details, form.id) is some(objection) {
     form.objection = objection
     return false
   }

@@ -55,7 +55,7 @@ fn save(edit app: App, edit form: Form) -> Bool {
     return false
   }
 
-  app.change(form.applied_to(app.year, limit), "The classes are updated.")
+  app.change(form.applied_to(app.year(), limit), "The classes are updated.")
   true
 }
 

@@ -2,10 +2,11 @@
 import ./balance { Measure }
 import ./crowding { class_size, further_over, is_further_over, is_overfull, overfull_classes }
 import ./friendships {
-  Memory, awaits_friend, broken_separations, has_lost_last_friend, is_friendless, is_left_waiting,
-  is_waiting, lacks_friend, left_waiting, left_without_friend, share_a_class,
+  awaits_friend, broken_separations, is_friendless, is_waiting, lacks_friend, share_a_class,
 }
+import ./harms { has_lost_last_friend, is_left_waiting, left_waiting, left_without_friend }
 import ./names { label, label_with_class, whereabouts }
+import ./snapshot { Snapshot }
 import ./year { Id, Letter, Limit, Year }
 
 // The most urgent kind comes first.
@@ -125,9 +126,9 @@ fn uneven(year: Year, measure: Measure) -> Concern {
 }
 
 // Returns a sentence for each kind of harm that a change has done.
-pub fn warnings(before: Year, memory: Memory, after: Year) -> List<Text> {
+pub fn warnings(before: Snapshot, after: Year) -> List<Text> {
   claim every letter: Letter {
-    if is_further_over(before, after, letter) {
+    if is_further_over(before.year, after, letter) {
       any sentence in result {
         sentence.starts_with("Now overfull") and sentence.contains(headcount(after, letter))
       }
@@ -135,7 +136,7 @@ pub fn warnings(before: Year, memory: Memory, after: Year) -> List<Text> {
   }
 
   claim every id: Id {
-    if has_lost_last_friend(before, memory, after, id) {
+    if has_lost_last_friend(before, after, id) {
       any sentence in result {
         sentence.starts_with("Now without a requested friend")
           and sentence.contains(label(after, id))
@@ -144,7 +145,7 @@ pub fn warnings(before: Year, memory: Memory, after: Year) -> List<Text> {
   }
 
   claim every id: Id {
-    if is_left_waiting(before, memory, after, id) {
+    if is_left_waiting(before, after, id) {
       any sentence in result {
         sentence.starts_with("Now only with a friend who hasn't arrived")
           and sentence.contains(label(after, id))
@@ -155,28 +156,30 @@ pub fn warnings(before: Year, memory: Memory, after: Year) -> List<Text> {
   // That's whether the two have just been put together, or have just been marked to be kept apart.
   claim every pair in after.separations {
     if share_a_class(after, pair.0, pair.1)
-        and not (before.separations.has(pair) and share_a_class(before, pair.0, pair.1)) {
+        and not (before.year.separations.has(pair) and share_a_class(before.year, pair.0, pair.1)) {
       result.has(joined_warning(after, pair.0, pair.1))
     }
   }
 
   var sentences = List<Text>()
-  overfilled = further_over(before, after)
+  overfilled = further_over(before.year, after)
   if not overfilled.is_empty() { sentences.push(overfull_warning(after, overfilled)) }
 
-  known = broken_separations(before)
+  known = broken_separations(before.year)
   joined = broken_separations(after).filter(pair => not known.has(pair))
   sentences += joined.map(((a, b)) => joined_warning(after, a, b))
 
-  alone = left_without_friend(before, memory, after)
+  alone = left_without_friend(before, after)
   if not alone.is_empty() { sentences.push(alone_warning(after, alone)) }
 
-  waiting = left_waiting(before, memory, after)
+  waiting = left_waiting(before, after)
   if not waiting.is_empty() { sentences.push(waiting_warning(after, waiting)) }
 
   // Removing a class unplaces all of its children, which may not have been meant.
   displaced = after.children.count((id, child) => {
-    child.is_unplaced() and before.class_of(id) is some(letter) and not after.classes.has(letter)
+    child.is_unplaced()
+      and before.year.class_of(id) is some(letter)
+      and not after.classes.has(letter)
   })
 
   if displaced > 0 {

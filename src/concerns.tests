@@ -48,9 +48,9 @@ test "children who share a name are told apart" {
 
 test "a warning names only the harm that's new" {
   year = year_of("Ann:A Bo:A Cy:B Di:C Ed:C Bo>Ann Di>Cy Ann!Cy Di!Ed")
-  expect warnings(year, Map(), moved(year, "Ann", 'B'))
+  expect warnings(Snapshot(year), moved(year, "Ann", 'B'))
     == ["Ann and Cy must be separated, but are both in B.", "Now without a requested friend: Bo."]
-  expect warnings(year, Map(), moved(year, "Cy", 'C')).is_empty()
+  expect warnings(Snapshot(year), moved(year, "Cy", 'C')).is_empty()
 }
 
 // The claims leave out uneven classes, and allow a concern to be listed twice.

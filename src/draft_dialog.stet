@@ -76,18 +76,18 @@ fn is_dismissed() -> Bool {
 }
 
 fn take_draft(edit app: App, preview: Preview) {
-  claim (old app).year == preview.before
-  claim app.year.value == drafted((old app).year, preview.moves)
-  claim are_allowed((old app).year, preview.kind, preview.moves)
-  claim is_harmless((old app).year, app.year)
-  claim overfills_no_class((old app).year, app.year)
+  claim (old app).year() == preview.before
+  claim app.year().value == drafted((old app).year(), preview.moves)
+  claim are_allowed((old app).year(), preview.kind, preview.moves)
+  claim is_harmless((old app).year(), app.year())
+  claim overfills_no_class((old app).year(), app.year())
 
-  if app.year != preview.before or not is_within_limits(app.year, preview.kind, preview.moves) {
+  if app.year() != preview.before or not is_within_limits(app.year(), preview.kind, preview.moves) {
     panic("nothing changes while a draft is shown")
   }
 
-  placed = preview.moves.count((id, _) => app.year.class_of(id) is none)
+  placed = preview.moves.count((id, _) => app.year().class_of(id) is none)
   moved = preview.moves.size - placed
   description = "The draft placed {placed.with_noun("child", "children")} and moved {moved}."
-  app.change(drafted(app.year, preview.moves), description)
+  app.change(drafted(app.year(), preview.moves), description)
 }

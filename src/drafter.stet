@@ -41,7 +41,7 @@ fn Desk.reply(edit self, request: Request, answer: Stage) {
 // Asks for the draft that the screen is waiting for, if any, and shows it once it's ready.
 pub fn attend_to(edit screen: Screen) {
   request: Request? = if screen.dialog is :draft(:working(kind)) {
-    Request { year: screen.app.year, kind }
+    Request { year: screen.app.year(), kind }
   } else {
     none
   }

@@ -23,7 +23,7 @@ pub fn Driver.new(year: Year) -> Driver {
   Driver { screen: view.Screen { app: App.new(year) }, session: ui.Session.new((80, 24)) }
 }
 
-pub fn Driver.year(self) -> Year { @screen.app.year.value }
+pub fn Driver.year(self) -> Year { @screen.app.year().value }
 
 pub fn Driver.frame(edit self) -> Frame {
   @session.render((edit provider) => with ui.View = edit provider { view.show(edit @screen) })
@@ -54,7 +54,7 @@ pub fn Driver.has_nothing_to_undo(edit self) -> Bool {
 pub fn Driver.draft(edit self, kind: drafts.Kind) {
   @press("t{down.repeat(Int(kind))}\r")
   expect @screen.dialog is :draft(:working(chosen)) and chosen == kind
-  year = @screen.app.year
+  year = @screen.app.year()
   @screen.dialog = :draft(draft_dialog.finished(year, kind, drafts.draft(year, kind)))
   _ = @frame()
 }

@@ -1,4 +1,4 @@
-// Who has a friend, who is with a child that they must be separated from, and what a change does to
+// Who has a friend, who is with a child that they must be separated from, and whether a move harms
 // them. The spec functions state the rules, and the code below them is proved to agree.
 import ./year { Id, Year }
 
@@ -7,9 +7,6 @@ import ./year { Id, Year }
 pub type Company = no_friend | expected_friend | enrolled_friend
 
 pub fn Company.is_worse_than(self, other: Company) -> Bool { Int(self) < Int(other) }
-
-// What each child had just before Backspace unplaced them, until their next class.
-pub type Memory = Map<Id, Company>
 
 pub spec fn share_a_class(year: Year, a: Id, b: Id) -> Bool {
   year.children.get(a) is some(first)
@@ -42,20 +39,6 @@ pub spec fn is_waiting(year: Year, id: Id) -> Bool {
   is_with_a_friend(year, id) and every friend in year.children[id].friends {
     if share_a_class(year, id, friend) { year.children[friend].details.status == :expected }
   }
-}
-
-// The child is still in a class, and had a requested friend with them, but has none now.
-pub spec fn has_lost_last_friend(before: Year, memory: Memory, after: Year, id: Id) -> Bool {
-  after.children.get(id) is some(child)
-    and child.class is not none
-    and (is_with_a_friend(before, id) or (memory.get(id) is some(had) and had != :no_friend))
-    and not is_with_a_friend(after, id)
-}
-
-// The child had an enrolled requested friend with them, and is now waiting.
-pub spec fn is_left_waiting(before: Year, memory: Memory, after: Year, id: Id) -> Bool {
-  (is_with_an_enrolled_friend(before, id) or memory.get(id) == :enrolled_friend)
-    and is_waiting(after, id)
 }
 
 // Nobody who must be separated has been joined, and nobody who had a friend is left with none.
@@ -124,37 +107,6 @@ pub fn awaits_friend(year: Year, id: Id) -> Bool {
   claim result == is_waiting(year, id)
 
   company(year, id) == :expected_friend
-}
-
-// While a requested friend is still unplaced, it's too early to warn about a child.
-fn is_stranded(year: Year, id: Id) -> Bool {
-  lacks_friend(year, id)
-    and not year.child(id).friends.any(friend => year.child(friend).is_unplaced())
-}
-
-// Returns the children to warn about after a change: those who have lost their last friend, and
-// those who have lost their last chance of one.
-pub fn left_without_friend(before: Year, memory: Memory, after: Year) -> List<Id> {
-  claim every id: Id {
-    if has_lost_last_friend(before, memory, after, id) { result.has(id) }
-  }
-
-  claim every id in result { not is_with_a_friend(after, id) }
-
-  after.children.keys().filter(id => {
-    had_friend = has_friend(before, id) or (memory.get(id) is some(had) and had != :no_friend)
-    has_lost = after.class_of(id) is not none and had_friend and not has_friend(after, id)
-    has_lost or (is_stranded(after, id) and not is_stranded(before, id))
-  })
-}
-
-pub fn left_waiting(before: Year, memory: Memory, after: Year) -> List<Id> {
-  claim every id: Id { result.has(id) == is_left_waiting(before, memory, after, id) }
-
-  after.children.keys().filter(id => {
-    awaits_friend(after, id)
-      and (company(before, id) == :enrolled_friend or memory.get(id) == :enrolled_friend)
-  })
 }
 
 // Returns the pairs who must be separated and are in the same class.

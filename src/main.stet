@@ -45,25 +45,25 @@ type Failure { message: LogLine }
 type State { screen: view.Screen, saved: Frozen<Year>?, seen: LastSeen }
 
 fn save_changes(path: Path, edit state: State) {
-  claim state.screen.app.year == old state.screen.app.year
-  claim before folder.save(to, year, _) { to == path and year == (old state).screen.app.year }
+  claim state.screen.app.year() == old state.screen.app.year()
+  claim before folder.save(to, year, _) { to == path and year == (old state).screen.app.year() }
 
   // A year group only counts as saved once a save of it has succeeded.
-  claim if succeeds { state.saved == state.screen.app.year } else { state.saved is none }
-  claim if succeeds and old state.saved != state.screen.app.year {
+  claim if succeeds { state.saved == state.screen.app.year() } else { state.saved is none }
+  claim if succeeds and old state.saved != state.screen.app.year() {
     folder.save returned _ and state.screen.app.save_failure is none
   }
 
-  if state.saved == state.screen.app.year { return }
+  if state.saved == state.screen.app.year() { return }
   state.saved = none
-  folder.save(path, state.screen.app.year, edit state.seen)
-  state.saved = state.screen.app.year
+  folder.save(path, state.screen.app.year(), edit state.seen)
+  state.saved = state.screen.app.year()
   state.screen.app.report_saved()
 }
 
 // A change is saved before it's drawn. After a failure, work goes on and a timer tries again.
 fn autosave(path: Path, edit state: State) {
-  claim state.saved == state.screen.app.year or state.screen.app.save_failure is not none
+  claim state.saved == state.screen.app.year() or state.screen.app.save_failure is not none
 
   if state.screen.app.save_failure is none or ui.every("save", save_retry_interval) {
     save_changes(path, edit state) catch e {
@@ -78,8 +78,8 @@ fn autosave(path: Path, edit state: State) {
 fn print_sheets(path: Path, edit app: App) {
   {
     today = zone.local(system.time_zone()).to_local(Clock.now()).date
-    folder.print_parent_lists(path, app.year, today)
-    folder.print_staff_sheet(path, app.year, today)
+    folder.print_parent_lists(path, app.year(), today)
+    folder.print_staff_sheet(path, app.year(), today)
   } catch e {
     return app.warn("Printing failed, so the sheets may be out of date: {e}")
   }
@@ -100,8 +100,8 @@ fn run_view(path: Path, edit state: State) -> ui.Ending {
 fn run_table(path: Path, year: Year) -> ui.Ending {
   app = App.new(year)
   var state = State {
-    saved: app.year,
-    seen: LastSeen { year: app.year },
+    saved: app.year(),
+    seen: LastSeen { year: app.year() },
     screen: view.Screen { app },
   }
 

@@ -17,18 +17,18 @@ pub fn show(edit app: App, edit picker: Picker) -> Bool {
   var is_done = false
   (title, actions) = match picker.purpose {
     :find => ("Find a child", "Enter go to")
-    :friend_of(id) => ("{label(app.year, id)} asks to be with", editing_keys)
-    :apart_from(id) => ("Keep {label(app.year, id)} apart from", editing_keys)
+    :friend_of(id) => ("{label(app.year(), id)} asks to be with", editing_keys)
+    :apart_from(id) => ("Keep {label(app.year(), id)} apart from", editing_keys)
   }
 
   ui.dialog("picker", title, width: :fixed(60), height: :fixed(16), () => {
     is_entered = ui.text_input("query", edit picker.query, placeholder: "Type part of a name")
     if ui.has_changed("query", picker.query) { picker.row = 0 }
-    ticked = already_chosen(app.year, picker.purpose)
+    ticked = already_chosen(app.year(), picker.purpose)
     ids = matches(app, picker, ticked)
     picker.row = ui.list("matches", ids.size, picker.row, takes_focus: false, row => {
       id = ids[row]
-      ui.text("{if ticked.has(id) { "✓" } else { " " }} {label_with_class(app.year, id)}")
+      ui.text("{if ticked.has(id) { "✓" } else { " " }} {label_with_class(app.year(), id)}")
     })
 
     ui.label("↑↓ choose   {actions}   Esc cancel", style: muted)
@@ -67,7 +67,7 @@ fn matches(app: App, picker: Picker, ticked: [Id]) -> List<Id> {
   if query.is_empty() { return others.sorted_by(id => not ticked.has(id)) }
 
   found = others.filter_map(id => {
-    name = sort_key(name_of(app.year.child(id).details))
+    name = sort_key(name_of(app.year().child(id).details))
     if query.words().all(word => name.contains(word)) { (id, name) } else { none }
   })
 

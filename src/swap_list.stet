@@ -49,12 +49,12 @@ pub fn show(edit app: App, edit list: SwapList) -> Bool {
 
     if list.offers.get(list.row)?.swap is some(swap) and ui.is_pressed(:enter) {
       make(edit app, swap)
-      list = SwapList.new(app.year)
+      list = SwapList.new(app.year())
     }
 
     if ui.is_pressed(:char('u')) {
       app.undo()
-      list = SwapList.new(app.year)
+      list = SwapList.new(app.year())
     }
 
     if ui.is_pressed(:escape) { is_done = true }
@@ -65,16 +65,16 @@ pub fn show(edit app: App, edit list: SwapList) -> Bool {
 
 // An offer that was harmless may not be after another change, so it's checked again as it's made.
 fn make(edit app: App, swap: Swap) {
-  claim app.year.value == swapped((old app).year, swap)
-  claim is_harmless((old app).year, app.year)
-  claim overfills_no_class((old app).year, app.year)
+  claim app.year().value == swapped((old app).year(), swap)
+  claim is_harmless((old app).year(), app.year())
+  claim overfills_no_class((old app).year(), app.year())
 
-  after = swapped(app.year, swap)
-  if not does_no_harm(app.year, after) or not keeps_to_limit(app.year, after) {
+  after = swapped(app.year(), swap)
+  if not does_no_harm(app.year(), after) or not keeps_to_limit(app.year(), after) {
     panic("the offers are made again after each change")
   }
 
-  app.change(after, outcome(app.year, swap))
+  app.change(after, outcome(app.year(), swap))
 }
 
 fn action(year: Year, swap: Swap) -> Text {

@@ -92,13 +92,13 @@ fn overview(edit app: App, room: Int) {
   ui.row(height: :fill, gap: 1, () => {
     ui.with_size((width, _) => placement_table(edit app, width >= wide_table))
     ui.separator()
-    totals.show(app.year)
+    totals.show(app.year())
   })
 
   ui.separator()
-  if app.selected() is some(id) { child_details(app.year, id) }
+  if app.selected() is some(id) { child_details(app.year(), id) }
   messages.show(app, room)
-  for line in app.flags.lines(app.year) {
+  for line in app.flags.lines(app.year()) {
     ui.column(height: :at_most(2), () => ui.text(line, style: attention))
   }
 
@@ -106,11 +106,11 @@ fn overview(edit app: App, room: Int) {
 }
 
 fn heading(app: App) {
-  enrolled = app.year.children.count((_, child) => child.details.status == :enrolled)
-  kept = app.year.children.count((_, child) => child.details.status == :expected)
-  unplaced = app.year.children.count((_, child) => child.is_unplaced())
+  enrolled = app.year().children.count((_, child) => child.details.status == :enrolled)
+  kept = app.year().children.count((_, child) => child.details.status == :expected)
+  unplaced = app.year().children.count((_, child) => child.is_unplaced())
   ui.row(gap: 2, () => {
-    ui.label(app.year.title, style: strong, width: :fill)
+    ui.label(app.year().title, style: strong, width: :fill)
     ui.label("{enrolled.with_noun("child", "children")} + {kept} kept")
     ui.label("{unplaced} unplaced", style: attention_if(unplaced > 0))
     ui.label(
@@ -132,7 +132,7 @@ fn placement_table(edit app: App, is_wide: Bool) {
   })
 
   app.row = ui.table_list("children", columns, app.rows.size, app.row, (row, column) => {
-    (text, style) = cell(app.year, app.rows[row], shown[column])
+    (text, style) = cell(app.year(), app.rows[row], shown[column])
     ui.label(text, style: style)
   })
 }
@@ -196,7 +196,7 @@ fn commands(edit app: App, edit dialog: Dialog?, edit wants_printing: Bool) {
   if ui.is_pressed(:backspace) or ui.is_pressed(:delete) { app.place_selected(none) }
   if app.selected() is some(id) {
     if ui.is_pressed(:enter) {
-      dialog = :child(Form { id, details: app.year.child(id).details })
+      dialog = :child(Form { id, details: app.year().child(id).details })
     }
 
     if ui.is_pressed(:char('!')) { app.fix_or_free(id) }
@@ -211,11 +211,11 @@ fn commands(edit app: App, edit dialog: Dialog?, edit wants_printing: Bool) {
   if ui.is_pressed(:char('n')) { dialog = :child(Form {}) }
   if ui.is_pressed(:char('+')) { app.add(Details { name: "", status: :expected }) }
 
-  if ui.is_pressed(:char('s')) { dialog = :swaps(SwapList(app.year)) }
+  if ui.is_pressed(:char('s')) { dialog = :swaps(SwapList(app.year())) }
   if ui.is_pressed(:char('t')) { dialog = :draft(:choosing(0)) }
   if ui.is_pressed(:char('v')) { dialog = :concerns(0) }
   if ui.is_pressed(:char('p')) { wants_printing = true }
-  if ui.is_pressed(:char('m')) { dialog = :classes(class_form.Form(app.year)) }
+  if ui.is_pressed(:char('m')) { dialog = :classes(class_form.Form(app.year())) }
   if ui.is_pressed(:char('o')) { app.next_order() }
   if ui.is_pressed(:char('u')) { app.undo() }
   if ui.is_pressed(:char('w')) { app.clear_flags() }
