@@ -3,6 +3,7 @@
 import ./concerns { Concern }
 import ./flags { Flags }
 import ./friendships { is_with_a_friend, is_with_an_enrolled_friend }
+import ./harms { Harms }
 import ./names { label, name_of, sort_key }
 import ./snapshot { Snapshot }
 import ./year { Details, Id, Letter, Year, asks_for, keeps_links, must_be_apart }
@@ -41,7 +42,9 @@ pub type App {
   // However the year group changes, undo included, the notice has each warning about that change.
   claim every method {
     if @now.year != old @now.year {
-      every sentence in concerns.warnings(old @now, @now.year) { @notice.warns_that(sentence) }
+      every sentence in concerns.warnings(Harms(old @now, @now.year)) {
+        @notice.warns_that(sentence)
+      }
     }
   }
 
@@ -118,10 +121,10 @@ pub fn App.alerts(self) -> List<Text> {
 }
 
 // Says what has been done, and then any harm that it did.
-fn notice_of(before: Snapshot, after: Year, description: Str) -> Notice {
-  claim every sentence in concerns.warnings(before, after) { result.warns_that(sentence) }
+fn notice_of(harms: Harms, description: Str) -> Notice {
+  claim every sentence in concerns.warnings(harms) { result.warns_that(sentence) }
 
-  warnings = concerns.warnings(before, after)
+  warnings = concerns.warnings(harms)
   Notice { text: ([description] + warnings).join(" "), is_warning: not warnings.is_empty() }
 }
 
@@ -276,8 +279,9 @@ pub fn App.next_order(edit self) {
 }
 
 fn App.show(edit self, take next: Snapshot, selected: Id?, description: Str) {
-  @notice = notice_of(@now, next.year, description)
-  @flags.update(@now, next.year)
+  harms = Harms(@now, next.year)
+  @notice = notice_of(harms, description)
+  @flags.update(harms)
   @now = next
   @rows = sorted_rows(@now.year, @order)
   @concerns = concerns.unresolved(@now.year)

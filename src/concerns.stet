@@ -1,12 +1,11 @@
 // What's still unresolved, and what a change has just made worse, in words for staff.
 import ./balance { Measure }
-import ./crowding { class_size, further_over, is_further_over, is_overfull, overfull_classes }
+import ./crowding { class_size, is_further_over, is_overfull, overfull_classes }
 import ./friendships {
   awaits_friend, broken_separations, is_friendless, is_waiting, lacks_friend, share_a_class,
 }
-import ./harms { has_lost_last_friend, is_left_waiting, left_waiting, left_without_friend }
+import ./harms { Harms, has_lost_last_friend, is_left_waiting, is_newly_joined }
 import ./names { label, label_with_class, whereabouts }
-import ./snapshot { Snapshot }
 import ./year { Id, Letter, Limit, Year }
 
 // The most urgent kind comes first.
@@ -126,60 +125,49 @@ fn uneven(year: Year, measure: Measure) -> Concern {
 }
 
 // Returns a sentence for each kind of harm that a change has done.
-pub fn warnings(before: Snapshot, after: Year) -> List<Text> {
+pub fn warnings(harms: Harms) -> List<Text> {
   claim every letter: Letter {
-    if is_further_over(before.year, after, letter) {
+    if is_further_over(harms.before.year, harms.after, letter) {
       any sentence in result {
-        sentence.starts_with("Now overfull") and sentence.contains(headcount(after, letter))
+        sentence.starts_with("Now overfull") and sentence.contains(headcount(harms.after, letter))
       }
     }
   }
 
   claim every id: Id {
-    if has_lost_last_friend(before, after, id) {
+    if has_lost_last_friend(harms.before, harms.after, id) {
       any sentence in result {
         sentence.starts_with("Now without a requested friend")
-          and sentence.contains(label(after, id))
+          and sentence.contains(label(harms.after, id))
       }
     }
   }
 
   claim every id: Id {
-    if is_left_waiting(before, after, id) {
+    if is_left_waiting(harms.before, harms.after, id) {
       any sentence in result {
         sentence.starts_with("Now only with a friend who hasn't arrived")
-          and sentence.contains(label(after, id))
+          and sentence.contains(label(harms.after, id))
       }
     }
   }
 
-  // That's whether the two have just been put together, or have just been marked to be kept apart.
-  claim every pair in after.separations {
-    if share_a_class(after, pair.0, pair.1)
-        and not (before.year.separations.has(pair) and share_a_class(before.year, pair.0, pair.1)) {
-      result.has(joined_warning(after, pair.0, pair.1))
+  claim every pair in harms.after.separations {
+    if is_newly_joined(harms.before.year, harms.after, pair) {
+      result.has(joined_warning(harms.after, pair.0, pair.1))
     }
   }
 
+  (before, after) = (harms.before.year, harms.after)
   var sentences = List<Text>()
-  overfilled = further_over(before.year, after)
-  if not overfilled.is_empty() { sentences.push(overfull_warning(after, overfilled)) }
-
-  known = broken_separations(before.year)
-  joined = broken_separations(after).filter(pair => not known.has(pair))
-  sentences += joined.map(((a, b)) => joined_warning(after, a, b))
-
-  alone = left_without_friend(before, after)
-  if not alone.is_empty() { sentences.push(alone_warning(after, alone)) }
-
-  waiting = left_waiting(before, after)
-  if not waiting.is_empty() { sentences.push(waiting_warning(after, waiting)) }
+  if not harms.overfilled.is_empty() { sentences.push(overfull_warning(after, harms.overfilled)) }
+  sentences += harms.joined.map(((a, b)) => joined_warning(after, a, b))
+  if not harms.alone.is_empty() { sentences.push(alone_warning(after, harms.alone)) }
+  if not harms.waiting.is_empty() { sentences.push(waiting_warning(after, harms.waiting)) }
 
   // Removing a class unplaces all of its children, which may not have been meant.
   displaced = after.children.count((id, child) => {
-    child.is_unplaced()
-      and before.year.class_of(id) is some(letter)
-      and not after.classes.has(letter)
+    child.is_unplaced() and before.class_of(id) is some(letter) and not after.classes.has(letter)
   })
 
   if displaced > 0 {

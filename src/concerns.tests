@@ -1,4 +1,5 @@
 import ./samples { Sketch, SmallLimit, after_leaving, id_of, limited, moved, year_of }
+import ./snapshot { Snapshot }
 import ./year { Details }
 
 fn texts(year: Year) -> List<Text> { unresolved(year).map(concern => concern.text) }
@@ -46,11 +47,15 @@ test "children who share a name are told apart" {
     == ["Ali of 3A has no class.", "Ali of 3B has no class.", "Kept place has no class."]
 }
 
+fn warnings_of(before: Year, after: Year) -> List<Text> {
+  warnings(Harms(Snapshot(before), Frozen.of(after)))
+}
+
 test "a warning names only the harm that's new" {
   year = year_of("Ann:A Bo:A Cy:B Di:C Ed:C Bo>Ann Di>Cy Ann!Cy Di!Ed")
-  expect warnings(Snapshot(year), moved(year, "Ann", 'B'))
+  expect warnings_of(year, moved(year, "Ann", 'B'))
     == ["Ann and Cy must be separated, but are both in B.", "Now without a requested friend: Bo."]
-  expect warnings(Snapshot(year), moved(year, "Cy", 'C')).is_empty()
+  expect warnings_of(year, moved(year, "Cy", 'C')).is_empty()
 }
 
 // The claims leave out uneven classes, and allow a concern to be listed twice.

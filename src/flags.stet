@@ -1,10 +1,10 @@
 // Those whom a warning has named, for as long as the harm lasts. Classes are typed straight down
 // the column, so the warning itself can be replaced before it's read, or even drawn.
-import ./crowding { further_over, is_further_over, is_overfull, overfull_classes }
+import ./crowding { is_further_over, is_overfull, overfull_classes }
 import ./friendships {
-  awaits_friend, broken_separations, is_friendless, is_waiting, lacks_friend, share_a_class,
+  awaits_friend, broken_separations, is_friendless, is_in_breach, is_waiting, lacks_friend,
 }
-import ./harms { has_lost_last_friend, is_left_waiting, left_waiting, left_without_friend }
+import ./harms { Harms, has_lost_last_friend, is_left_waiting }
 import ./names { label }
 import ./snapshot { Snapshot }
 import ./year { Id, Letter, Year }
@@ -15,10 +15,6 @@ pub data Flags {
   waiting: List<Id> = [],
   joined: List<(Id, Id)> = [],
   overfull: List<Letter> = [],
-}
-
-spec fn is_in_breach(year: Year, pair: (Id, Id)) -> Bool {
-  year.separations.has(pair) and share_a_class(year, pair.0, pair.1)
 }
 
 // Whoever was flagged, or has just been harmed, is flagged now unless the harm has been mended.
@@ -55,20 +51,19 @@ pub spec fn Flags.are_true_of(self, year: Year) -> Bool {
     and (every letter in @overfull { is_overfull(year, letter) })
 }
 
-pub fn Flags.update(edit self, before: Snapshot, after: Year) {
-  claim @follow(old self, before, after) and @are_true_of(after)
+// Adds those whom a change has harmed, and drops those whose harm it has mended.
+pub fn Flags.update(edit self, harms: Harms) {
+  claim @follow(old self, harms.before, harms.after) and @are_true_of(harms.after)
 
-  newly_alone = left_without_friend(before, after).filter(id => not @alone.has(id))
-  @alone = (newly_alone + @alone).filter(id => lacks_friend(after, id))
-  @waiting = left_waiting(before, after) + @waiting.filter(id => awaits_friend(after, id))
+  year = harms.after
+  newly_alone = harms.alone.filter(id => not @alone.has(id))
+  @alone = (newly_alone + @alone).filter(id => lacks_friend(year, id))
+  @waiting = harms.waiting + @waiting.filter(id => awaits_friend(year, id))
 
-  was_broken = broken_separations(before.year)
-  broken = broken_separations(after)
-  newly_joined = broken.filter(pair => not was_broken.has(pair))
-  @joined = newly_joined + @joined.filter(pair => broken.has(pair))
-
-  overfilled = further_over(before.year, after)
-  @overfull = overfull_classes(after).filter(each => overfilled.has(each) or @overfull.has(each))
+  broken = broken_separations(year)
+  @joined = harms.joined + @joined.filter(pair => broken.has(pair))
+  @overfull =
+    overfull_classes(year).filter(each => harms.overfilled.has(each) or @overfull.has(each))
 }
 
 // Returns a line for each kind of harm that's flagged. Its count comes before the names.

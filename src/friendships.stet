@@ -15,6 +15,11 @@ pub spec fn share_a_class(year: Year, a: Id, b: Id) -> Bool {
     and first.class == second.class
 }
 
+// The pair must be separated, and are in the same class.
+pub spec fn is_in_breach(year: Year, pair: (Id, Id)) -> Bool {
+  year.separations.has(pair) and share_a_class(year, pair.0, pair.1)
+}
+
 pub spec fn is_with_a_friend(year: Year, id: Id) -> Bool {
   year.children.get(id) is some(child)
     and any friend in child.friends { share_a_class(year, id, friend) }

@@ -1,7 +1,7 @@
 import ./samples { after_leaving, moved, year_of }
 
 fn warned(before: Year, after: Year) -> List<Text> {
-  left_without_friend(Snapshot(before), after).map(id => after.child(id).details.name)
+  Harms(Snapshot(before), Frozen.of(after)).alone.map(id => after.child(id).details.name)
 }
 
 test "a move warns about the others whom it leaves alone, and about the child who moved" {
