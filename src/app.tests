@@ -1,7 +1,9 @@
 // Wanders through the whole interface with generated keys.
 import ./balance
 import ./driver { Driver, backspace, ctrl_r, down, escape, left, right, up }
+import ./model { friends_there, is_alone, is_in_breach }
 import ./samples { Sketch }
+import ./year { Status }
 
 const keys: List<Text> = [
   "a",
@@ -36,14 +38,6 @@ const keys: List<Text> = [
   "x{ctrl_r}",
 ]
 
-// Goes by the record alone, and uses nothing from the friendships module.
-fn classmates_asked_for(year: Year, id: Id) -> Size {
-  child = year.children.get(id) else return 0
-  child.friends.count(
-    friend => child.class is not none and year.children[friend].class == child.class
-  )
-}
-
 test "whatever is typed, nobody drops out of sight, and undo leads back to the start" (
   sketch: Sketch,
   choices: [u8; 25],
@@ -63,7 +57,7 @@ test "whatever is typed, nobody drops out of sight, and undo leads back to the s
     expect (app.selected() is none) == year.children.is_empty()
 
     for id, child in year.children {
-      has_lost = classmates_asked_for(before.year(), id) > 0 and classmates_asked_for(year, id) == 0
+      has_lost = friends_there(before.year(), id).size > 0 and friends_there(year, id).is_empty()
       if has_lost and child.class is not none {
         expect app.notice.text.cut_text("without a requested friend").1 is some(listed)
           and listed.contains(label(year, id))
@@ -108,20 +102,10 @@ const quick_keys: List<Text> = [
   "x{ctrl_r}",
 ]
 
-fn is_alone(year: Year, id: Id) -> Bool {
-  child = year.children[id]
-  child.class is not none and child.friends.size > 0 and classmates_asked_for(year, id) == 0
-}
-
 fn has_no_chance(year: Year, id: Id) -> Bool {
   is_alone(year, id) and year.children[id].friends.all(friend => {
     year.children[friend].class is not none or year.children[friend].details.status == :left
   })
-}
-
-fn is_in_breach(year: Year, pair: (Id, Id)) -> Bool {
-  class = year.children[pair.0].class
-  year.separations.has(pair) and class is not none and class == year.children[pair.1].class
 }
 
 test "however many keys follow, the screen names whoever was harmed and still is" (
@@ -136,7 +120,7 @@ test "however many keys follow, the screen names whoever was harmed and still is
     year = driver.year()
     for id, _ in year.children {
       has_lost_chance = has_no_chance(year, id) and not has_no_chance(before, id)
-      if classmates_asked_for(before, id) > 0 or has_lost_chance { _ = alone.add(id) }
+      if friends_there(before, id).size > 0 or has_lost_chance { _ = alone.add(id) }
     }
 
     joined.extend(year.separations.filter(pair => not is_in_breach(before, pair)))
@@ -155,25 +139,13 @@ test "however many keys follow, the screen names whoever was harmed and still is
 const arrival_keys: List<Text> =
   quick_keys + ["\r\t\t\t{left}\r", "\r\t\t\t{right}\r", "\r{ctrl_r}", "w"]
 
-// Returns the status of each requested friend who's in the child's class.
-fn friends_there(year: Year, id: Id) -> List<Text> {
-  child = year.children.get(id) else return []
-  child.friends.map(friend => year.children[friend]).filter_map(friend => {
-    if child.class is not none and friend.class == child.class {
-      Text(friend.details.status.name)
-    } else {
-      none
-    }
-  })
-}
-
 const delete_key = "\x1b[3~"
 
 // A year group, with the friends that children had just before Backspace, until their next class.
-data Stage { year: Year, had: Map<Id, List<Text>> = Map() }
+data Stage { year: Year, had: Map<Id, List<Status>> = Map() }
 
 // Returns what `friends_there` does, for the moment that the child's next change is judged against.
-fn Stage.friends_had(self, id: Id) -> List<Text> { @had.get(id) else friends_there(@year, id) }
+fn Stage.friends_had(self, id: Id) -> List<Status> { @had.get(id) else friends_there(@year, id) }
 
 // Presses the key, follows it in the history, and returns the stage that it started from.
 fn press_and_follow(edit driver: Driver, key: Str, edit history: List<Stage>) -> Stage {
@@ -208,9 +180,8 @@ test "the screen names just those who were left waiting, for as long as they are
     key = arrival_keys[choice % arrival_keys.size]
     before = press_and_follow(edit driver, key, edit history)
     year = driver.year()
-    waiting = year.children.keys()
-      .filter(id => Set.of(friends_there(year, id)) == Set.of([Text("expected")]))
-    newly = waiting.filter(id => before.friends_had(id).has("enrolled"))
+    waiting = model.waiting(year)
+    newly = waiting.filter(id => before.friends_had(id).has(:enrolled))
     flagged = if key == "w" { [] } else { newly + flagged.filter(id => waiting.has(id)) }
 
     words = driver.words()
@@ -258,7 +229,7 @@ test "whatever comes between Backspace and a child's next class, just those harm
       has_lost_chance = has_no_chance(year, id)
         and not (before.year.children.has(id) and has_no_chance(before.year, id))
       if has_lost_chance or (had.size > 0 and has.is_empty()) { alone.push(id) }
-      if had.has("enrolled") and has.size > 0 and not has.has("enrolled") { waiting.push(id) }
+      if had.has(:enrolled) and has.size > 0 and not has.has(:enrolled) { waiting.push(id) }
     }
 
     app = driver.screen.app

@@ -1,3 +1,4 @@
+import ./model
 import ./samples { Sketch, SmallLimit, after_leaving, id_of, limited, moved, year_of }
 import ./snapshot { Snapshot }
 import ./year { Details }
@@ -64,22 +65,7 @@ test "there are as many concerns of each kind as a plain count finds" (
   limit: SmallLimit?,
 ) {
   year = limited(sketch.year(), limit)
-  children = year.children.values()
-  placed = children.filter(child => child.class is not none)
-  together = year.separations.count(((a, b)) => {
-    year.children[a].class is not none and year.children[a].class == year.children[b].class
-  })
-
-  unplaced = children.count(child => child.details.status != :left) - placed.size
-  alone = placed.count(child => {
-    child.friends.size > 0 and child.friends.all(id => year.children[id].class != child.class)
-  })
-
-  waiting = placed.count(child => {
-    there = child.friends.filter(id => year.children[id].class == child.class)
-    there.size > 0 and there.all(id => year.children[id].details.status == :expected)
-  })
-
+  placed = year.children.values().filter(child => child.class is not none)
   uneven = ["none some high", "some high", "high", "girl", "boy"].count(words => {
     counts = "ABC".char_list().map(letter => {
       placed.count(child => {
@@ -91,11 +77,13 @@ test "there are as many concerns of each kind as a plain count finds" (
     counts.any(one => counts.any(other => one > other + 1))
   })
 
-  overfull = "ABC".char_list().count(letter => {
-    limit is some(most) and placed.count(child => child.class == letter) > most
-  })
-
   found = unresolved(year)
-  expect Kind.all.map(kind => found.count(concern => concern.kind == kind))
-    == [overfull, together, unplaced, alone, waiting, uneven]
+  expect Kind.all.map(kind => found.count(concern => concern.kind == kind)) == [
+    "ABC".char_list().count(letter => model.places_over(year, letter) > 0),
+    year.separations.count(pair => model.is_in_breach(year, pair)),
+    model.unplaced(year).size,
+    model.alone(year).size,
+    model.waiting(year).size,
+    uneven,
+  ]
 }

@@ -1,4 +1,5 @@
 import ./driver { Driver, backspace, ctrl_r, down, escape, limit_keys }
+import ./model
 import ./samples { Sketch, SmallLimit, limited, two_classes }
 
 fn concerns_of(screen: Driver) -> List<Text> { screen.screen.app.concerns.map(each => each.text) }
@@ -51,12 +52,6 @@ const keys: List<Text> = [
   "\r\t\t\t{driver.right}{driver.right}\r",
 ]
 
-// Goes by the record alone.
-fn model_excess(year: Year, letter: Letter) -> Int {
-  size = year.children.values().count(child => child.class == letter)
-  if year.limit is some(limit) and size > limit { size - limit } else { 0 }
-}
-
 test "whatever is typed, the screen names just the classes that were overfilled and still are" (
   sketch: Sketch,
   limit: SmallLimit,
@@ -70,9 +65,10 @@ test "whatever is typed, the screen names just the classes that were overfilled 
     screen.press(key)
     if screen.screen.dialog is not none { screen.press(escape) }
     year = screen.year()
-    worse = year.letters().filter(each => model_excess(year, each) > model_excess(before, each))
+    worse =
+      year.letters().filter(each => model.places_over(year, each) > model.places_over(before, each))
     flagged = year.letters().filter(each => {
-      key != "w" and model_excess(year, each) > 0 and (worse.has(each) or flagged.has(each))
+      key != "w" and model.places_over(year, each) > 0 and (worse.has(each) or flagged.has(each))
     })
 
     if not worse.is_empty() {

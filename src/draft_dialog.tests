@@ -1,5 +1,5 @@
-import ./balance
 import ./driver { Driver, down, escape, limit_keys }
+import ./model { class_sizes }
 import ./names
 import ./samples { Sketch, after_leaving, full_year, limited, moved, two_classes }
 import ./year { Details }
@@ -59,10 +59,6 @@ test "a preview counts the overfull classes, now and with the draft" {
   screen.press("\r")
   expect screen.year().class_of(5) == 'B' and not screen.screen.app.notice.is_warning
   expect screen.screen.app.concerns[0].text == "A has 3, and the limit is 2."
-}
-
-fn class_sizes(year: Year) -> List<Size> {
-  year.letters().map(letter => balance.count(year, letter, :places))
 }
 
 test "six classes of 24 leave six of 150 unplaced, until the limit is raised" {

@@ -1,36 +1,7 @@
-// A slow model of a draft's limits and its ranking, from the ticket's words. It goes by the records
-// alone, and counts everything afresh.
+// A slow model of a draft's promises and its ranking, as README.md gives them under "Drafting". It
+// goes by the records alone, and counts everything afresh.
+import ./model { alone, friends_there, is_together, places_over, unplaced, waiting }
 import ./year { Child, Id, Letter, Year }
-
-// Returns the status of each requested friend who's in the child's class.
-fn friends_there(year: Year, id: Id) -> List<Text> {
-  child = year.children[id]
-  there = child.friends.filter(friend => is_together(year, id, friend))
-  there.map(friend => Text(year.children[friend].details.status.name))
-}
-
-fn is_together(year: Year, a: Id, b: Id) -> Bool {
-  year.children[a].class is not none and year.children[a].class == year.children[b].class
-}
-
-pub fn unplaced(year: Year) -> List<Id> {
-  year.children.keys().filter(id => {
-    year.children[id].class is none and year.children[id].details.status != :left
-  })
-}
-
-pub fn alone(year: Year) -> List<Id> {
-  year.children.keys().filter(id => {
-    child = year.children[id]
-    child.class is not none and child.friends.size > 0 and friends_there(year, id).is_empty()
-  })
-}
-
-pub fn waiting(year: Year) -> List<Id> {
-  year.children.keys().filter(id => {
-    friends_there(year, id).has("expected") and not friends_there(year, id).has("enrolled")
-  })
-}
 
 fn five_counts(children: [Child]) -> [Int; 5] {
   [
@@ -54,11 +25,6 @@ fn unevenness(year: Year) -> Int {
   }
 
   total
-}
-
-fn places_over(year: Year, letter: Letter) -> Int {
-  size = year.children.values().count(child => child.class == letter)
-  if year.limit is some(limit) and size > limit { size - limit } else { 0 }
 }
 
 pub fn overfills(before: Year, after: Year) -> Bool {
@@ -88,7 +54,7 @@ pub fn does_harm(before: Year, after: Year) -> Bool {
       has = friends_there(after, id)
       (child.class is not none and after.children[id].class is none)
         or (had.size > 0 and has.is_empty())
-        or (had.has("enrolled") and not has.has("enrolled"))
+        or (had.has(:enrolled) and not has.has(:enrolled))
     })
 }
 

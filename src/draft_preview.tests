@@ -1,4 +1,4 @@
-import ./draft_model
+import ./model
 import ./samples { Sketch, after_leaving, two_classes }
 
 fn texts(year: Year, moves: Moves) -> List<Text> {
@@ -54,9 +54,9 @@ test "a preview names just those whom a slow model does" (sketch: Sketch, kind: 
   all = texts(before, moves)
   moved = before.children.keys().filter(id => before.class_of(id) != after.class_of(id))
   for (title, ids) in [
-    ("Would stay unplaced", draft_model.unplaced(after)),
-    ("Would be alone", draft_model.alone(after)),
-    ("Would be waiting", draft_model.waiting(after)),
+    ("Would stay unplaced", model.unplaced(after)),
+    ("Would be alone", model.alone(after)),
+    ("Would be waiting", model.waiting(after)),
     ("Would be placed or moved", moved),
   ] {
     expect named_under(all, title) == ids.map(id => Text(before.child(id).details.name))

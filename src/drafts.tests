@@ -1,5 +1,6 @@
 import ./concerns
-import ./draft_model { does_harm, may_move, neighbors, overfills, placed, rank, unplaced }
+import ./draft_model { does_harm, may_move, neighbors, overfills, placed, rank }
+import ./model { unplaced }
 import ./samples {
   Sketch, SmallLimit, after_leaving, full_year, limited, moved, two_classes, year_of,
 }

@@ -1,8 +1,8 @@
 // Follows the example in README.md.
 import server/scenarios { run_command }
-import ./balance
 import ./machine { open_table, press, saved, screen }
 import ./main
+import ./model { class_sizes }
 import ./samples { id_of }
 
 const example: [u8] = embed "../examples/year4.csv"
@@ -22,7 +22,7 @@ test "the example is imported, drafted and printed" with scenarios {
 
     year = saved() else panic("nothing is saved")
     expect ["Aarav Mehta", "Amara Okafor"].all(name => year.class_of(id_of(year, name)) == 'C')
-    expect year.letters().map(letter => balance.count(year, letter, :places)) == [19, 21, 15]
+    expect class_sizes(year) == [19, 21, 15]
     press(table, "p", "Ready to print: for-parents/class-lists.html and staff-only/concerns.html.")
     expect not screen(table).contains("on no list")
   })

@@ -1,3 +1,4 @@
+import ./model { friends_there, is_together }
 import ./samples { Sketch, SmallLimit, limited, year_of }
 
 fn offered(words: Str) -> List<Text> {
@@ -60,10 +61,7 @@ fn model_faults(year: Year) -> List<Int> {
     })
   })
 
-  joined = year.separations.map(((a, b)) => {
-    year.children[a].class is not none and year.children[a].class == year.children[b].class
-  })
-
+  joined = year.separations.map(((a, b)) => is_together(year, a, b))
   alone = placed.map(child => child.friends.all(id => year.children[id].class != child.class))
   nobody_here = placed.map(child => child.friends.all(id => {
     year.children[id].class != child.class or year.children[id].details.status == :expected
@@ -82,7 +80,7 @@ fn model_improves(before: Year, after: Year) -> Bool {
 
 fn model_has_room(year: Year, letter: Letter) -> Bool {
   limit = year.limit else return true
-  year.children.values().count(child => child.class == letter) < limit
+  model.size_of(year, letter) < limit
 }
 
 fn model_swaps(year: Year) -> Set<Swap> {
@@ -117,21 +115,12 @@ test "each child whom a swap gives a friend, or one who's enrolled, counts once"
   for each in candidates(year) {
     after = swapped(year, each.swap)
     helped = year.children.count((id, _) => {
-      [["enrolled"][..], ["enrolled", "expected"][..]].any(statuses => {
-        model_has(after, id, statuses) and not model_has(year, id, statuses)
-      })
+      (had, has) = (friends_there(year, id), friends_there(after, id))
+      (has.size > 0 and had.is_empty()) or (has.has(:enrolled) and not had.has(:enrolled))
     })
 
     expect each.benefit.friends_found == helped
   }
-}
-
-fn model_has(year: Year, id: Id, statuses: [Str]) -> Bool {
-  child = year.children[id]
-  child.class is not none and child.friends.any(friend => {
-    year.children[friend].class == child.class
-      and statuses.has(year.children[friend].details.status.name)
-  })
 }
 
 test "taking the first suggestion again and again comes to an end" (sketch: Sketch) {
