@@ -1,11 +1,15 @@
 // Wanders through the whole interface with generated keys.
 import ./balance
-import ./driver { Driver, backspace, ctrl_r, down, escape, left, right, up }
+import ./driver { Driver }
+import ./keys {
+  add_request, add_separation, backspace, delete_key, delete_record, down, escape, next_status,
+  previous_status, remove_first_class, remove_request, remove_separation, right, up,
+}
 import ./model { friends_there, is_alone, is_in_breach }
 import ./samples { Sketch }
 import ./year { Status }
 
-const keys: List<Text> = [
+const any_keys: List<Text> = [
   "a",
   "b",
   "c",
@@ -29,13 +33,13 @@ const keys: List<Text> = [
   "u",
   "!",
   // These do what single keys would seldom reach.
-  "\r{ctrl_r}",
-  "\r\t\t\t{right}\r",
-  "m\t{ctrl_r}\r",
-  "r\r",
-  "x\r",
-  "r{ctrl_r}",
-  "x{ctrl_r}",
+  delete_record,
+  next_status,
+  remove_first_class,
+  add_request,
+  add_separation,
+  remove_request,
+  remove_separation,
 ]
 
 test "whatever is typed, nobody drops out of sight, and undo leads back to the start" (
@@ -46,7 +50,7 @@ test "whatever is typed, nobody drops out of sight, and undo leads back to the s
   var driver = Driver.new(sketch.year())
   for choice in choices {
     before = driver.screen.app
-    driver.press(keys[choice % keys.size])
+    driver.press(any_keys[choice % any_keys.size])
     app = driver.screen.app
     year = driver.year()
 
@@ -96,10 +100,10 @@ const quick_keys: List<Text> = [
   up,
   "u",
   "o",
-  "r\r",
-  "x\r",
-  "r{ctrl_r}",
-  "x{ctrl_r}",
+  add_request,
+  add_separation,
+  remove_request,
+  remove_separation,
 ]
 
 fn has_no_chance(year: Year, id: Id) -> Bool {
@@ -136,10 +140,7 @@ test "however many keys follow, the screen names whoever was harmed and still is
 }
 
 // These also change a child's status, and delete a record.
-const arrival_keys: List<Text> =
-  quick_keys + ["\r\t\t\t{left}\r", "\r\t\t\t{right}\r", "\r{ctrl_r}", "w"]
-
-const delete_key = "\x1b[3~"
+const arrival_keys: List<Text> = quick_keys + [previous_status, next_status, delete_record, "w"]
 
 // A year group, with the friends that children had just before Backspace, until their next class.
 data Stage { year: Year, had: Map<Id, List<Status>> = Map() }
@@ -202,7 +203,7 @@ test "the screen names just those who were left waiting, for as long as they are
 }
 
 // These also remove a class, and add a child, who may be given a deleted one's id.
-const keys_between: List<Text> = arrival_keys + [backspace, delete_key, "+", "m\t{ctrl_r}\r"]
+const keys_between: List<Text> = arrival_keys + [backspace, delete_key, "+", remove_first_class]
 
 test "whatever comes between Backspace and a child's next class, just those harmed are named" (
   sketch: Sketch,

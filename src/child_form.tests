@@ -1,4 +1,5 @@
-import ./driver { Driver, ctrl_r, escape, left, right }
+import ./driver { Driver }
+import ./keys { ctrl_r, edit_gender, enrolled_to_left, escape, left, right }
 import ./samples { after_leaving, two_classes, year_of }
 
 test "a new arrival is added and selected, ready for a class" {
@@ -23,14 +24,14 @@ test "a kept place goes to the child who arrives" {
   var screen = Driver.new(year_of(""))
   screen.press("+b")
   expect screen.selection() == "Kept place B kept"
-  screen.press("\rNoor\t\t\t\x1b[D\r")
+  screen.press("\rNoor\t\t\t{left}\r")
   expect screen.year() == year_of("Noor:B")
 }
 
 test "a child who leaves is kept on record, and their friend is warned about" {
   year = year_of("Ann:A Bo:A Bo>Ann")
   var screen = Driver.new(year)
-  screen.press("\r\t\t\t{right}{right}\r")
+  screen.press(enrolled_to_left)
   expect screen.year() == after_leaving(year, "Ann")
   expect screen.words().contains("Now without a requested friend: Bo.")
 }
@@ -51,11 +52,11 @@ test "a gender starts blank, and can be chosen and cleared" {
   var screen = Driver.new(year_of(""))
   screen.press("nAnn\r")
   expect screen.year().child(1).details.gender == :blank
-  screen.press("\r\t\t\t\t\t{right}\r")
+  screen.press("{edit_gender}{right}\r")
   expect screen.year() == year_of("Ann::girl")
-  screen.press("\r\t\t\t\t\t{right}\r")
+  screen.press("{edit_gender}{right}\r")
   expect screen.year() == year_of("Ann::boy")
-  screen.press("\r\t\t\t\t\t{left}{left}\r")
+  screen.press("{edit_gender}{left}{left}\r")
   expect screen.year() == year_of("Ann")
 }
 

@@ -1,4 +1,5 @@
-import ./driver { Driver, back_tab, ctrl_r, down, escape, limit_keys }
+import ./driver { Driver }
+import ./keys { back_tab, backspace, ctrl_r, down, escape, remove_first_class, set_limit_to }
 import ./samples { limited, two_classes, year_of }
 
 test "the title and a class are renamed" {
@@ -18,7 +19,7 @@ test "classes are added up to Z, and those after L take a capital" {
 
 test "removing a class warns that its children are unplaced" {
   var screen = Driver.new(year_of("Ann:A Bo:A Cy:B"))
-  screen.press("m\t{ctrl_r}\r")
+  screen.press(remove_first_class)
   expect screen.year().letters() == ['B', 'C']
   expect screen.words().contains("2 children are now unplaced.")
 }
@@ -38,7 +39,7 @@ test "the largest class is any whole number from 1 to 999" {
 test "any other limit is refused with a reason, and the form stays open" {
   year = year_of("Ann:A")
   var screen = Driver.new(year)
-  screen.press(limit_keys(each("0", "1000", "2.5", "two", "-2", "+2", "2 4", "9".repeat(30))))
+  screen.press(set_limit_to(each("0", "1000", "2.5", "two", "-2", "+2", "2 4", "9".repeat(30))))
   expect screen.shows("Type a whole number, 1 to 999, or nothing.")
   expect screen.screen.dialog is :classes(_) and screen.year() == year
   screen.press(escape)
@@ -53,7 +54,7 @@ test "a refusal is in sight however many classes there are, and the limit can be
   screen.press("\t, 2027")
   screen.press("\r")
   expect screen.shows("Largest class 0 Type a whole number") and screen.year() == year
-  screen.press("{driver.backspace}24\r")
+  screen.press("{backspace}24\r")
   expect screen.year().limit == 24 and screen.year().title == "Year 4, 2027"
 }
 
@@ -69,7 +70,7 @@ test "the limit is undone along with the rest of the form, and a blank removes i
   expect screen.year().limit == 240 and screen.year().title == "Year 4, 2027"
   screen.press("u")
   expect screen.year() == year
-  screen.press(limit_keys(""))
+  screen.press(set_limit_to(""))
   expect screen.year() == year_of("Ann:A")
 }
 
@@ -102,9 +103,9 @@ test "they go on through all 26 names, though the form is taller than the screen
 
 test "Ctrl-R removes just the class that the cursor is on, if it's on one" {
   var screen = Driver.new(year_of("Ann:A"))
-  (tabs, left) = each((0, "ABC"), (1, "BC"), (2, "AC"), (3, "AB"), (5, "ABC"))
+  (tabs, remaining) = each((0, "ABC"), (1, "BC"), (2, "AC"), (3, "AB"), (5, "ABC"))
   screen.press("m{"\t".repeat(tabs)}{ctrl_r}\r")
-  expect screen.year().letters() == left.char_list()
+  expect screen.year().letters() == remaining.char_list()
 }
 
 test "a click removes a class, wherever the cursor is" {

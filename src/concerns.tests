@@ -1,5 +1,5 @@
 import ./model
-import ./samples { Sketch, SmallLimit, after_leaving, id_of, limited, moved, year_of }
+import ./samples { Sketch, SmallLimit, after_leaving, limited, moved, year_of }
 import ./snapshot { Snapshot }
 import ./year { Details }
 

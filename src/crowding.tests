@@ -1,4 +1,5 @@
-import ./driver { Driver, backspace, ctrl_r, down, escape, limit_keys }
+import ./driver { Driver }
+import ./keys { backspace, down, enrolled_to_left, escape, go_to, remove_first_class, set_limit_to }
 import ./model
 import ./samples { Sketch, SmallLimit, limited, two_classes }
 
@@ -6,9 +7,9 @@ fn concerns_of(screen: Driver) -> List<Text> { screen.screen.app.concerns.map(ea
 
 test "I can overfill a class, and am warned" {
   var screen = Driver.new(two_classes("Ann:A Bo:A Cy:B Di:B Ed"))
-  screen.press(limit_keys("2"))
+  screen.press(set_limit_to("2"))
   expect screen.year().limit == 2 and not screen.screen.app.notice.is_warning
-  screen.press("/Ed\ra")
+  screen.press("{go_to("Ed")}a")
   expect screen.messages().starts_with("Ed is in A. Now overfull: A has 3. The limit is 2.")
   expect concerns_of(screen) == ["A has 3, and the limit is 2."]
   screen.press("v")
@@ -22,7 +23,7 @@ test "a warning names just the classes that are further over the limit" {
   var screen = Driver.new(limited(two_classes("Ann:A Bo:A Cy:A Di:A Ed:B Flo:B"), 2))
   screen.press("b")
   expect screen.screen.app.notice.text == "Ann is in B. Now overfull: B has 3. The limit is 2."
-  screen.press(limit_keys("1"))
+  screen.press(set_limit_to("1"))
   expect screen.shows("Now overfull: A has 3, B has 3. The limit is 1.")
   screen.press("u")
   expect not screen.screen.app.notice.is_warning
@@ -37,7 +38,7 @@ test "an overfilled class stays flagged when I type straight on, until w" {
 }
 
 // Among these are ones that change the limit, remove a class and record that a child has left.
-const keys: List<Text> = [
+const crowding_keys: List<Text> = [
   "a",
   "b",
   "c",
@@ -45,11 +46,11 @@ const keys: List<Text> = [
   down,
   "u",
   "w",
-  limit_keys(""),
-  limit_keys("1"),
-  limit_keys("3"),
-  "m\t{ctrl_r}\r",
-  "\r\t\t\t{driver.right}{driver.right}\r",
+  set_limit_to(""),
+  set_limit_to("1"),
+  set_limit_to("3"),
+  remove_first_class,
+  enrolled_to_left,
 ]
 
 test "whatever is typed, the screen names just the classes that were overfilled and still are" (
@@ -61,7 +62,7 @@ test "whatever is typed, the screen names just the classes that were overfilled 
   var screen = Driver.new(limited(sketch.year(), limit)), flagged = List<Letter>()
   for choice in choices {
     before = screen.year()
-    key = keys[choice % keys.size]
+    key = crowding_keys[choice % crowding_keys.size]
     screen.press(key)
     if screen.screen.dialog is not none { screen.press(escape) }
     year = screen.year()

@@ -1,4 +1,5 @@
-import ./driver { Driver, down, escape, limit_keys }
+import ./driver { Driver }
+import ./keys { down, escape, page_down, set_limit_to }
 import ./model { class_sizes }
 import ./names
 import ./samples { Sketch, after_leaving, full_year, limited, moved, two_classes }
@@ -71,14 +72,14 @@ test "six classes of 24 leave six of 150 unplaced, until the limit is raised" {
   screen.draft(each(Kind.all))
   preview = screen.words().replace("│", "").replace("┃", "").words().list().join(" ")
   screen.press("\r")
-  left = screen.year().children.filter_map((_, child) => {
+  left_out = screen.year().children.filter_map((_, child) => {
     if child.is_unplaced() { child.details.name } else { none }
   })
 
   expect class_sizes(screen.year()) == List.filled(6, 24)
-  expect preview.contains("Would stay unplaced: 6 {left.sorted().join(" ")} Would be placed")
+  expect preview.contains("Would stay unplaced: 6 {left_out.sorted().join(" ")} Would be placed")
 
-  screen.press(limit_keys("25"))
+  screen.press(set_limit_to("25"))
   screen.draft(:place_unplaced)
   screen.press("\r")
   expect screen.shows("The draft placed 6 children and moved 0.")
@@ -119,7 +120,7 @@ test "each move in a draft for 150 can be scrolled to, and is just what Enter ma
     lines =
       screen.frame().text().lines().map(line => Text(line.replace("│", "").replace("┃", "").trim()))
     seen.extend(lines.filter(line => line.contains("→")))
-    screen.press("\x1b[6~")
+    screen.press(page_down)
   }
 
   screen.press("\r")

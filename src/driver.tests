@@ -4,18 +4,9 @@ import extra/tui { Frame }
 import ./app { App }
 import ./draft_dialog
 import ./drafts
+import ./keys { down }
 import ./view
 import ./year { Year }
-
-pub const up = "\x1b[A"
-pub const down = "\x1b[B"
-pub const right = "\x1b[C"
-pub const left = "\x1b[D"
-pub const backspace = "\x7f"
-pub const back_tab = "\x1b[Z"
-pub const ctrl_r = "\x12"
-pub const ctrl_u = "\x15"
-pub const escape = "\x1b"
 
 pub data Driver { screen: view.Screen, session: ui.Session }
 
@@ -29,8 +20,8 @@ pub fn Driver.frame(edit self) -> Frame {
   @session.render((edit provider) => with ui.View = edit provider { view.show(edit @screen) })
 }
 
-pub fn Driver.press(edit self, keys: Str) {
-  @session.send_keys(keys)
+pub fn Driver.press(edit self, typed: Str) {
+  @session.send_keys(typed)
   _ = @frame()
 }
 
@@ -42,12 +33,9 @@ pub fn Driver.click(edit self, text: Str, columns_on: Size = 0) {
   @press("\x1b[<0;{column + 1};{row + 1}M\x1b[<0;{column + 1};{row + 1}m")
 }
 
-// Types over what the form has for the largest class, and presses Enter.
-pub fn limit_keys(typed: Str) -> Text { "m{back_tab}{ctrl_u}{typed}\r" }
-
 pub fn Driver.has_nothing_to_undo(edit self) -> Bool {
   @press("u")
-  @shows("There's nothing to undo.")
+  @messages().contains("There's nothing to undo.")
 }
 
 // Chooses the draft, and does the work that src/drafter.stet would.

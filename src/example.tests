@@ -1,5 +1,6 @@
 // Follows the example in README.md.
 import server/scenarios { run_command }
+import ./keys { start_draft }
 import ./machine { open_table, press, saved, screen }
 import ./main
 import ./model { class_sizes }
@@ -12,7 +13,7 @@ test "the example is imported, drafted and printed" with scenarios {
   scenarios.run(main.main, autostart: false, files: [("year4.csv", example)], () => {
     expect run_command("y4 --import year4.csv").stdout == "Added 56 children.\n"
     table = open_table()
-    press(table, "t\r", "Classes with the draft")
+    press(table, start_draft, "Classes with the draft")
     press(table, "\r", "The draft placed 2 children and moved 0.")
     expect screen(table)
       .words()

@@ -1,5 +1,6 @@
-import ./driver { Driver, ctrl_r, down, left, up }
-import ./samples { limited, two_classes, year_of }
+import ./driver { Driver }
+import ./keys { delete_record, down, previous_status, up }
+import ./samples { two_classes, year_of }
 
 test "a warning isn't lost when the next child's class is typed straight after it" {
   var screen = Driver.new(year_of("Ann:A Bo:A Cy:B Zed:A Zed>Ann Ann!Cy"))
@@ -30,7 +31,7 @@ test "a change that leaves a child waiting warns and flags, and so does an undo"
   expect screen.screen.app.concerns.map(concern => concern.kind) == [:waiting]
 
   // Di arrives.
-  screen.press("\r\t\t\t{left}\r")
+  screen.press(previous_status)
   expect screen.year() == two_classes("Ann:A Bo:B Di:A Ed:B Ann>Bo Ann>Di")
   expect screen.messages().starts_with("Di is updated. a-l")
     and screen.screen.app.concerns.is_empty()
@@ -48,7 +49,7 @@ test "a change that leaves a child waiting warns and flags, and so does an undo"
 
 test "deleting a child who is flagged drops their flags" {
   var screen = Driver.new(year_of("Ann:A Bo:A Cy:B Ann>Bo Ann!Cy"))
-  screen.press("b{up}\r{ctrl_r}")
+  screen.press("b{up}{delete_record}")
   expect screen.messages().starts_with("Ann is deleted. a-l")
 }
 

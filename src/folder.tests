@@ -1,6 +1,6 @@
 // Saving, and reading back what was saved. See other_writers.tests for backups and second windows.
 import server/scenarios { becomes_true, read_file, run_command }
-import ./driver { limit_keys }
+import ./keys { ctrl_c, set_limit_to }
 import ./machine { open_table, press, saved, screen, with_saved }
 import ./samples { Sketch, limited, moved, two_classes, year_of }
 import ./year { Details, Limit }
@@ -86,13 +86,13 @@ test "the limit is still there after quitting and opening again" with scenarios 
   with_saved(json.encode(two_classes("Ann:A Bo:A Kim:A:kept Cy:B Di:B")), () => {
     warning = "Now overfull: A has 3. The limit is 2."
     first = open_table()
-    press(first, limit_keys("2"), warning)
+    press(first, set_limit_to("2"), warning)
     first.type_text("q")
     expect first.wait_for_exit(5s) == 0
 
     second = open_table()
     press(second, "v", "A has 3, and the limit is 2.")
-    press(second, "\r{limit_keys("")}", "0 concerns")
+    press(second, "\r{set_limit_to("")}", "0 concerns")
     press(second, "u", "Undone: The classes are updated. {warning}")
     expect saved()?.limit == 2
   })
@@ -144,7 +144,7 @@ test "leaving with unsaved changes is a failure" with scenarios {
     table = open_table()
     scenarios.set_disk_fault(:full)
     press(table, "b", "NOT SAVED")
-    table.type_text("\x03")
+    table.type_text(ctrl_c)
     expect table.wait_for_exit(5s) == 1 and saved() == year_of("Ann Bo")
   })
 }

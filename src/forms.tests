@@ -1,5 +1,6 @@
 // Types anything at all, anywhere in each form.
-import ./driver { Driver, back_tab, down, up }
+import ./driver { Driver }
+import ./keys { back_tab, down, pasted, up }
 import ./samples { Sketch }
 
 table Step | key: Str {
@@ -20,7 +21,7 @@ fn Entry.keys(self) -> Text {
     if not char.is_unsafe_to_print() { text.push_char(char) }
   }
 
-  if @is_pasted { text = "\x1b[200~{text}\r{text}\x1b[201~" }
+  if @is_pasted { text = pasted("{text}\r{text}") }
   @step.key.repeat(@count) + text + if @has_enter { "\r" } else { "" }
 }
 
@@ -33,10 +34,10 @@ test "no text, wherever it's typed in a form, loses a class or a child, or moves
   before = sketch.year_with_promises()
   var screen = Driver.new(before)
   screen.press(each("m", "\r", "n") + "\t".repeat(tabs))
-  for keys in entries.map(entry => entry.keys()) + ["\r"] {
+  for typed in entries.map(entry => entry.keys()) + ["\r"] {
     // Once the form has closed, letters are commands.
     if screen.screen.dialog is none { break }
-    screen.press(keys)
+    screen.press(typed)
     after = screen.year()
     expect before.letters().all(letter => after.classes.has(letter))
     expect after.separations == before.separations

@@ -1,4 +1,5 @@
 import ./driver { Driver }
+import ./keys { pasted }
 import ./samples { year_of }
 import ./spreadsheet
 
@@ -37,7 +38,7 @@ fn with_child(year: Year, name: Str, current_class: Str, is_typed: Bool) -> Year
   }
 
   var screen = Driver.new(year)
-  screen.press("n\x1b[200~{name}\x1b[201~\t\x1b[200~{current_class}\x1b[201~\r")
+  screen.press("n{pasted(name)}\t{pasted(current_class)}\r")
   screen.year()
 }
 

@@ -4,6 +4,7 @@ import io
 import json
 import sim
 import server/scenarios { HostProcess, read_file, run_command, start_command }
+import ./keys { ctrl_c }
 import ./machine { open_table, press, saved, saved_text, screen, with_saved }
 import ./main
 import ./samples { moved, two_classes, year_of }
@@ -31,7 +32,7 @@ test "a backup that's copied over the open file is never saved over" with scenar
     press(table, "b", changed_elsewhere)
     expect scenarios.consistently(5s, () => screen(table).contains(changed_elsewhere))
     press(table, "q", "aren't saved yet")
-    table.type_text("\x03")
+    table.type_text(ctrl_c)
     expect table.wait_for_exit(5s) == 1 and read_file("y4/year.json") == backup
   })
 }
@@ -61,7 +62,7 @@ test "a child who's added in a second window, on a copy of the folder, isn't los
     second = open_table()
     press(second, "nCy\r", "Cy is added.")
     press(first, "b", changed_elsewhere)
-    first.type_text("\x03")
+    first.type_text(ctrl_c)
     second.type_text("q")
     expect first.wait_for_exit(5s) == 1 and second.wait_for_exit(5s) == 0
     press(open_table(), "", "3 unplaced")

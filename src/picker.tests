@@ -1,4 +1,5 @@
-import ./driver { Driver, ctrl_r, down, escape }
+import ./driver { Driver }
+import ./keys { add_separation, ctrl_r, down, escape }
 import ./samples { Seat, Sketch, id_of, two_classes, year_of }
 
 test "a request is added by part of a name, and removed by Ctrl-R" {
@@ -42,8 +43,8 @@ test "a separation that's entered under both children stays, and is one step to 
   start = two_classes("Ann:A Bo:B Cy:A Di:A")
   var screen = Driver.new(start)
   screen.press("xBo\r{down}")
-  for keys in ["xAnn\r", "x\r"] {
-    screen.press(keys)
+  for typed in ["xAnn\r", add_separation] {
+    screen.press(typed)
     expect screen.year() == two_classes("Ann:A Bo:B Cy:A Di:A Ann!Bo")
     expect screen.screen.dialog is none and screen.messages().contains("already recorded")
   }
@@ -59,8 +60,7 @@ test "a request that's entered again stays, and leaves nothing to undo" {
   screen.press("rBo\r")
   expect screen.year() == start
   expect screen.screen.dialog is none and screen.messages().contains("already recorded")
-  screen.press("u")
-  expect screen.messages().contains("There's nothing to undo.")
+  expect screen.has_nothing_to_undo()
 }
 
 test "removing a request warns, can be undone, and never adds" {
@@ -135,6 +135,5 @@ test "Enter only adds, Ctrl-R only removes, and only a change is a step to undo"
     expect screen.year() == earlier
   }
 
-  screen.press("u")
-  expect screen.shows("There's nothing to undo.")
+  expect screen.has_nothing_to_undo()
 }

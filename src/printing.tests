@@ -1,5 +1,6 @@
 import json
 import server/scenarios { read_file }
+import ./keys { go_to }
 import ./machine { open_table, press, screen, with_saved }
 import ./samples { two_classes, year_of }
 import ./year { Details }
@@ -23,7 +24,7 @@ test "p writes the two sheets apart, and says who is on no list" with scenarios 
 test "staff are told of a waiting child, and parents don't see who's expected" with scenarios {
   with_saved(json.encode(year_of("Ann:A Bo:A Di:A:kept Ed:B Ann>Bo Ann>Di")), () => {
     table = open_table()
-    press(table, "/Bo\rb", "Now only with a friend who hasn't arrived: Ann.")
+    press(table, "{go_to("Bo")}b", "Now only with a friend who hasn't arrived: Ann.")
     press(table, "p", "Ready to print")
     expect for_parents().cut_text("Class B").0.contains("1 child,")
       and not for_parents().contains(">Di<")

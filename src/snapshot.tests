@@ -1,10 +1,11 @@
 // Retyping a class after Backspace.
-import ./driver { Driver, backspace, ctrl_r, left, right }
+import ./driver { Driver }
+import ./keys { backspace, delete_key, delete_record, enrolled_to_left, go_to, left_to_enrolled }
 import ./samples { two_classes }
 
 test "retyping a class warns of a lost friend, as the letter alone would" {
   var screen = Driver.new(two_classes("Ann:A Bo:A Cy::kept Di:B Ann>Bo Ann>Cy"))
-  screen.press(each("b", "{backspace}b", "{backspace}/Di\ra/Ann\rb"))
+  screen.press(each("b", "{backspace}b", "{backspace}{go_to("Di")}a{go_to("Ann")}b"))
   expect screen.messages().starts_with(
     "Ann is in B. Now without a requested friend: Ann. 1 to find a friend for (w clears): Ann a-l"
   )
@@ -37,9 +38,9 @@ test "a second Backspace, or a class that's undone, doesn't hide the warning" {
 
 test "a child who leaves and comes back after Delete is judged by the friends that they had" {
   var screen = Driver.new(two_classes("Ann:A Bo:A Cy::kept Ann>Bo Ann>Cy"))
-  screen.press("\x1b[3~\r\t\t\t{right}{right}\r")
+  screen.press("{delete_key}{enrolled_to_left}")
   expect screen.selection().starts_with("Ann left")
-  screen.press("\r\t\t\t{left}{left}\rb")
+  screen.press("{left_to_enrolled}b")
   expect screen.messages().starts_with(
     "Ann is in B. Now without a requested friend: Ann. 1 to find a friend for (w clears): Ann a-l"
   )
@@ -55,7 +56,7 @@ test "a draft that places the child warns too" {
 
 test "a child who is added isn't judged by the friends of one who was deleted" {
   var screen = Driver.new(two_classes("Bo:A Ann:A Ann>Bo"))
-  screen.press("{backspace}\r{ctrl_r}nCy\rb")
+  screen.press("{backspace}{delete_record}nCy\rb")
   expect screen.year().child(2).details.name == "Cy"
   expect screen.messages().starts_with("Cy is in B. a-l")
 }

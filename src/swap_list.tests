@@ -1,6 +1,7 @@
 import ./concerns { Concern }
-import ./driver { Driver, down }
+import ./driver { Driver }
 import ./friendships { does_no_harm }
+import ./keys { add_request, down, keep_apart_from, take_first_offer }
 import ./samples { Sketch, limited, two_classes, year_of }
 
 test "an offer says what it improves, and Enter makes it" {
@@ -59,7 +60,7 @@ test "Enter moves just the children whom the chosen offer names" (sketch: Sketch
 test "a full list of offers hides neither a warning nor a failure to save" {
   askers = "Ann Bo Cy Di Ed Flo Gus".words().map(name => "{name}:A:high {name}>Jo").join(" ")
   var screen = Driver.new(year_of("Hal:A:high Ivy:A:high Jo:B {askers}"))
-  screen.press("s\ru")
+  screen.press("{take_first_offer}u")
   screen.screen.app.report_save_failure("the disk is full")
   expect screen.words().contains("Now without a requested friend: Ann.")
   expect screen.words().contains("NOT SAVED: the disk is full")
@@ -78,7 +79,7 @@ fn crowded_year(surname: Str) -> Year {
 
 test "undoing a separation from the list of offers says so" {
   var screen = Driver.new(crowded_year("-Abdulrahman-Al-Maktoum"))
-  screen.press("xbo\rs\ruu")
+  screen.press("{keep_apart_from("bo")}{take_first_offer}uu")
   expect screen.year().separations.is_empty()
   expect screen.words().contains("Undone: Ann and Bo are to be kept apart.")
 }
@@ -91,7 +92,7 @@ test "whatever is done in the list of offers, the message about it is in sight" 
 ) {
   set_time_limit(120s)
   var screen = Driver.new(crowded_year("x".repeat(surname_size)))
-  screen.press("xbo\rr\rbs")
+  screen.press("{keep_apart_from("bo")}{add_request}bs")
   for choice in choices {
     screen.press(["u", "\r", down][choice % 3])
     expect screen.shows(screen.screen.app.notice.text)
@@ -120,7 +121,7 @@ test "no offer parts a waiting child from the friend who's expected" {
   // She's a concern before and after, and it gives no warning.
   concern = Concern { kind: :waiting, text: "Ann (A) asked for Di (A).", about: [1] }
   expect screen.screen.app.concerns.has(concern)
-  screen.press("s\r")
+  screen.press(take_first_offer)
   expect screen.screen.app.concerns == [concern] and not screen.screen.app.notice.is_warning
 }
 

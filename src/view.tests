@@ -1,5 +1,6 @@
-import ./driver { Driver, backspace, ctrl_r, down, escape, left, right, up }
-import ./samples { Sketch, after_leaving, limited, two_classes, year_of }
+import ./driver { Driver }
+import ./keys { backspace, down, enrolled_to_left, escape, previous_status, up }
+import ./samples { Sketch, after_leaving, two_classes, year_of }
 
 test "classes are typed straight down the column, and the totals follow" {
   var screen = Driver.new(year_of("Ann Bo Cy Di Ann>Bo"))
@@ -67,7 +68,7 @@ test "a fixed child's class can't be typed over until they're freed" {
   expect screen.year() == year and screen.selection() == "Bo A! clash"
 
   // She leaves, and that's undone.
-  screen.press("{up}\r\t\t\t{right}{right}\r")
+  screen.press("{up}{enrolled_to_left}")
   expect screen.selection() == "Ann left" and not screen.year().child(1).is_fixed
   screen.press("u")
   expect screen.year() == year
@@ -82,7 +83,7 @@ test "fixing shows in the child's row, outlasts an edit, and can be undone" {
   expect screen.selection() == "Ann A! fixed" and screen.shows("Ann is fixed in A.")
   screen.press("{down}!")
   expect screen.selection() == "Bo B! kept"
-  screen.press("\r\t\t\t{left}\r")
+  screen.press(previous_status)
   expect screen.selection() == "Bo B! fixed"
   screen.press("uuu")
   expect screen.year() == year
@@ -92,8 +93,7 @@ test "a child with no class can't be fixed" {
   var screen = Driver.new(each(year_of("Bo"), after_leaving(year_of("Bo"), "Bo")))
   screen.press("!")
   expect screen.shows("Bo has no class, and can't be fixed.")
-  screen.press("u")
-  expect screen.shows("There's nothing to undo.")
+  expect screen.has_nothing_to_undo()
 }
 
 test "in order of class, typing goes on to the child who was next" {
@@ -177,8 +177,7 @@ test "typing a child's own class clears an old message, and isn't a step to undo
   var screen = Driver.new(year_of("Ann:A"))
   screen.press("da")
   expect screen.words().contains("Ann is in A.")
-  screen.press("u")
-  expect screen.words().contains("There's nothing to undo.")
+  expect screen.has_nothing_to_undo()
 }
 
 test "children whose rows look the same can be told apart" {

@@ -9,8 +9,7 @@ test "a move that leaves someone else alone warns, and can be undone" {
   expect screen.words().contains("Ann is in B. Now without a requested friend: Bo.")
   screen.press("u")
   expect screen.year() == year and screen.selection() == "Ann A"
-  screen.press("u")
-  expect screen.words().contains("There's nothing to undo.")
+  expect screen.has_nothing_to_undo()
 }
 
 test "one move can do all four harms, and one u mends them" {
