@@ -1,6 +1,6 @@
 import ./driver { Driver }
 import ./keys { delete_record, down, previous_status, up }
-import ./samples { two_classes, year_of }
+import ./samples { limited, two_classes, year_of }
 
 test "a warning isn't lost when the next child's class is typed straight after it" {
   var screen = Driver.new(year_of("Ann:A Bo:A Cy:B Zed:A Zed>Ann Ann!Cy"))
@@ -54,21 +54,22 @@ test "deleting a child who is flagged drops their flags" {
 }
 
 test "every kind of flag fits on the smallest screen, with a warning and a failure to save" {
-  numbers = List.filled_by(12, n => n + 10)
-  var screen = Driver.new(
-    year_of(
-      "Zoe:A:kept "
-        + numbers
-          .map(n => {
-            "Mover{n}:A Rival{n}:B Stayer{n}:A Waiter{n}:A Mover{n}!Rival{n} Stayer{n}>Mover{n} Waiter{n}>Mover{n} Waiter{n}>Zoe"
-          })
-          .join(" ")
-    )
-  )
+  // Each mover who goes to B joins a rival, leaves one child alone and leaves another waiting.
+  groups = List.filled_by(12, n => n + 10).map(n => {
+    children = "Mover{n}:A Rival{n}:B Stayer{n}:A Waiter{n}:A"
+    "{children} Mover{n}!Rival{n} Stayer{n}>Mover{n} Waiter{n}>Mover{n} Waiter{n}>Zoe"
+  })
+
+  var screen = Driver.new(limited(year_of("Zoe:A:kept {groups.join(" ")}"), 20))
   screen.press("b".repeat(12))
   screen.screen.app.report_save_failure("the disk is full")
   expect screen.shows(screen.screen.app.notice.text) and screen.shows("NOT SAVED")
-  for flag in ["12 pairs to separate", "12 to find a friend for", "12 waiting for a friend"] {
+  for flag in [
+    "12 pairs to separate",
+    "12 to find a friend for",
+    "12 waiting for a friend",
+    "1 overfull (w clears): B",
+  ] {
     expect screen.messages().contains(flag)
   }
 
