@@ -22,7 +22,6 @@ pub spec fn is_further_over(before: Year, after: Year, letter: Letter) -> Bool {
     })
 }
 
-// What drafts and suggestions promise.
 pub spec fn overfills_no_class(before: Year, after: Year) -> Bool {
   every letter, _ in after.classes { not is_further_over(before, after, letter) }
 }

@@ -1,10 +1,9 @@
 // The dialog that offers drafts. Making one takes seconds, so it leaves that to src/drafter.stet.
 import extra/term_ui as ui
 import ./app { App }
-import ./crowding { overfills_no_class }
 import ./draft_preview { Line }
-import ./drafts { Kind, Moves, are_allowed, drafted, is_within_limits }
-import ./friendships { is_harmless }
+import ./drafts { Kind, are_allowed, is_within_limits }
+import ./moves { Moves, after_moves, is_as_promised }
 import ./styles { alarm, muted, strong }
 import ./year { Year }
 
@@ -77,10 +76,9 @@ fn is_dismissed() -> Bool {
 
 fn take_draft(edit app: App, preview: Preview) {
   claim (old app).year() == preview.before
-  claim app.year().value == drafted((old app).year(), preview.moves)
+  claim app.year().value == after_moves((old app).year(), preview.moves)
   claim are_allowed((old app).year(), preview.kind, preview.moves)
-  claim is_harmless((old app).year(), app.year())
-  claim overfills_no_class((old app).year(), app.year())
+  claim is_as_promised((old app).year(), app.year())
 
   if app.year() != preview.before or not is_within_limits(app.year(), preview.kind, preview.moves) {
     panic("nothing changes while a draft is shown")
@@ -89,5 +87,5 @@ fn take_draft(edit app: App, preview: Preview) {
   placed = preview.moves.count((id, _) => app.year().class_of(id) is none)
   moved = preview.moves.size - placed
   description = "The draft placed {placed.with_noun("child", "children")} and moved {moved}."
-  app.change(drafted(app.year(), preview.moves), description)
+  app.change(after_moves(app.year(), preview.moves), description)
 }

@@ -143,7 +143,7 @@ test "any draft is one change" (sketch: Sketch, kind: Kind) {
   var screen = Driver.new(year)
   screen.draft(kind)
   screen.press("\r")
-  expect screen.year() == drafted(year, drafts.draft(year, kind))
+  expect screen.year() == after_moves(year, drafts.draft(year, kind))
   screen.press("u")
   expect screen.year() == year and screen.has_nothing_to_undo()
 }

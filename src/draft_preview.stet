@@ -1,8 +1,8 @@
 // What a draft would do, for the registrar to read before anything changes.
 import extra/tui { Run }
 import ./crowding { overfull_classes }
-import ./drafts { Moves, drafted }
 import ./friendships { awaits_friend, broken_separations, is_friendless, is_waiting, lacks_friend }
+import ./moves { Moves, after_moves }
 import ./names { label, label_with_class, name_of, sort_key, whereabouts }
 import ./styles { strong }
 import ./totals
@@ -11,11 +11,11 @@ import ./year { Id, Year }
 pub type Line = List<Run>
 
 pub fn lines(before: Year, moves: Moves) -> List<Line> {
-  spec draft = drafted(before, moves)
+  spec draft = after_moves(before, moves)
   claim every id, _ in moves { result.has(plain_line(move_text(before, draft, id))) }
   claim every line in left_wanting(draft) { result.has(line) }
 
-  after = drafted(before, moves)
+  after = after_moves(before, moves)
   comparison(before, after)
     + [plain_line(""), heading("Classes with the draft")]
     + totals.lines(after)

@@ -1,3 +1,4 @@
+import ./drafts
 import ./model
 import ./samples { Sketch, after_leaving, two_classes }
 
@@ -50,7 +51,7 @@ test "a preview names just those whom a slow model does" (sketch: Sketch, kind: 
   set_time_limit(120s)
   before = each(sketch.year(), sketch.close_knit_year())
   moves = drafts.draft(before, kind)
-  after = drafted(before, moves)
+  after = after_moves(before, moves)
   all = texts(before, moves)
   moved = before.children.keys().filter(id => before.class_of(id) != after.class_of(id))
   for (title, ids) in [

@@ -1,10 +1,11 @@
 // Searches for a good draft. Nothing here is proved, so src/drafts.stet checks what it finds.
 import ./annealing
+import ./moves { Moves }
 import ./seating { Seating }
-import ./year { Id, Letter, Year }
+import ./year { Id, Year }
 
 // Returns the new class of each child who should move. Only those who are `free` may.
-pub fn best_moves(year: Year, free: Set<Id>) -> Map<Id, Letter> {
+pub fn best_moves(year: Year, free: Set<Id>) -> Moves {
   var seating = Seating.new(year)
   movers = List
     .filled_by(seating.pupils.size, at => Size(at))
@@ -15,7 +16,7 @@ pub fn best_moves(year: Year, free: Set<Id>) -> Map<Id, Letter> {
   if unplaced != movers { improve(edit seating, unplaced) }
   improve(edit seating, movers)
 
-  var moves = Map<Id, Letter>()
+  var moves: Moves = Map()
   for child, pupil in seating.pupils {
     if seating.classes[child] is some(class) and class != pupil.home {
       moves[pupil.id] = seating.letters[class]

@@ -1,17 +1,14 @@
 // Drafts the classes. A search proposes the moves, and they have to pass a proved check of the
 // whole year group before they're shown.
-import ./crowding { keeps_to_limit, overfills_no_class, size_of }
+import ./crowding { size_of }
 import ./draft_search
-import ./friendships { does_no_harm, is_harmless }
-import ./year { Child, Id, Letter, Year, asks_for, must_be_apart, same_requests }
+import ./moves { Moves, after_moves, is_as_promised, keeps_promise }
+import ./year { Child, Id, Letter, Year, asks_for, must_be_apart }
 
 pub table Kind   | title: Str           | explanation: Str {
   place_unplaced | "Place the unplaced" | "Finds classes for unplaced children, and moves nobody else."
   redraft        | "Redraft"            | "Does that, and may also move any enrolled child who isn't fixed."
 }
-
-// The new class of each child whom a draft places or moves.
-pub type Moves = Map<Id, Letter>
 
 spec fn is_free_to_move(child: Child, kind: Kind) -> Bool {
   if child.class is none {
@@ -30,8 +27,7 @@ pub spec fn are_allowed(year: Year, kind: Kind, moves: Moves) -> Bool {
 
 // Returns no moves if it finds nothing better than the classes as they stand.
 pub fn draft(year: Year, kind: Kind) -> Moves {
-  claim are_allowed(year, kind, result) and is_harmless(year, drafted(year, result))
-  claim overfills_no_class(year, drafted(year, result))
+  claim are_allowed(year, kind, result) and is_as_promised(year, after_moves(year, result))
 
   free = year.children.keys().filter(id => kind.may_move(year.child(id)))
   moves = draft_search.best_moves(year, Set.of(free))
@@ -47,7 +43,7 @@ pub proof fn no_draft_breaks_a_promise(year: Year, kind: Kind, id: Id) {
   spec stays = child.is_fixed
     or child.details.status == :left
     or (child.class is not none and (child.details.status == :expected or kind == :place_unplaced))
-  claim if drafted(year, draft(year, kind)) returns after {
+  claim if after_moves(year, draft(year, kind)) returns after {
     (if stays { after.class_of(id) == child.class })
       and (if child.class is not none { after.class_of(id) is not none })
   }
@@ -57,14 +53,14 @@ pub proof fn no_draft_harms(year: Year, kind: Kind, a: Id, b: Id) {
   require year.children.has(a)
 
   spec was_together = year.class_of(a) is not none and year.class_of(a) == year.class_of(b)
-  claim if drafted(year, draft(year, kind)) returns after {
+  claim if after_moves(year, draft(year, kind)) returns after {
     is_together = after.class_of(a) is not none and after.class_of(a) == after.class_of(b)
     (if must_be_apart(year, a, b) and not was_together { not is_together })
       and (if year.children[a].friends == [b] and was_together { is_together })
   }
 
   // That holds even if no expected family ever comes.
-  claim if drafted(year, draft(year, kind)) returns after {
+  claim if after_moves(year, draft(year, kind)) returns after {
     if asks_for(year, a, b) and was_together and year.children[b].details.status == :enrolled {
       any friend in after.children[a].friends {
         after.class_of(friend) == after.class_of(a)
@@ -77,7 +73,7 @@ pub proof fn no_draft_harms(year: Year, kind: Kind, a: Id, b: Id) {
 // A class that a draft makes larger is within the limit afterward.
 pub proof fn no_draft_overfills(year: Year, kind: Kind, letter: Letter) {
   require year.classes.has(letter)
-  claim if drafted(year, draft(year, kind)) returns after {
+  claim if after_moves(year, draft(year, kind)) returns after {
     size = size_of(after, letter)
     if year.limit is some(limit) and size > size_of(year, letter) { size <= limit }
   }
@@ -91,38 +87,11 @@ fn Kind.may_move(self, child: Child) -> Bool {
 
 pub fn is_within_limits(year: Year, kind: Kind, moves: Moves) -> Bool {
   claim result
-    == (are_allowed(year, kind, moves)
-      and is_harmless(year, drafted(year, moves))
-      and overfills_no_class(year, drafted(year, moves)))
+    == (are_allowed(year, kind, moves) and is_as_promised(year, after_moves(year, moves)))
 
   is_allowed = moves.all((id, to) => {
     year.children.get(id) is some(child) and kind.may_move(child) and child.class != to
   })
 
-  if not is_allowed { return false }
-  after = drafted(year, moves)
-  does_no_harm(year, after) and keeps_to_limit(year, after)
-}
-
-// Returns the year group as it would be after the moves.
-pub fn drafted(year: Year, moves: Moves) -> Year {
-  claim every id, to in moves {
-    result.children.get(id) == Child { ..year.children[id], class: to }
-  }
-
-  // Nothing else changes.
-  claim every id: Id {
-    if not moves.has(id) { result.children.get(id) == year.children.get(id) }
-  }
-
-  claim result.separations == year.separations and same_requests(year, result)
-  claim result.title == year.title and identical(result.classes, year.classes)
-  claim result.limit == year.limit
-
-  var after = year
-  for id, to in moves {
-    after.place(id, to) catch _ { panic("a draft's moves are possible in this year group") }
-  }
-
-  after
+  is_allowed and keeps_promise(year, after_moves(year, moves))
 }

@@ -36,7 +36,7 @@ test "a waiting child is given an enrolled friend, but a kept place isn't moved 
 test "a redraft makes room beside a friend, moving as few as it can" {
   year = two_classes("Ann:A Bo:A Cy:B Di:B Flo:B Ed Ed>Cy")
   expect described(year, :redraft) is "Di to A, Ed to B" | "Flo to A, Ed to B"
-  expect concerns.unresolved(drafted(year, draft(year, :redraft))).is_empty()
+  expect concerns.unresolved(after_moves(year, draft(year, :redraft))).is_empty()
 }
 
 test "a redraft clears a class for a child whom none could take" {
@@ -62,7 +62,7 @@ fn two_rings() -> Text {
 
 test "a whole ring of friends can move together" {
   year = two_classes(two_rings())
-  expect rank(year, drafted(year, draft(year, :redraft))) == [0, 0, 0, 0, 0, 0, 0, 12]
+  expect rank(year, after_moves(year, draft(year, :redraft))) == [0, 0, 0, 0, 0, 0, 0, 12]
 }
 
 test "150 unplaced children are drafted with no concerns, the same way each time" {
@@ -70,7 +70,7 @@ test "150 unplaced children are drafted with no concerns, the same way each time
   year = full_year()
   kind = each(Kind.all)
   moves = draft(year, kind)
-  after = drafted(year, moves)
+  after = after_moves(year, moves)
   expect concerns.unresolved(after).is_empty() and draft(after, :redraft).is_empty()
   expect draft(year, kind) == moves
 }
@@ -79,7 +79,7 @@ test "a redraft of 150 children who were dealt out leaves no concerns" {
   set_time_limit(120s)
   var year = full_year()
   for n in 0..150 { year = moved(year, "Child{n}", Char("ABCDEF"[n % 6])) }
-  expect concerns.unresolved(drafted(year, draft(year, :redraft))).is_empty()
+  expect concerns.unresolved(after_moves(year, draft(year, :redraft))).is_empty()
 }
 
 test "the order in which things were entered doesn't change a draft" (sketch: Sketch, kind: Kind) {
@@ -93,7 +93,7 @@ test "the order in which things were entered doesn't change a draft" (sketch: Sk
 test "a redraft is never worse than placing the unplaced" (sketch: Sketch, limit: SmallLimit) {
   set_time_limit(120s)
   year = limited(sketch.year_with_promises(), each<SmallLimit?>(none, limit))
-  ranks = Kind.all.map(kind => rank(year, drafted(year, draft(year, kind))))
+  ranks = Kind.all.map(kind => rank(year, after_moves(year, draft(year, kind))))
   expect ranks[1] <= ranks[0]
 }
 
@@ -133,14 +133,14 @@ test "a redraft brings an overfull class down, even if that leaves a child unpla
 
 test "friends who can only leave an overfull class together come before the unplaced" {
   year = limited(two_classes("{two_rings()} {List.filled_by(12, n => "New{n}").join(" ")}"), 12)
-  expect rank(year, drafted(year, draft(year, :redraft))) == [0, 12, 12, 0, 0, 0, 0, 12]
+  expect rank(year, after_moves(year, draft(year, :redraft))) == [0, 12, 12, 0, 0, 0, 0, 12]
 }
 
 test "a redraft spreads four overfull classes over six, with no place to spare" {
   set_time_limit(120s)
   var year = limited(full_year(), 20)
   for n in 0..120 { year = moved(year, "Child{n}", Char("ABCD"[n % 4])) }
-  left = concerns.unresolved(drafted(year, draft(year, :redraft)))
+  left = concerns.unresolved(after_moves(year, draft(year, :redraft)))
   expect left.size == 30 and left.all(concern => concern.kind == :unplaced)
 }
 
@@ -187,7 +187,7 @@ test "a draft keeps to its limits, is better than nothing, and no move or exchan
   year = if is_close_knit { sketch.close_knit_year() } else { sketch.year_with_promises() }
   before = limited(year, each<SmallLimit?>(none, limit))
   moves = draft(before, kind)
-  after = drafted(before, moves)
+  after = after_moves(before, moves)
   expect not does_harm(before, after) and not overfills(before, after)
   expect moves.all((id, _) => may_move(before, id, kind == :redraft))
   expect moves.is_empty() or rank(before, after) < rank(before, before)
@@ -203,7 +203,7 @@ test "no enrolled child is left out for the sake of places that the draft keeps 
 ) {
   set_time_limit(120s)
   before = limited(sketch.year_with_arrivals(), each<Limit?>(1, 2, 3, none))
-  var after = drafted(before, draft(before, kind))
+  var after = after_moves(before, draft(before, kind))
   for id in unplaced(before) {
     if before.child(id).details.status == :expected { after = placed(after, id, none) }
   }

@@ -2,12 +2,11 @@
 import extra/term_ui as ui
 import ./app { App }
 import ./balance { Measure }
-import ./crowding { keeps_to_limit, overfills_no_class }
-import ./friendships { does_no_harm, is_harmless }
 import ./messages
+import ./moves { after_moves, is_as_promised, keeps_promise }
 import ./names { label, label_with_class }
 import ./styles { muted, strong }
-import ./swaps { Suggestion, Swap, swapped }
+import ./swaps { Suggestion, Swap }
 import ./year { Year }
 
 // As many as fit on a screen of 24 rows.
@@ -65,14 +64,11 @@ pub fn show(edit app: App, edit list: SwapList) -> Bool {
 
 // An offer that was harmless may not be after another change, so it's checked again as it's made.
 fn make(edit app: App, swap: Swap) {
-  claim app.year().value == swapped((old app).year(), swap)
-  claim is_harmless((old app).year(), app.year())
-  claim overfills_no_class((old app).year(), app.year())
+  claim app.year().value == after_moves((old app).year(), swap.moves())
+  claim is_as_promised((old app).year(), app.year())
 
-  after = swapped(app.year(), swap)
-  if not does_no_harm(app.year(), after) or not keeps_to_limit(app.year(), after) {
-    panic("the offers are made again after each change")
-  }
+  after = after_moves(app.year(), swap.moves())
+  if not keeps_promise(app.year(), after) { panic("the offers are made again after each change") }
 
   app.change(after, outcome(app.year(), swap))
 }
@@ -92,7 +88,7 @@ fn outcome(year: Year, swap: Swap) -> Text {
 // Gives each count that changes, for both classes, before and after.
 fn reasons(year: Year, suggestion: Suggestion) -> Text {
   Suggestion { swap, benefit } = suggestion
-  after = swapped(year, swap)
+  after = after_moves(year, swap.moves())
   var parts = List<Text>()
   if benefit.pairs_separated > 0 {
     parts.push("separates {benefit.pairs_separated.with_noun("pair", "pairs")}")

@@ -1,9 +1,10 @@
 // Suggests swaps that improve the balance. A quick search proposes them, and each one has to pass a
 // proved check of the whole year group before it's offered.
 import ./balance { Measure, counts_toward }
-import ./crowding { keeps_to_limit, overfills_no_class, size_of }
-import ./friendships { are_together, company, company_among, does_no_harm, is_harmless }
-import ./year { Child, Id, Letter, Year, asks_for, must_be_apart, same_requests }
+import ./crowding { size_of }
+import ./friendships { are_together, company, company_among }
+import ./moves { Moves, after_moves, is_as_promised, keeps_promise }
+import ./year { Id, Letter, Year, asks_for, must_be_apart }
 
 // `child` goes from one class to another, and `partner` goes the opposite way. An exchange can't
 // change the classes' sizes, so there may be no partner.
@@ -43,38 +44,26 @@ spec fn is_possible(year: Year, swap: Swap) -> Bool {
     and (if swap.partner is some(partner) { may_leave(year, partner, swap.to) })
 }
 
-// Returns the year group as it would be after the swap.
-pub fn swapped(year: Year, swap: Swap) -> Year {
-  require swap.partner != swap.child
+pub fn Swap.moves(self) -> Moves {
+  require @partner != @child
 
-  // Those whom it names go to the classes that it names.
-  claim result.children.get(swap.child) == Child { ..year.children[swap.child], class: swap.to }
-  claim if swap.partner is some(partner) {
-    result.children.get(partner) == Child { ..year.children[partner], class: swap.from }
-  }
+  // Those whom it names go to the classes that it names, and nobody else moves.
+  claim result.get(@child) == @to
+  claim if @partner is some(partner) { result.get(partner) == @from }
+  claim every id, _ in result { id == @child or id == @partner }
 
-  // Nothing else changes.
-  claim every id: Id {
-    if id != swap.child and id != swap.partner { result.children.get(id) == year.children.get(id) }
-  }
-
-  claim result.separations == year.separations and same_requests(year, result)
-  claim result.title == year.title and identical(result.classes, year.classes)
-  claim result.limit == year.limit
-
-  var after = year
-  after.place(swap.child, swap.to) catch _ { panic("a swap is possible in this year group") }
-  if swap.partner is some(partner) {
-    after.place(partner, swap.from) catch _ { panic("a swap is possible in this year group") }
-  }
-
-  after
+  var moves: Moves = Map()
+  moves[@child] = @to
+  if @partner is some(partner) { moves[partner] = @from }
+  moves
 }
 
 // Returns the best swaps, with no child in more than one. Each is meant to be made by itself.
 pub fn suggest(year: Year, at_most: Size) -> List<Suggestion> {
-  claim every suggestion in result { is_harmless(year, swapped(year, suggestion.swap)) }
-  claim every suggestion in result { overfills_no_class(year, swapped(year, suggestion.swap)) }
+  claim every suggestion in result {
+    is_as_promised(year, after_moves(year, suggestion.swap.moves()))
+  }
+
   claim every suggestion in result { is_possible(year, suggestion.swap) }
 
   var chosen = List<Suggestion>(), involved = Set<Id>()
@@ -82,8 +71,7 @@ pub fn suggest(year: Year, at_most: Size) -> List<Suggestion> {
     if chosen.size >= at_most { break }
     movers = suggestion.swap.movers()
     if movers.any(id => involved.has(id)) { continue }
-    after = swapped(year, suggestion.swap)
-    if not does_no_harm(year, after) or not keeps_to_limit(year, after) { continue }
+    if not keeps_promise(year, after_moves(year, suggestion.swap.moves())) { continue }
     involved.extend(movers)
     chosen.push(suggestion)
   }
@@ -95,7 +83,7 @@ pub fn suggest(year: Year, at_most: Size) -> List<Suggestion> {
 pub proof fn no_suggestion_harms(year: Year, at_most: Size, at: Size, a: Id, b: Id) {
   require at < suggest(year, at_most).size, year.children.has(a)
 
-  spec after = swapped(year, suggest(year, at_most)[at].swap)
+  spec after = after_moves(year, suggest(year, at_most)[at].swap.moves())
   spec was_together = year.class_of(a) is not none and year.class_of(a) == year.class_of(b)
   spec is_together = after.class_of(a) is not none and after.class_of(a) == after.class_of(b)
   claim if must_be_apart(year, a, b) and not was_together { not is_together }
@@ -104,14 +92,14 @@ pub proof fn no_suggestion_harms(year: Year, at_most: Size, at: Size, a: Id, b: 
 
 pub proof fn no_suggestion_moves_a_fixed_child(year: Year, at_most: Size, at: Size, id: Id) {
   require at < suggest(year, at_most).size, year.children.has(id), year.children[id].is_fixed
-  claim swapped(year, suggest(year, at_most)[at].swap).class_of(id) == year.class_of(id)
+  claim after_moves(year, suggest(year, at_most)[at].swap.moves()).class_of(id) == year.class_of(id)
 }
 
 // A class that a suggestion makes larger is within the limit afterward.
 pub proof fn no_suggestion_overfills(year: Year, at_most: Size, at: Size, letter: Letter) {
   require at < suggest(year, at_most).size, year.classes.has(letter)
 
-  spec size = size_of(swapped(year, suggest(year, at_most)[at].swap), letter)
+  spec size = size_of(after_moves(year, suggest(year, at_most)[at].swap.moves()), letter)
   claim if year.limit is some(limit) and size > size_of(year, letter) { size <= limit }
 }
 
@@ -119,7 +107,7 @@ pub proof fn no_suggestion_overfills(year: Year, at_most: Size, at: Size, letter
 pub proof fn no_suggestion_counts_on_an_arrival(year: Year, at_most: Size, at: Size, a: Id, b: Id) {
   require at < suggest(year, at_most).size, asks_for(year, a, b)
 
-  spec after = swapped(year, suggest(year, at_most)[at].swap)
+  spec after = after_moves(year, suggest(year, at_most)[at].swap.moves())
   claim if year.class_of(a) is some(was) and is_enrolled_in(year, b, was) {
     after.class_of(a) is some(now)
       and any friend in after.children[a].friends { is_enrolled_in(after, friend, now) }
@@ -143,9 +131,9 @@ fn candidates(year: Year) -> List<Suggestion> {
 
   var found = List<Suggestion>()
   for at, (child, from) in movable {
-    moves = letters.map(to => Swap { child, partner: none, from, to })
+    lone_moves = letters.map(to => Swap { child, partner: none, from, to })
     exchanges = movable[at + 1..].map(((partner, to)) => Swap { child, partner, from, to })
-    for swap in moves + exchanges {
+    for swap in lone_moves + exchanges {
       if swap.to != from and index.benefit(year, swap) is some(benefit) {
         found.push(Suggestion { swap, benefit })
       }

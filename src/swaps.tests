@@ -99,7 +99,7 @@ fn model_swaps(year: Year) -> Set<Swap> {
     swap.movers().all(id => year.children[id].details.status == :enrolled)
       and not swap.movers().any(id => year.children[id].is_fixed)
       and (swap.partner is not none or model_has_room(year, swap.to))
-      and model_improves(year, swapped(year, swap))
+      and model_improves(year, after_moves(year, swap.moves()))
   }))
 }
 
@@ -113,7 +113,7 @@ test "the search finds just the swaps that a slow model does" (sketch: Sketch, l
 test "each child whom a swap gives a friend, or one who's enrolled, counts once" (sketch: Sketch) {
   year = sketch.year()
   for each in candidates(year) {
-    after = swapped(year, each.swap)
+    after = after_moves(year, each.swap.moves())
     helped = year.children.count((id, _) => {
       (had, has) = (friends_there(year, id), friends_there(after, id))
       (has.size > 0 and had.is_empty()) or (has.has(:enrolled) and not had.has(:enrolled))
@@ -126,7 +126,7 @@ test "each child whom a swap gives a friend, or one who's enrolled, counts once"
 test "taking the first suggestion again and again comes to an end" (sketch: Sketch) {
   var year = sketch.year(), rounds = 0
   while suggest(year, 1).first() is some(best) {
-    year = swapped(year, best.swap)
+    year = after_moves(year, best.swap.moves())
     rounds += 1
     expect rounds < 100
   }
