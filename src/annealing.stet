@@ -85,9 +85,9 @@ fn unweighted(score: Score) -> Score {
 }
 
 fn Search.run_stage(edit self, weights: Weights, edit best: Seating) {
-  var limit = @seating.effort + stage_effort(@movers.size)
-  while @seating.effort < limit {
-    limit -= effort_per_try
+  var effort_at_end = @seating.effort + stage_effort(@movers.size)
+  while @seating.effort < effort_at_end {
+    effort_at_end -= effort_per_try
     before = @seating.score
     if not @make_change() or not @make_room(before) or not @is_worth_keeping(before, weights) {
       while @chain.pop() is some((child, from)) { @seating.move(child, from) }

@@ -2,7 +2,7 @@
 import extra/term_ui as ui
 import ./app { App }
 import ./draft_preview { Line }
-import ./drafts { Kind, are_allowed, is_within_limits }
+import ./drafts { Kind, are_allowed, is_acceptable }
 import ./moves { Moves, after_moves, is_as_promised }
 import ./styles { alarm, muted, strong }
 import ./year { Year }
@@ -80,7 +80,7 @@ fn take_draft(edit app: App, preview: Preview) {
   claim are_allowed((old app).year(), preview.kind, preview.moves)
   claim is_as_promised((old app).year(), app.year())
 
-  if app.year() != preview.before or not is_within_limits(app.year(), preview.kind, preview.moves) {
+  if app.year() != preview.before or not is_acceptable(app.year(), preview.kind, preview.moves) {
     panic("nothing changes while a draft is shown")
   }
 

@@ -64,8 +64,8 @@ pub fn may_move(before: Year, id: Id, is_redraft: Bool) -> Bool {
     or (is_redraft and child.details.status == :enrolled and not child.is_fixed)
 }
 
-// Returns each year group that's one move or one exchange from `after`, within a draft's limits.
-// A child may also take the place of another, who is left unplaced.
+// Returns each year group that's one move or one exchange from `after`, and that keeps a draft's
+// promises. A child may also take the place of another, who is left unplaced.
 pub fn neighbors(before: Year, after: Year, is_redraft: Bool) -> List<Year> {
   free = before.children.keys().filter(id => may_move(before, id, is_redraft))
   var all = List<Year>()

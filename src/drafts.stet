@@ -31,11 +31,12 @@ pub fn draft(year: Year, kind: Kind) -> Moves {
 
   free = year.children.keys().filter(id => kind.may_move(year.child(id)))
   moves = draft_search.best_moves(year, Set.of(free))
-  if not is_within_limits(year, kind, moves) { panic("the search keeps to a draft's limits") }
+  if not is_acceptable(year, kind, moves) { panic("the search keeps a draft's promises") }
   moves
 }
 
-// The promises that a draft keeps, in the ticket's words, and without the rule that `draft` checks.
+// Whom a draft leaves where they are, in README.md's words, and without the rule that `draft`
+// checks.
 pub proof fn no_draft_breaks_a_promise(year: Year, kind: Kind, id: Id) {
   require year.children.has(id)
 
@@ -85,7 +86,8 @@ fn Kind.may_move(self, child: Child) -> Bool {
   if child.class is none { child.is_unplaced() } else { self == :redraft and child.is_movable() }
 }
 
-pub fn is_within_limits(year: Year, kind: Kind, moves: Moves) -> Bool {
+// A draft promises what a swap does, and also to move only those whom its kind may.
+pub fn is_acceptable(year: Year, kind: Kind, moves: Moves) -> Bool {
   claim result
     == (are_allowed(year, kind, moves) and is_as_promised(year, after_moves(year, moves)))
 

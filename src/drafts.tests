@@ -162,22 +162,22 @@ test "a limit that no class can reach doesn't change a draft" (sketch: Sketch, k
 test "the check refuses to overfill a class, or to make an overfull one larger" {
   year = limited(year_of("Ann:A Bo:A Cy:B:kept Di"), 1)
   for to in "ABC".chars {
-    expect is_within_limits(year, :redraft, Map.of_pairs([(Id(4), Letter(to))])) == (to == 'C')
+    expect is_acceptable(year, :redraft, Map.of_pairs([(Id(4), Letter(to))])) == (to == 'C')
   }
 }
 
-test "the check refuses moves that break any of a draft's limits" {
+test "the check refuses moves that break any of a draft's promises" {
   year = year_of("Ann:A:fixed Bo:A:kept Cy:A Di:B Ed:B Flo:C Cy!Flo Di>Ed")
   for (id, to) in [(1, 'B'), (2, 'B'), (3, 'A'), (3, 'C'), (4, 'A'), (5, 'A')] {
-    expect not is_within_limits(year, :redraft, Map.of_pairs([(Id(id), Letter(to))]))
+    expect not is_acceptable(year, :redraft, Map.of_pairs([(Id(id), Letter(to))]))
   }
 
   moves: Moves = Map.of_pairs([(Id(3), Letter('B'))])
-  expect is_within_limits(year, :redraft, moves)
-  expect not is_within_limits(year, :place_unplaced, moves)
+  expect is_acceptable(year, :redraft, moves)
+  expect not is_acceptable(year, :place_unplaced, moves)
 }
 
-test "a draft keeps to its limits, is better than nothing, and no move or exchange improves it" (
+test "a draft keeps its promises, is better than nothing, and no move or exchange improves it" (
   sketch: Sketch,
   kind: Kind,
   is_close_knit: Bool,
