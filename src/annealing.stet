@@ -15,7 +15,7 @@ fn stage_effort(child_count: Size) -> Int { 8 * min(child_count, 700) * min(chil
 // Choosing a change takes some effort too, even if it moves nobody.
 const effort_per_try = 5
 
-// The most children that one change may move, apart from newcomers who give up their places.
+// Once a change has moved this many children, it's given up if it has to send another to a class.
 const longest_chain = 24
 
 // What one more of each count costs. Lower weights let more changes through.
@@ -25,20 +25,22 @@ data Weights { unevenness: F64, alone: F64, waiting: F64, moved: F64 }
 const hottest = Weights { unevenness: 0.5, alone: 1.5, waiting: 0.7, moved: 0.1 }
 const coldest = Weights { unevenness: 14.0, alone: 8.0, waiting: 5.0, moved: 2.0 }
 
+// A move that the change on trial has made, so that it can be taken back.
+type Moved { child: Size, from: Size? }
+
 type Search {
   seating: Seating,
   movers: [Size],
   is_mover: List<Bool>,
   // The movers who had no class, and so may be left with none.
   newcomers: List<Size>,
-  // The newcomers who are only expected.
-  kept_places: List<Size>,
+  expected_newcomers: List<Size>,
   // The seed is fixed, so the same year group always gives the same draft.
   rng: Rng = random.new(0),
-  // Each child whom the change on trial has moved, and where from.
-  chain: List<(Size, Size?)> = [],
-  // How many of those are kept places that were set aside first.
-  set_aside: Size = 0,
+  // The change on trial first sets aside any number of expected newcomers, and then makes a chain
+  // of moves, each of which the earlier ones have called for.
+  set_aside: List<Moved> = [],
+  chain: List<Moved> = [],
 }
 
 // Leaves the seating as the best that it has seen, having moved only the `movers`.
@@ -48,8 +50,8 @@ pub fn improve(edit seating: Seating, movers: [Size]) {
   for child in movers { is_mover[child] = true }
 
   newcomers = movers.filter(child => seating.pupils[child].home is none)
-  kept_places = newcomers.filter(child => not seating.pupils[child].is_enrolled)
-  var search = Search { seating, movers, is_mover, newcomers, kept_places }
+  expected_newcomers = newcomers.filter(child => not seating.pupils[child].is_enrolled)
+  var search = Search { seating, movers, is_mover, newcomers, expected_newcomers }
   for start in round_starts {
     for stage in 0..stages_per_round {
       if seating.score == Score {} { return }
@@ -89,8 +91,8 @@ fn Search.run_stage(edit self, weights: Weights, edit best: Seating) {
   while @seating.effort < effort_at_end {
     effort_at_end -= effort_per_try
     before = @seating.score
-    if not @make_change() or not @make_room(before) or not @is_worth_keeping(before, weights) {
-      while @chain.pop() is some((child, from)) { @seating.move(child, from) }
+    if not @make_change(before) or not @is_worth_keeping(before, weights) {
+      @take_change_back()
     } else if @seating.score < best.score {
       for child in @movers { best.move(child, @seating.classes[child]) }
     }
@@ -104,27 +106,41 @@ fn Search.is_worth_keeping(edit self, before: Score, weights: Weights) -> Bool {
   @rng.float() < (weights.cost(before) - weights.cost(after)).exp()
 }
 
-// Moves a child, and usually another the opposite way. Returns false if it can't be done.
-fn Search.make_change(edit self) -> Bool {
+// Returns false if the change that it chose can't be finished.
+fn Search.make_change(edit self, before: Score) -> Bool {
+  @set_aside.clear()
   @chain.clear()
   child = @any_mover()
-  from = @seating.classes[child]
   to = @class_to_try(child)
-  if to == from { return false }
-  if from is none and @seating.pupils[child].is_enrolled { @set_kept_places_aside() }
-  @set_aside = @chain.size
-  partner = if @rng.below(4) > 0 { @any_mover_in(to) } else { none }
-  @send(child, to) and (if partner is some(other) { @send(other, from) } else { true })
+  if to == @seating.classes[child] { return false }
+
+  @clear_the_way_for(child)
+  @move_or_exchange(child, to) and @make_room(before)
 }
 
-// An enrolled child's seat matters more than any number of these, and several may be in the way.
-// Later changes place them again.
-fn Search.set_kept_places_aside(edit self) {
-  for kept in @kept_places {
-    class = @seating.classes[kept] else continue
-    @chain.push((kept, class))
-    @seating.move(kept, none)
+fn Search.take_change_back(edit self) {
+  while @chain.pop() is some(moved) { @seating.move(moved.child, moved.from) }
+  while @set_aside.pop() is some(moved) { @seating.move(moved.child, moved.from) }
+}
+
+// Seating an enrolled child matters more than placing any number of expected newcomers, and more of
+// those may be in the way than a chain could move. So all are set aside, and later changes place
+// them again.
+fn Search.clear_the_way_for(edit self, child: Size) {
+  needs_seat = @seating.classes[child] is none and @seating.pupils[child].is_enrolled
+  if not needs_seat { return }
+  for newcomer in @expected_newcomers {
+    class = @seating.classes[newcomer] else continue
+    @set_aside.push(Moved { child: newcomer, from: class })
+    @seating.move(newcomer, none)
   }
+}
+
+// Moves a child, and usually another the opposite way.
+fn Search.move_or_exchange(edit self, child: Size, to: Size) -> Bool {
+  from = @seating.classes[child]
+  partner = if @rng.below(4) > 0 { @any_mover_in(to) } else { none }
+  @send(child, to) and (if partner is some(other) { @send(other, from) } else { true })
 }
 
 // Takes children out of each class that the change has overfilled. Returns false if it can't.
@@ -135,8 +151,7 @@ fn Search.make_room(edit self, before: Score) -> Bool {
     // Bringing an overfull class down matters more than placing a newcomer.
     is_bringing_down = @seating.score.over_limit - @seating.score.overfilled < before.over_limit
     if is_bringing_down and @any_newcomer_in(class) is some(newcomer) {
-      @chain.push((newcomer, class))
-      @seating.move(newcomer, none)
+      @extend_chain(newcomer, none)
     } else {
       child = @any_mover_in(class) else return false
       to = @any_class_where(room => room > 0) else return false
@@ -186,11 +201,15 @@ fn Search.class_to_try(edit self, child: Size) -> Size {
 fn Search.send(edit self, child: Size, to: Size?) -> Bool {
   from = @seating.classes[child]
   if from == to { return true }
-  if not @is_mover[child] or @chain.size - @set_aside >= longest_chain { return false }
-  @chain.push((child, from))
-  @seating.move(child, to)
+  if not @is_mover[child] or @chain.size >= longest_chain { return false }
+  @extend_chain(child, to)
   @seating.score.harms == 0
     or (to is not none and @bring_friends(child, from, to) and @send_rivals_away(child, from, to))
+}
+
+fn Search.extend_chain(edit self, child: Size, to: Size?) {
+  @chain.push(Moved { child, from: @seating.classes[child] })
+  @seating.move(child, to)
 }
 
 fn Search.bring_friends(edit self, child: Size, from: Size?, to: Size?) -> Bool {
