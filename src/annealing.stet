@@ -1,5 +1,8 @@
 // Finds improvements that take many moves, by simulated annealing. It tries changes at random, and
 // keeps some that make things worse, fewer and fewer as each round goes on.
+//
+// The numbers below are tuning. A draft keeps its promises whatever they are, but changing one
+// changes which draft a year group gets.
 import random { Rng }
 import ./seating { Score, Seating }
 
@@ -8,15 +11,40 @@ import ./seating { Score, Seating }
 const round_starts = [0.6, 0.3, 0.0, 0.0, 0.5]
 const stages_per_round = 100
 
-// The effort for each stage, which adds up to about a second for 150 children. It grows with the
-// square of their number up to there, and then in step with it, to about five seconds.
-fn stage_effort(child_count: Size) -> Int { 8 * min(child_count, 700) * min(child_count + 10, 160) }
+// A stage's effort is for each child to meet each possible partner. It adds up to about a second
+// for a real year group of 150.
+const effort_per_pair = 8
+const most_partners = 150
+
+// A handful of children have few pairs, but still need enough tries to find a chain of moves.
+const extra_partners = 10
+
+// More children than this get no more effort, so that no search takes over about five seconds.
+const most_children = 700
+
+fn stage_effort(child_count: Size) -> Int {
+  partners = min(child_count, most_partners) + extra_partners
+  effort_per_pair * min(child_count, most_children) * partners
+}
 
 // Choosing a change takes some effort too, even if it moves nobody.
 const effort_per_try = 5
 
 // Once a change has moved this many children, it's given up if it has to send another to a class.
 const longest_chain = 24
+
+// Most changes are exchanges, which keep the classes' sizes. One in this many has no partner, so
+// that the sizes can be evened out and empty seats filled.
+const changes_per_lone_move = 4
+
+// Where a child is sent, in tenths of their tries. A friend's class is the likeliest to help, and
+// their own lowers the number moved. The rest go anywhere, which is how the totals get balanced.
+const tenths_to_a_friend = 5
+const tenths_to_home = 1
+
+// If the movers are spread evenly, this many looks for each class find one in a given class at
+// least 19 times in 20.
+const looks_per_class = 3
 
 // What one more of each count costs. Lower weights let more changes through.
 data Weights { unevenness: F64, alone: F64, waiting: F64, moved: F64 }
@@ -139,17 +167,18 @@ fn Search.clear_the_way_for(edit self, child: Size) {
 // Moves a child, and usually another the opposite way.
 fn Search.move_or_exchange(edit self, child: Size, to: Size) -> Bool {
   from = @seating.classes[child]
-  partner = if @rng.below(4) > 0 { @any_mover_in(to) } else { none }
+  partner = if @rng.below(changes_per_lone_move) == 0 { none } else { @any_mover_in(to) }
   @send(child, to) and (if partner is some(other) { @send(other, from) } else { true })
 }
 
 // Takes children out of each class that the change has overfilled. Returns false if it can't.
 fn Search.make_room(edit self, before: Score) -> Bool {
-  while @seating.score.overfilled > 0 {
+  while @seating.score.added_over_limit > 0 {
     class = @any_class_where(room => room < 0) else panic("the score counts an overfilled class")
 
     // Bringing an overfull class down matters more than placing a newcomer.
-    is_bringing_down = @seating.score.over_limit - @seating.score.overfilled < before.over_limit
+    is_bringing_down =
+      @seating.score.total_over_limit - @seating.score.added_over_limit < before.total_over_limit
     if is_bringing_down and @any_newcomer_in(class) is some(newcomer) {
       @extend_chain(newcomer, none)
     } else {
@@ -177,7 +206,7 @@ fn Search.any_class(edit self) -> Size { @rng.below(@seating.letters.size) }
 
 // It soon gives up, since the class may have nobody who can move.
 fn Search.any_mover_in(edit self, class: Size) -> Size? {
-  for _ in 0..3 * @seating.letters.size {
+  for _ in 0..looks_per_class * @seating.letters.size {
     child = @any_mover()
     if @seating.classes[child] == class { return child }
   }
@@ -185,13 +214,15 @@ fn Search.any_mover_in(edit self, class: Size) -> Size? {
   none
 }
 
-// A friend's class is the likeliest to help.
 fn Search.class_to_try(edit self, child: Size) -> Size {
   pupil = @seating.pupils[child]
-  wanted = match @rng.below(10) {
-    0..=4 if @rng.choice(pupil.friends) is some(friend) => @seating.classes[friend]
-    5 => pupil.home
-    else => none
+  tenth = @rng.below(10)
+  wanted: Size? = if tenth < tenths_to_a_friend {
+    if @rng.choice(pupil.friends) is some(friend) { @seating.classes[friend] } else { none }
+  } else if tenth < tenths_to_a_friend + tenths_to_home {
+    pupil.home
+  } else {
+    none
   }
 
   wanted else @any_class()

@@ -37,7 +37,7 @@ fn settle(edit seating: Seating, movers: [Size]) {
     start = seating.score
     for child in movers {
       for class in 0..seating.letters.size { try_move(edit seating, child, class) }
-      if seating.score.over_limit > 0 { try_move(edit seating, child, none) }
+      if seating.score.total_over_limit > 0 { try_move(edit seating, child, none) }
     }
 
     for at, child in movers {
@@ -69,7 +69,7 @@ fn try_exchange(edit seating: Seating, child: Size, partner: Size) {
 fn try_displacing(edit seating: Seating, child: Size, newcomer: Size) {
   before = seating.score
   (from, to) = (seating.classes[child], seating.classes[newcomer])
-  if before.over_limit == 0 or to is none { return }
+  if before.total_over_limit == 0 or to is none { return }
   seating.move(newcomer, none)
   seating.move(child, to)
   if seating.score >= before {

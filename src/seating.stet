@@ -14,9 +14,10 @@ const effort_per_move = 10
 pub data Score {
   // What a draft must never do: join a pair, take away a last friend or unplace a child.
   harms: Int = 0,
-  // Nor may it have a place over the limit that the class didn't have before.
-  overfilled: Int = 0,
-  over_limit: Int = 0,
+  // Nor may it add a place over the limit, beyond those that the class had before the draft.
+  added_over_limit: Int = 0,
+  // Every place over the limit, whether it was added or not. A redraft tries to bring this down.
+  total_over_limit: Int = 0,
   enrolled_unplaced: Int = 0,
   unplaced: Int = 0,
   together: Int = 0,
@@ -135,8 +136,8 @@ pub fn Seating.move(edit self, child: Size, to: Size?) {
 // Counts a child into a class if `sign` is 1, and out of it if that's -1.
 fn Seating.count_in(edit self, child: Size, class: Size, sign: Int) {
   size_with_child = @size_of(class) + max(sign, 0)
-  if size_with_child > @limit { @score.over_limit += sign }
-  if size_with_child > @ceilings[class] { @score.overfilled += sign }
+  if size_with_child > @limit { @score.total_over_limit += sign }
+  if size_with_child > @ceilings[class] { @score.added_over_limit += sign }
 
   for measure in @pupils[child].measures {
     edit spread = @spreads[Int(measure)]

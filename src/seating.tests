@@ -29,8 +29,8 @@ test "whoever moves, the score is what a slow model counts" (
 
     Score {
       harms,
-      overfilled,
-      over_limit,
+      added_over_limit,
+      total_over_limit,
       enrolled_unplaced,
       unplaced,
       together,
@@ -41,8 +41,16 @@ test "whoever moves, the score is what a slow model counts" (
     } = seating.score
 
     expect (harms > 0) == draft_model.does_harm(before, year)
-    expect (overfilled > 0) == draft_model.overfills(before, year)
-    expect [over_limit, enrolled_unplaced, unplaced, together, unevenness, alone, waiting, moved]
-      == draft_model.rank(before, year)
+    expect (added_over_limit > 0) == draft_model.overfills(before, year)
+    expect [
+      total_over_limit,
+      enrolled_unplaced,
+      unplaced,
+      together,
+      unevenness,
+      alone,
+      waiting,
+      moved,
+    ] == draft_model.rank(before, year)
   }
 }
