@@ -1,9 +1,6 @@
 // The folder that holds one year group.
 import io
 import json
-import time
-import ./parent_lists
-import ./staff_sheet
 import ./year { Year }
 
 // The table is frozen meanwhile, and a save that gives up is tried again.
@@ -55,26 +52,4 @@ fn LastSeen.recognize(self, contents: [u8]) -> Frozen<Year>? {
 
   found = json.decode_saved<Year>(contents) catch _ { return none }
   if found == @year.value { @year } else if found == @attempt?.value { @attempt } else { none }
-}
-
-// The two sheets go in separate folders, so that the wrong one is harder to send.
-pub fn print_parent_lists(folder: Path, year: Year, today: time.Date) {
-  claim before io.save(_, contents) { contents == parent_lists.document(year, today).text().bytes }
-  claim if succeeds { io.save returned _ }
-  claim never uses files except [io.make_folders, io.save]
-
-  io.make_folders("{folder}/for-parents")
-  io.save("{folder}/for-parents/class-lists.html", parent_lists.document(year, today).text())
-}
-
-pub fn print_staff_sheet(folder: Path, year: Year, today: time.Date) {
-  claim before io.save_private(_, contents) {
-    contents == staff_sheet.document(year, today).text().bytes
-  }
-
-  claim if succeeds { io.save_private returned _ }
-  claim never uses files except [io.make_folders, io.save_private]
-
-  io.make_folders("{folder}/staff-only")
-  io.save_private("{folder}/staff-only/concerns.html", staff_sheet.document(year, today).text())
 }

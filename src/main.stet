@@ -2,19 +2,18 @@
 //
 // Shows the placement table for the year group in FOLDER, and saves each change there.
 import cli
-import csv
 import io
 import json
 import screen_io { ScreenIo }
-import system
 import tasks
 import terminal
-import zone
 import extra/term_ui as ui
 import ./app { App }
 import ./drafter { Drafter }
+import ./failure { Failure }
 import ./folder { ChangedElsewhere, LastSeen }
-import ./spreadsheet
+import ./importing
+import ./printing
 import ./view
 import ./year { Year }
 
@@ -31,15 +30,13 @@ claim never uses files except [
   files.read,
   folder.open,
   folder.save,
-  folder.print_parent_lists,
-  folder.print_staff_sheet,
+  printing.print_parent_lists,
+  printing.print_staff_sheet,
 ]
 
 // How long the program has to finish after a signal such as SIGTERM.
 const time_to_stop = 5s
 const save_retry_interval = 2s
-
-type Failure { message: LogLine }
 
 // `saved` is the year group that needs no saving, or none after a failed save.
 type State { screen: view.Screen, saved: Frozen<Year>?, seen: LastSeen }
@@ -75,25 +72,15 @@ fn autosave(path: Path, edit state: State) {
   }
 }
 
-fn print_sheets(path: Path, edit app: App) {
-  {
-    today = zone.local(system.time_zone()).to_local(Clock.now()).date
-    folder.print_parent_lists(path, app.year(), today)
-    folder.print_staff_sheet(path, app.year(), today)
-  } catch e {
-    return app.warn("Printing failed, so the sheets may be out of date: {e}")
-  }
-
-  app.report_printed()
-}
-
 fn run_view(path: Path, edit state: State) -> ui.Ending {
   options = ui.Options { redraw_on: drafter.changed }
   ui.run(edit state, options, (edit next, edit provider) => with ui.View = edit provider {
     drafter.attend_to(edit next.screen)
     view.show(edit next.screen)
     autosave(path, edit next)
-    if replace(edit next.screen.wants_printing, false) { print_sheets(path, edit next.screen.app) }
+    if replace(edit next.screen.wants_printing, false) {
+      printing.print_sheets(path, edit next.screen.app)
+    }
   })
 }
 
@@ -136,35 +123,6 @@ fn load_or_start(path: Path) -> Year {
   saved else Year.starting()
 }
 
-fn import_children(path: Path, year: Year, file: Path) {
-  text = io.read_text(file) catch e {
-    if e.reason is :not_utf8 {
-      fail Failure { message: "save the spreadsheet as CSV UTF-8 first" }
-    }
-
-    fail Failure { message: "can't read the spreadsheet: {e}" }
-  }
-
-  after = spreadsheet.with_children(year, text) catch e {
-    fail Failure {
-      message: match e {
-        csv.ParseError(problem) => "nobody was added: {problem}"
-        spreadsheet.Mistake(mistake) =>
-          "nobody was added: line {mistake.line}: {system.unquoted_line(mistake.message)}"
-      },
-    }
-  }
-
-  var seen = LastSeen { year: Frozen.of(year) }
-  folder.save(path, Frozen.of(after), edit seen) catch e {
-    fail Failure { message: "can't save the year group: {e}" }
-  }
-
-  Console.print(
-    "Added {(after.children.size - year.children.size).with_noun("child", "children")}."
-  )
-}
-
 fn run(options: Options) -> u8 {
   path = options.folder.path()
   _lock = folder.open(path) catch e {
@@ -177,7 +135,7 @@ fn run(options: Options) -> u8 {
 
   year = load_or_start(path)
   if options.spreadsheet is some(file) {
-    import_children(path, year, file.path())
+    importing.import_children(path, year, file.path())
     return 0
   }
 
