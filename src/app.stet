@@ -31,7 +31,7 @@ pub type App {
   pub row: Size = 0,
   pub readonly notice: Notice = Notice {},
   pub readonly flags: Flags = Flags {},
-  // Why the last change isn't on the disk, if it isn't.
+  // Why the latest save failed, if it did. src/saving.stet reports it, and says when work is saved.
   pub readonly save_failure: Text? = none,
   past: List<Step> = [],
 }

@@ -3,7 +3,7 @@ import csv
 import io
 import system
 import ./failure { Failure }
-import ./folder { LastSeen }
+import ./saving { LastSeen }
 import ./spreadsheet
 import ./year { Year }
 
@@ -27,7 +27,7 @@ pub fn import_children(path: Path, year: Year, file: Path) {
   }
 
   var seen = LastSeen { year: Frozen.of(year) }
-  folder.save(path, Frozen.of(after), edit seen) catch e {
+  saving.save(path, Frozen.of(after), edit seen) catch e {
     fail Failure { message: "can't save the year group: {e}" }
   }
 

@@ -11,9 +11,9 @@ import extra/term_ui as ui
 import ./app { App }
 import ./drafter { Drafter }
 import ./failure { Failure }
-import ./folder { ChangedElsewhere, LastSeen }
 import ./importing
 import ./printing
+import ./saving { LastSeen }
 import ./view
 import ./year { Year }
 
@@ -28,56 +28,23 @@ Options is cli.Cli { folder as "FOLDER", spreadsheet as "--import FILE" }
 // Only these write files, so nothing else can put a note in the folder for parents.
 claim never uses files except [
   files.read,
-  folder.open,
-  folder.save,
+  saving.open,
+  saving.save,
   printing.print_parent_lists,
   printing.print_staff_sheet,
 ]
 
 // How long the program has to finish after a signal such as SIGTERM.
 const time_to_stop = 5s
-const save_retry_interval = 2s
 
-// `saved` is the year group that needs no saving, or none after a failed save.
-type State { screen: view.Screen, saved: Frozen<Year>?, seen: LastSeen }
-
-fn save_changes(path: Path, edit state: State) {
-  claim state.screen.app.year() == old state.screen.app.year()
-  claim before folder.save(to, year, _) { to == path and year == (old state).screen.app.year() }
-
-  // A year group only counts as saved once a save of it has succeeded.
-  claim if succeeds { state.saved == state.screen.app.year() } else { state.saved is none }
-  claim if succeeds and old state.saved != state.screen.app.year() {
-    folder.save returned _ and state.screen.app.save_failure is none
-  }
-
-  if state.saved == state.screen.app.year() { return }
-  state.saved = none
-  folder.save(path, state.screen.app.year(), edit state.seen)
-  state.saved = state.screen.app.year()
-  state.screen.app.report_saved()
-}
-
-// A change is saved before it's drawn. After a failure, work goes on and a timer tries again.
-fn autosave(path: Path, edit state: State) {
-  claim state.saved == state.screen.app.year() or state.screen.app.save_failure is not none
-
-  if state.screen.app.save_failure is none or ui.every("save", save_retry_interval) {
-    save_changes(path, edit state) catch e {
-      state.screen.app.report_save_failure(match e {
-        io.Error(problem) => "{problem}"
-        ChangedElsewhere(problem) => "{problem}. Ctrl-C quits without saving."
-      })
-    }
-  }
-}
+type State { screen: view.Screen, seen: LastSeen }
 
 fn run_view(path: Path, edit state: State) -> ui.Ending {
   options = ui.Options { redraw_on: drafter.changed }
   ui.run(edit state, options, (edit next, edit provider) => with ui.View = edit provider {
     drafter.attend_to(edit next.screen)
     view.show(edit next.screen)
-    autosave(path, edit next)
+    saving.autosave(path, edit next.screen.app, edit next.seen)
     if replace(edit next.screen.wants_printing, false) {
       printing.print_sheets(path, edit next.screen.app)
     }
@@ -86,11 +53,7 @@ fn run_view(path: Path, edit state: State) -> ui.Ending {
 
 fn run_table(path: Path, year: Year) -> ui.Ending {
   app = App.new(year)
-  var state = State {
-    saved: app.year(),
-    seen: LastSeen { year: app.year() },
-    screen: view.Screen { app },
-  }
+  var state = State { seen: LastSeen { year: app.year() }, screen: view.Screen { app } }
 
   (ending, received) = terminal.full_screen(time_to_stop, screen => with ScreenIo = screen.io() {
     with Drafter = drafter.Desk {} {
@@ -103,7 +66,7 @@ fn run_table(path: Path, year: Year) -> ui.Ending {
   // This takes effect when main returns.
   if received is some(signal) { Signals.exit_with_signal(signal) }
 
-  save_changes(path, edit state) catch e {
+  saving.save_changes(path, edit state.screen.app, edit state.seen) catch e {
     fail Failure { message: "the latest changes weren't saved: {e}" }
   }
 
@@ -111,7 +74,7 @@ fn run_table(path: Path, year: Year) -> ui.Ending {
 }
 
 fn load_or_start(path: Path) -> Year {
-  saved = folder.load(path) catch e {
+  saved = saving.load(path) catch e {
     fail Failure {
       message: match e {
         io.Error(problem) => "can't read the year group: {problem}"
@@ -125,7 +88,7 @@ fn load_or_start(path: Path) -> Year {
 
 fn run(options: Options) -> u8 {
   path = options.folder.path()
-  _lock = folder.open(path) catch e {
+  _lock = saving.open(path) catch e {
     if e.reason is :busy {
       fail Failure { message: "this year group is open in another window" }
     }
