@@ -20,6 +20,8 @@ pub data Notice { text: Text = "", is_warning: Bool = false, is_about_saving: Bo
 
 spec fn Notice.warns_that(self, sentence: [u8]) -> Bool { @is_warning and @text.contains(sentence) }
 
+pub type Alert = warning(Text) | not_saved(Text)
+
 type Step { before: Snapshot, selected: Id?, description: Text }
 
 pub type App {
@@ -110,13 +112,13 @@ pub fn App.ask_to_quit(edit self) -> Bool {
 }
 
 // Returns the messages that the registrar mustn't miss.
-pub fn App.alerts(self) -> List<Text> {
-  claim if @notice.is_warning { result.has(@notice.text) }
-  claim if @save_failure is some(reason) { result.has("NOT SAVED: {reason}") }
+pub fn App.alerts(self) -> List<Alert> {
+  claim if @notice.is_warning { result.has(:warning(@notice.text)) }
+  claim if @save_failure is some(reason) { result.has(:not_saved("NOT SAVED: {reason}")) }
 
-  var alerts = List<Text>()
-  if @notice.is_warning { alerts.push(@notice.text) }
-  if @save_failure is some(reason) { alerts.push("NOT SAVED: {reason}") }
+  var alerts = List<Alert>()
+  if @notice.is_warning { alerts.push(:warning(@notice.text)) }
+  if @save_failure is some(reason) { alerts.push(:not_saved("NOT SAVED: {reason}")) }
   alerts
 }
 

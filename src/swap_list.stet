@@ -9,7 +9,11 @@ import ./styles { muted, strong }
 import ./swaps { Suggestion, Swap }
 import ./year { Year }
 
-// As many as fit on a screen of 24 rows.
+// The dialog is laid out for the smallest screen, however large the real one is.
+const dialog_columns = 80
+const dialog_rows = 24
+
+// As many as fit in those rows.
 const offer_count = 6
 
 type Offer { swap: Swap, action: Text, reasons: Text }
@@ -30,8 +34,8 @@ pub fn show(edit app: App, edit list: SwapList) -> Bool {
   claim never uses App.change except [make]
 
   var is_done = false
-  ui.dialog("swaps", "Suggested swaps", width: :fixed(80), () => {
-    messages.show(app)
+  ui.dialog("swaps", "Suggested swaps", width: :fixed(dialog_columns), () => {
+    messages.show(app, room: dialog_columns * dialog_rows)
     if list.offers.is_empty() {
       ui.text("No single swap makes anything better without harm.")
     }
