@@ -2,6 +2,7 @@
 import extra/term_ui as ui
 import ./app { App }
 import ./names { label, tidy }
+import ./namesakes
 import ./removal
 import ./styles { alarm, muted }
 import ./year { Details, Gender, Id, Status, Support }
@@ -74,7 +75,7 @@ fn save(edit app: App, edit form: Form) -> Bool {
     note: tidy(form.details.note),
   }
 
-  if names.objection(app.year(), details, form.id) is some(objection) {
+  if namesakes.objection(app.year(), details, form.id) is some(objection) {
     form.objection = objection
     return false
   }

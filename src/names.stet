@@ -1,4 +1,5 @@
-// How children and classes are named and sorted for staff.
+// How children's names are written, compared and sorted. src/namesakes.stet goes the other way, and
+// says which child a name means.
 import unicode
 import ./year { Details, Id, Year }
 
@@ -7,7 +8,16 @@ pub fn name_of(details: Details) -> Str {
   if details.name.is_empty() { "Kept place" } else { details.name }
 }
 
-// Children who share a name are told apart by the class that they're in now.
+// Children who share a name are told apart by the class that they're in now, as in "Ali of 3A".
+// The three functions that use this differ on purpose, since each is for a different reader.
+fn of_class(name: Str, current_class: Str) -> Text {
+  claim result.starts_with(name)
+
+  "{name} of {current_class}"
+}
+
+// For the screen and the staff sheet, where space is short. So it adds a class only if the child
+// has one, and another child's name is written in just the same way.
 pub fn label(year: Year, id: Id) -> Text {
   claim result.starts_with(year.children[id].details.name)
 
@@ -15,10 +25,32 @@ pub fn label(year: Year, id: Id) -> Text {
   is_shared =
     year.children.any((other, child) => other != id and child.details.name == details.name)
   if is_shared and not details.current_class.is_empty() {
-    "{name_of(details)} of {details.current_class}"
+    of_class(name_of(details), details.current_class)
   } else {
     name_of(details)
   }
+}
+
+// For an import's messages, from which it's copied into a cell. So it always says which class, even
+// if that's none, and has no semicolon to end it early and nothing that can't be printed.
+pub fn full_name(details: Details) -> Text {
+  class = tidy(details.current_class)
+  name = tidy(
+    if class.is_empty() {
+      "{details.name} with no current class"
+    } else {
+      of_class(details.name, class)
+    }
+  )
+  name.char_list()
+    .map(char => if char == ';' or char.is_unsafe_to_print() { "," } else { "{char}" })
+    .join("")
+}
+
+// For reading a cell, which may give a child's class or leave it out. With no current class that
+// makes "Ali of", which older spreadsheets use.
+pub fn ways_to_write(details: Details) -> [Text; 2] {
+  [details.name, of_class(details.name, details.current_class)]
 }
 
 pub fn labels(year: Year, ids: [Id]) -> Text {
@@ -40,24 +72,6 @@ pub fn whereabouts(year: Year, id: Id) -> Text {
 
 pub fn label_with_class(year: Year, id: Id) -> Text {
   "{label(year, id)} ({whereabouts(year, id)})"
-}
-
-// Says why these details can't be entered, if they can't. `editing` is the child whose they are.
-pub fn objection(year: Year, details: Details, editing: Id? = none) -> Text? {
-  name = match_key(details.name)
-  if name.is_empty() {
-    return if details.status == :expected { none } else { "Only a kept place can have no name." }
-  }
-
-  current_class = match_key(details.current_class)
-  is_repeated = year.children.any((id, child) => {
-    id != editing
-      and match_key(child.details.name) == name
-      and match_key(child.details.current_class) == current_class
-  })
-
-  if not is_repeated { return none }
-  "{details.name} is already here. A namesake needs another current class or a fuller name."
 }
 
 // Gives text that looks the same one spelling, with one space between words and no line breaks.

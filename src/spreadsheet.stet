@@ -1,7 +1,8 @@
 // Adds children from a CSV file. Anything that it can't read exactly is refused, since a separation
 // that was quietly dropped would be worse than no import at all.
 import csv
-import ./names { match_key, tidy }
+import ./names { tidy }
+import ./namesakes { Directory, Roll }
 import ./year {
   Details, Gender, Id, Letter, Status, Support, Year, asks_for, keeps_links, must_be_apart,
 }
@@ -19,9 +20,6 @@ type Row { line: Size, cells: Map<Text, Text> }
 // The children whom a row names. They may be in later rows, so they're looked up at the end.
 type Named { line: Size, id: Id, friends: Text, apart: Text }
 
-// Whom each name could mean, by its `match_key`, and for each child a name that means only them.
-type Directory { called: Map<Text, List<Id>>, spellings: Map<Id, Text> }
-
 type Links { id: Id, friends: List<Id>, apart: List<Id> }
 
 // Every child who was there is just as they were, with their class and their requests, and no
@@ -36,14 +34,18 @@ pub fn with_children(take year: Year, text: Str) -> Year {
 
   var reader = csv.reader(text, csv.guess_separator(text)), named = List<Named>()
   headings = read_headings(edit reader)
-  on_record = year.children.map((_, child) => child.details).group_by(each => match_key(each.name))
+  on_record = Roll(year)
   while reader.next() {
     invariant keeps_the_record(old year, year)
     invariant every each in named { not (old year).children.has(each.id) }
 
     row = read_row(reader, headings)
     if row.cells.all((_, each) => each.is_blank()) { continue }
-    if not headings.has("current class") { refuse_namesake(on_record, row) }
+    if not headings.has("current class")
+        and on_record.objection(cell(row, "name")) is some(message) {
+      fail Mistake { line: row.line, message }
+    }
+
     id = add_row(edit year, row)
     named.push(Named {
       line: row.line,
@@ -53,7 +55,7 @@ pub fn with_children(take year: Year, text: Str) -> Year {
     })
   }
 
-  directory = directory_of(year)
+  directory = Directory(year)
   add_all_links(edit year, named.map(row => Links {
     id: row.id,
     friends: look_up(directory, row, row.friends),
@@ -137,17 +139,6 @@ fn read_row(reader: csv.Reader, headings: [Text]) -> Row {
 // Every column but Name may be left out.
 fn cell(row: Row, column: Str) -> Text { tidy(row.cells.get(column) else "") }
 
-// With no current class to go by, a name that's on record most likely means that same child.
-fn refuse_namesake(on_record: Map<Text, List<Details>>, row: Row) {
-  name = cell(row, "name")
-  key = match_key(name)
-  if key.is_empty() { return }
-  namesakes = on_record.get(key) else return
-  known_as = namesakes.map(details => full_name(details)).join(" or ")
-  advice = "If they're different children, add a Current class column."
-  fail Mistake { line: row.line, message: "{name} is already here, as {known_as}. {advice}" }
-}
-
 fn add_row(edit year: Year, row: Row) -> Id {
   claim if succeeds {
     not (old year).children.has(result) and keeps_the_record(old year, year)
@@ -168,7 +159,7 @@ fn add_row(edit year: Year, row: Row) -> Id {
     },
   }
 
-  if names.objection(year, details) is some(message) { fail Mistake { line, message } }
+  if namesakes.objection(year, details) is some(message) { fail Mistake { line, message } }
 
   id = year.add(details)
   class = cell(row, "class")
@@ -226,62 +217,14 @@ fn read_letter(text: Str) -> Letter? {
   Letter.of(char)
 }
 
-// A child can be called "Ali Khan", or "Ali Khan of 3B" if there are two.
-fn directory_of(year: Year) -> Directory {
-  var called = Map<Text, List<Id>>()
-  for id, child in year.children {
-    for name in [child.details.name, "{child.details.name} of {child.details.current_class}"] {
-      called.get_or_insert(match_key(name), []).push(id)
-    }
-  }
-
-  // If even a full name could mean someone else, it gets a number.
-  var spellings = Map<Id, Text>(), numbers = Map<Text, Int>()
-  for id, child in year.children {
-    name = full_name(child.details)
-    var spelling = name
-    while called.get_or_insert(match_key(spelling), [id]) != [id] {
-      numbers.increment(name)
-      spelling = "{name} #{numbers[name]}"
-    }
-
-    spellings[id] = spelling
-  }
-
-  Directory { called, spellings }
-}
-
-// This is printed, and then copied into a cell, where a semicolon would end it.
-fn full_name(details: Details) -> Text {
-  class = tidy(details.current_class)
-  name = tidy(
-    if class.is_empty() {
-      "{details.name} with no current class"
-    } else {
-      "{details.name} of {class}"
-    }
-  )
-  name.char_list()
-    .map(char => if char == ';' or char.is_unsafe_to_print() { "," } else { "{char}" })
-    .join("")
-}
-
+// Returns the children whom a cell lists, with semicolons between them.
 fn look_up(directory: Directory, row: Named, listed: Str) -> List<Id> {
   var ids = List<Id>()
   for part in listed.split(';') {
     name = part.trim()
     if name.is_empty() { continue }
-    line = row.line
-    matches = directory.called.get(match_key(name))
-      else fail Mistake { line, message: "nobody is called {name}" }
-    others = matches.filter(id => id != row.id)
-    if others.is_empty() {
-      fail Mistake { line, message: "{name} is the child in this row" }
-    }
-
-    [id] = others else {
-      choices = others.map(other => "\"{directory.spellings[other]}\"").join(" or ")
-      fail Mistake { line, message: "several children are called {name}, so write {choices}" }
+    id = directory.find(name, named_by: row.id) catch unclear {
+      fail Mistake { line: row.line, message: unclear.message }
     }
 
     ids.push(id)

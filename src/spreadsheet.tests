@@ -1,4 +1,5 @@
 import system
+import ./names { match_key }
 import ./samples { Sketch, year_of }
 
 // Returns the line and the message with which a file is refused.
