@@ -19,7 +19,7 @@ README.md says what *waiting*, *fixed* and *overfull* mean.
    fixed.
 9. What I've typed, in any window, is still there tomorrow, or I'm told that it wasn't saved. No window
    or import saves over a year group that differs from what it last read or saved. README.md gives the
-   exceptions.
+   exceptions, under "Known limits".
 10. No edit, swap, draft or import drops a request or a separation that it isn't about. Entering one,
     however often and from either row, never removes one.
 11. Text that I type into a form never removes a class or deletes a child.
