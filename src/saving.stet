@@ -31,7 +31,7 @@ fn is_saved(app: App, seen: LastSeen) -> Bool {
 
 // A change is saved before it's drawn. After a failure, work goes on and a timer tries again.
 pub fn autosave(folder: Path, edit app: App, edit seen: LastSeen) {
-  claim is_saved(app, seen) or app.save_failure is not none
+  claim seen.year == app.year() or app.save_failure is not none
 
   if app.save_failure is none or ui.every("save", retry_interval) {
     save_changes(folder, edit app, edit seen) catch _ {}  // The table now shows why it failed.
@@ -44,8 +44,11 @@ pub fn save_changes(folder: Path, edit app: App, edit seen: LastSeen) {
   claim before save(to, year, _) { to == folder and year == (old app).year() }
 
   // A year group only counts as saved once a save of it has succeeded.
-  claim if succeeds { is_saved(app, seen) } else { app.save_failure is not none }
-  claim if succeeds and not is_saved(old app, old seen) { save returned _ }
+  claim succeeds == (app.save_failure is none)
+  claim if succeeds { seen.year == app.year() }
+  claim if succeeds and (old seen.year != app.year() or old app.save_failure is not none) {
+    save returned _
+  }
 
   if is_saved(app, seen) { return }
   save(folder, app.year(), edit seen) catch e {
