@@ -60,6 +60,7 @@ type Search {
   seating: Seating,
   movers: [Size],
   is_mover: List<Bool>,
+  all_classes: List<Size>,
   // The movers who had no class, and so may be left with none.
   newcomers: List<Size>,
   expected_newcomers: List<Size>,
@@ -79,7 +80,8 @@ pub fn improve(edit seating: Seating, movers: [Size]) {
 
   newcomers = movers.filter(child => seating.pupils[child].home is none)
   expected_newcomers = newcomers.filter(child => not seating.pupils[child].is_enrolled)
-  var search = Search { seating, movers, is_mover, newcomers, expected_newcomers }
+  all_classes = List.filled_by(seating.letters.size, class => Size(class))
+  var search = Search { seating, movers, is_mover, all_classes, newcomers, expected_newcomers }
   for start in round_starts {
     for stage in 0..stages_per_round {
       if seating.score == Score {} { return }
@@ -192,8 +194,7 @@ fn Search.make_room(edit self, before: Score) -> Bool {
 }
 
 fn Search.any_class_where(edit self, has: fn(Int) -> Bool) -> Size? {
-  classes = List.filled_by(@seating.letters.size, class => Size(class))
-  @rng.choice(classes.filter(class => has(@seating.room_in(class))))
+  @rng.choice(@all_classes.filter(class => has(@seating.room_in(class))))
 }
 
 fn Search.any_newcomer_in(edit self, class: Size) -> Size? {
